@@ -1,0 +1,43 @@
+// The routes that change and show cards.
+import error
+import json { Json }
+import time { Date }
+import server/http { Anyone, Created, NoLimit, Reply, Request, Response }
+import server/rules
+import server/verbs { Verbs }
+import ./cards { Balance, Card, CardId }
+import ./state { database }
+import ./us_states { UsState }
+
+pub fn add_routes(edit router: http.Router<()>) { router.write("POST /cards", add) }
+
+data CardView is Json { id: Text, state: UsState, balance_cents: Int, last_activity: Date }
+
+fn view_of(id: Str, card: Card) -> CardView {
+  CardView {
+    id,
+    state: card.owner_state,
+    balance_cents: card.balance,
+    last_activity: card.last_activity,
+  }
+}
+
+// `last_activity` is for a card that was sold before this service knew of it.
+data NewCard is Json { id: CardId, state: UsState, balance_cents: Balance, last_activity: Date? }
+
+fn NewCard.to_card(self, today: Date) -> Card {
+  last_activity = @last_activity else today
+  if last_activity > today {
+    fail error.bad_request("The last activity can't be in the future.", code: "future_activity")
+  }
+
+  Card { owner_state: @state, balance: @balance_cents, last_activity }
+}
+
+fn add(_: Anyone<NoLimit>, request: Request, new: NewCard) -> Response {
+  database.write(request, rules.no_caller(), (state, tx) => {
+    card = new.to_card(time.date(tx.now))
+    state.add_card(new.id, card)
+    Created(view_of(new.id, card)).respond()
+  })
+}
