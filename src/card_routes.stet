@@ -2,14 +2,14 @@
 import error
 import json { Json }
 import time { Date }
-import server/http { Anyone, Created, NoLimit, Reply, Request, Response }
-import server/rules
+import server/http { Created, Reply, Request, Response }
 import server/verbs { Verbs }
+import ./access { Till }
 import ./cards { Balance, Card, CardId }
 import ./state { database }
 import ./us_states { UsState }
 
-pub fn add_routes(edit router: http.Router<()>) { router.write("POST /cards", add) }
+pub fn add_routes(edit router: http.Router<Text>) { router.write("POST /cards", add) }
 
 data CardView is Json { id: Text, state: UsState, balance_cents: Int, last_activity: Date }
 
@@ -34,8 +34,8 @@ fn NewCard.to_card(self, today: Date) -> Card {
   Card { owner_state: @state, balance: @balance_cents, last_activity }
 }
 
-fn add(_: Anyone<NoLimit>, request: Request, new: NewCard) -> Response {
-  database.write(request, rules.no_caller(), (state, tx) => {
+fn add(till: Till, request: Request, new: NewCard) -> Response {
+  database.write(request, till.caller, (state, tx) => {
     card = new.to_card(time.date(tx.now))
     state.add_card(new.id, card)
     Created(view_of(new.id, card)).respond()
