@@ -2,14 +2,19 @@
 import error
 import json { Json }
 import time { Date }
-import server/http { Created, Reply, Request, Response }
+import server/http { Created, Reply, Request, Response, SignedIn }
 import server/verbs { Verbs }
 import ./access { Till }
-import ./cards { Balance, Card, CardId }
+import ./cards { Amount, Balance, Card, CardId, Change }
 import ./state { database }
 import ./us_states { UsState }
 
-pub fn add_routes(edit router: http.Router<Text>) { router.write("POST /cards", add) }
+pub fn add_routes(edit router: http.Router<Text>) {
+  router.read("GET /cards/:id", show)
+  router.write("POST /cards", add)
+  router.write("POST /cards/:id/redemptions", redeem)
+  router.write("POST /cards/:id/reloads", reload)
+}
 
 data CardView is Json { id: Text, state: UsState, balance_cents: Int, last_activity: Date }
 
@@ -20,6 +25,10 @@ fn view_of(id: Str, card: Card) -> CardView {
     balance_cents: card.balance,
     last_activity: card.last_activity,
   }
+}
+
+fn show(_: SignedIn<Text>, request: Request, id: Str) -> CardView {
+  view_of(id, database.read(request, state => state.card(id)))
 }
 
 // `last_activity` is for a card that was sold before this service knew of it.
@@ -39,5 +48,21 @@ fn add(till: Till, request: Request, new: NewCard) -> Response {
     card = new.to_card(time.date(tx.now))
     state.add_card(new.id, card)
     Created(view_of(new.id, card)).respond()
+  })
+}
+
+data Payment is Json { cents: Amount }
+
+fn redeem(till: Till, request: Request, id: Str, payment: Payment) -> Response {
+  change_card(till, request, id, :redemption(payment.cents))
+}
+
+fn reload(till: Till, request: Request, id: Str, payment: Payment) -> Response {
+  change_card(till, request, id, :reload(payment.cents))
+}
+
+fn change_card(till: Till, request: Request, id: Str, change: Change) -> Response {
+  database.write(request, till.caller, (state, tx) => {
+    http.json_of(200, view_of(id, state.change_card(id, change, time.date(tx.now))))
   })
 }

@@ -12,5 +12,38 @@ pub type CardId = Text
 pub const max_cents = 100_000_000  // a million dollars
 
 pub type Balance = Int where 0 <= it <= max_cents
+pub type Amount = Int where 1 <= it <= max_cents
 
 pub data Card { owner_state: UsState, balance: Balance, last_activity: Date }
+
+pub type Change = redemption(Amount) | reload(Amount)
+pub type Refusal = insufficient_balance | balance_too_large
+
+pub fn Card.after(self, change: Change, today: Date) -> Card {
+  claim match change {
+    :redemption(cents) => fails == (cents > @balance)
+    :reload(cents) => fails == (@balance + cents > max_cents)
+  }
+
+  claim if succeeds {
+    match change {
+      :redemption(cents) => result.balance == @balance - cents
+      :reload(cents) => result.balance == @balance + cents
+    }
+  }
+
+  claim if succeeds {
+    result.last_activity == today and result.owner_state == @owner_state
+  }
+
+  match change {
+    :redemption(cents) => {
+      balance = Balance.of(@balance - cents) else fail Refusal.insufficient_balance
+      Card { ..self, balance, last_activity: today }
+    }
+    :reload(cents) => {
+      balance = Balance.of(@balance + cents) else fail Refusal.balance_too_large
+      Card { ..self, balance, last_activity: today }
+    }
+  }
+}

@@ -11,6 +11,9 @@ import ./access
 import ./card_routes
 import ./state { database }
 
+// One till's token may stand for every shop, and send more than the default of 100,000 keys a day.
+const store_options = saved_state.Options { max_idempotency_keys_per_caller: 10_000_000 }
+
 fn add_routes(edit router: http.Router<Text>) {
   card_routes.add_routes(edit router)
   router.health("/healthz", () => true)
@@ -25,7 +28,7 @@ fn main() {
 
   // Check the settings first, since opening the data may upgrade it, and that can't be undone.
   http_config.validate(host)
-  with saved_state.Store = database.open() {
+  with saved_state.Store = database.open(store_options) {
     cores.each(config.core_count(port), _ => {
       http.serve(
         host,

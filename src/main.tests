@@ -1,6 +1,7 @@
 // These tests run the real server on a simulated network, disk and clock. Each begins on
 // 2027-03-01, just after 09:00 UTC.
 import json
+import tasks
 import server/scenarios { Reply, TestClient, anonymous, as_user, kill, start }
 
 with scenarios
@@ -37,6 +38,15 @@ fn add_card(id: Str, state: Str, cents: Int, last_activity: Str) -> Reply {
   till().post("/cards", new_card(id, state, cents, last_activity))
 }
 
+fn cents_body(cents: Int) -> Text { json.object().put("cents", cents).finish() }
+
+fn redeem(id: Str, cents: Int) -> Reply {
+  till().post("/cards/{id}/redemptions", cents_body(cents))
+}
+
+fn reload(id: Str, cents: Int) -> Reply { till().post("/cards/{id}/reloads", cents_body(cents)) }
+fn balance_of(id: Str) -> Int { finance().get("/cards/{id}").int_at("balance_cents") }
+
 // ## Adding cards
 
 test "a new card is active today, and its id stays taken after a crash" {
@@ -65,6 +75,60 @@ test "a card that makes no sense is refused" {
   })
 }
 
+// ## Redemptions and reloads
+
+test "a redemption or a reload changes the balance and resets the age" {
+  with_server(() => {
+    for id in ["a", "b"] { _ = add_card(id, "CA", 500, "2020-01-01") }
+    expect redeem("a", 500).body
+      == `{"id":"a","state":"CA","balance_cents":0,"last_activity":"2027-03-01"}`
+    expect reload("b", 1).body
+      == `{"id":"b","state":"CA","balance_cents":501,"last_activity":"2027-03-01"}`
+    expect (balance_of("a"), balance_of("b")) == (0, 501)
+  })
+}
+
+test "a refused redemption or reload leaves the card as it was" {
+  with_server(() => {
+    added = add_card("a", "CA", 500, "2020-01-01")
+    overdrawn = redeem("a", 501)
+    expect overdrawn.status() == 409 and overdrawn.contains("insufficient_balance")
+    overfilled = reload("a", 99_999_501)
+    expect overfilled.status() == 409 and overfilled.contains("balance_too_large")
+    for cents in [0, -1, 100_000_001, Int.min_value()] {
+      expect redeem("a", cents).status() == 400 and reload("a", cents).status() == 400
+    }
+
+    expect redeem("b", 1).status() == 404 and reload("b", 1).status() == 404
+    expect till().get("/cards/b").status() == 404
+    expect till().get("/cards/a").body == added.body
+  })
+}
+
+test "when three tills want more than a card holds, only two get it" {
+  with_server(() => {
+    _ = add_card("a", "CA", 500, "2020-01-01")
+    statuses = simulate(only: [], () => tasks.map_index(3, _ => redeem("a", 200).status()))
+    expect statuses.sorted() == [200, 200, 409]
+    expect balance_of("a") == 100
+  })
+}
+
+fn redeem_once(id: Str, cents: Int, key: Str) -> Reply {
+  till().with_header("idempotency-key", key).post("/cards/{id}/redemptions", cents_body(cents))
+}
+
+// Each run has a different fault: a crash, a power loss, a full disk or a failed sync.
+test "whatever fails, an acknowledged redemption is kept and a retry doesn't repeat it" {
+  with_server(() => {
+    _ = add_card("a", "CA", 500, "2020-01-01")
+    first = simulate(() => redeem_once("a", 200, "key"))
+    if first.end is :status(200) { expect balance_of("a") == 300 }
+    expect redeem_once("a", 200, "key").status() == 200
+    expect balance_of("a") == 300
+  })
+}
+
 // ## Who may call
 
 fn expect_tills_only(method: Str, path: Str, body: Str, success: Int) {
@@ -77,6 +141,9 @@ fn expect_tills_only(method: Str, path: Str, body: Str, success: Int) {
 test "only a till can change a card" {
   with_server(() => {
     expect_tills_only("POST", "/cards", new_card("a", "CA", 1, "2027-03-01"), 201)
+    expect_tills_only("POST", "/cards/a/redemptions", cents_body(1), 200)
+    expect_tills_only("POST", "/cards/a/reloads", cents_body(1), 200)
+    expect anonymous().get("/cards/a").status() == 401
   })
 }
 

@@ -1,14 +1,17 @@
 // The stored data, and the rules that it follows. The tables are private, so that only this module
 // can change a card.
 import error
+import time { Date }
 import server/saved_state { Tx }
 import server/store
-import ./cards { Card, CardId }
+import ./cards { Card, CardId, Change }
 
 pub type State { cards: store.Table<Text, Card> = store.Table() }
 pub State is store.Tables { may edit }
 
 pub const database = saved_state.Database<State>.new()
+
+pub fn State.card(self, id: Str) -> Card { error.found(@cards.get(id)) }
 
 pub fn State.add_card(edit self, id: CardId, card: Card) {
   if @cards.has(id) {
@@ -16,6 +19,14 @@ pub fn State.add_card(edit self, id: CardId, card: Card) {
   }
 
   @cards.insert(id, card)
+}
+
+// Returns the card as it is afterward.
+pub fn State.change_card(edit self, id: Str, change: Change, today: Date) -> Card {
+  was = @card(id)
+  card = was.after(change, today) catch refusal { fail error.conflict(code: "{refusal}") }
+  @cards.put(id, card)
+  card
 }
 
 pub State is saved_state.Stored {
