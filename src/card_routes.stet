@@ -5,12 +5,14 @@ import time { Date }
 import server/http { Created, Reply, Request, Response, SignedIn }
 import server/verbs { Verbs }
 import ./access { Till }
+import ./activity
 import ./cards { Amount, Balance, Card, CardId, Change }
 import ./state { database }
 import ./us_states { UsState }
 
 pub fn add_routes(edit router: http.Router<Text>) {
   router.read("GET /cards/:id", show)
+  router.read("GET /cards/:id/activity", show_activity)
   router.write("POST /cards", add)
   router.write("POST /cards/:id/redemptions", redeem)
   router.write("POST /cards/:id/reloads", reload)
@@ -31,6 +33,35 @@ fn show(_: SignedIn<Text>, request: Request, id: Str) -> CardView {
   view_of(id, database.read(request, state => state.card(id)))
 }
 
+type PageSize = Int where 1 <= it <= 200
+data PageWanted is http.Query { from: Text = "", limit: PageSize = 50 }
+
+data EntryView {
+  at: Moment,
+  by: Text,
+  kind: activity.Kind,
+  cents: Int,
+  balance_cents: Int,
+  state: UsState,
+}
+
+data ActivityPage { activity: List<EntryView>, next: Text? }
+ActivityPage is Json { writes_null = true }
+
+fn show_activity(_: SignedIn<Text>, request: Request, id: Str, wanted: PageWanted) -> ActivityPage {
+  page = database.read(request, state => state.history_of(id, wanted.from, wanted.limit))
+  entries = page.items.map(entry => EntryView {
+    at: entry.at,
+    by: entry.by,
+    kind: entry.kind,
+    cents: entry.cents,
+    balance_cents: entry.card.balance,
+    state: entry.card.owner_state,
+  })
+
+  ActivityPage { activity: entries, next: page.next }
+}
+
 // `last_activity` is for a card that was sold before this service knew of it.
 data NewCard is Json { id: CardId, state: UsState, balance_cents: Balance, last_activity: Date? }
 
@@ -46,7 +77,7 @@ fn NewCard.to_card(self, today: Date) -> Card {
 fn add(till: Till, request: Request, new: NewCard) -> Response {
   database.write(request, till.caller, (state, tx) => {
     card = new.to_card(time.date(tx.now))
-    state.add_card(new.id, card)
+    state.add_card(tx, new.id, card)
     Created(view_of(new.id, card)).respond()
   })
 }
@@ -63,6 +94,6 @@ fn reload(till: Till, request: Request, id: Str, payment: Payment) -> Response {
 
 fn change_card(till: Till, request: Request, id: Str, change: Change) -> Response {
   database.write(request, till.caller, (state, tx) => {
-    http.json_of(200, view_of(id, state.change_card(id, change, time.date(tx.now))))
+    http.json_of(200, view_of(id, state.change_card(tx, id, change)))
   })
 }

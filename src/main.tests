@@ -129,6 +129,34 @@ test "whatever fails, an acknowledged redemption is kept and a retry doesn't rep
   })
 }
 
+// ## Activity
+
+test "a card's activity is listed newest first, in pages" {
+  with_server(() => {
+    for id in ["a", "ab"] { _ = add_card(id, "CA", 500, "2020-01-01") }
+    _ = (redeem("a", 200), redeem("a", 999), reload("a", 50))
+    kill()
+    start([])
+
+    first = finance().get("/cards/a/activity?limit=2")
+    expect first.int_at("activity.size") == 2
+    expect entry_at(first, 0) == "reload of 50 by shop leaves 350 in CA"
+    expect entry_at(first, 1) == "redemption of -200 by shop leaves 300 in CA"
+    expect first.text_at("activity.0.at").starts_with("2027-03-01T09:")
+
+    rest = finance().get("/cards/a/activity?limit=2&from={first.text_at("next")}")
+    expect rest.int_at("activity.size") == 1 and rest.json_at("next") == "null"
+    expect entry_at(rest, 0) == "opening of 500 by shop leaves 500 in CA"
+    expect finance().get("/cards/b/activity").status() == 404
+  })
+}
+
+fn entry_at(page: Reply, index: Int) -> Text {
+  at = "activity.{index}"
+  what = "{page.text_at("{at}.kind")} of {page.int_at("{at}.cents")} by {page.text_at("{at}.by")}"
+  "{what} leaves {page.int_at("{at}.balance_cents")} in {page.text_at("{at}.state")}"
+}
+
 // ## Who may call
 
 fn expect_tills_only(method: Str, path: Str, body: Str, success: Int) {
@@ -144,6 +172,7 @@ test "only a till can change a card" {
     expect_tills_only("POST", "/cards/a/redemptions", cents_body(1), 200)
     expect_tills_only("POST", "/cards/a/reloads", cents_body(1), 200)
     expect anonymous().get("/cards/a").status() == 401
+    expect anonymous().get("/cards/a/activity").status() == 401
   })
 }
 

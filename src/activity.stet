@@ -1,0 +1,19 @@
+// A card's history. It has an entry for each change, numbered from 1.
+import ./cards { Card, Change }
+
+pub type Kind = opening | redemption | reload
+
+// `cents` is how far the balance moved, so it's negative for a redemption. `card` is the card as
+// the change left it.
+pub data Entry { at: Moment, by: Text, kind: Kind, cents: Int, card: Card }
+
+pub fn opening(card: Card, by: Str, at: Moment) -> Entry {
+  Entry { at, by, kind: :opening, cents: card.balance, card }
+}
+
+pub fn of_change(change: Change, card: Card, by: Str, at: Moment) -> Entry {
+  match change {
+    :redemption(cents) => Entry { at, by, kind: :redemption, cents: -cents, card }
+    :reload(cents) => Entry { at, by, kind: :reload, cents, card }
+  }
+}
