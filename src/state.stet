@@ -1,17 +1,26 @@
 // The stored data, and the rules that it follows. The tables are private, so that only this module
 // can change a card.
 import error
-import time
+import time { Date }
 import server/saved_state { Tx }
 import server/store
 import ./activity { Entry }
 import ./cards { Card, CardId, Change }
+import ./groups { Group, shelf_of }
 
 // `last_entry` is the number of the card's latest entry in `State.history`.
 data CardRow { card: Card, last_entry: Int }
 
+type CardKey = (Int, Text)  // the card's shelf and its id
+
+data CardIndexes { id: store.Index<Text> }
+
+CardIndexes is store.Indexes<CardKey, CardRow> {
+  fn add_keys(edit self, key: CardKey, _row: CardRow) { @id.add_unique(key.1) }
+}
+
 pub type State {
-  cards: store.Table<Text, CardRow> = store.Table(),
+  cards: store.Table<CardKey, CardRow, store.InMemory, CardIndexes> = store.Table(),
   // By card id and entry number. It only grows, so it's kept out of memory.
   history: store.Table<(Text, Int), Entry, store.OnDisk> = store.Table(),
 }
@@ -22,34 +31,48 @@ pub const database = saved_state.Database<State>.new()
 
 // ## Reading
 
-pub fn State.card(self, id: Str) -> Card { error.found(@cards.get(id)).card }
+fn State.find_card(self, id: Str) -> (CardKey, CardRow)? { @cards.find(it => it.id, id) }
+
+pub fn State.card(self, id: Str) -> Card { error.found(@find_card(id)).1.card }
 
 // The card's entries, newest first.
 pub fn State.history_of(self, id: Str, cursor: Str, limit: Int) -> store.Page<Entry> {
-  if not @cards.has(id) { fail error.not_found() }
+  if @find_card(id) is none { fail error.not_found() }
   @history.all().under(id).reversed().page(cursor, limit, (_, entry) => some(copy entry))
+}
+
+// Adds up the balances of the group's cards, in cents.
+pub fn State.total(self, group: Group, today: Date) -> Int {
+  shelves = group.shelves(today)
+  var cents = 0
+  for row in @cards.all().from(shelves.first).before(shelves.end) {
+    cents += row.read(stored => stored.card.balance)
+  }
+
+  cents
 }
 
 // ## Changing
 
 pub fn State.add_card(edit self, tx: Tx, id: CardId, card: Card) {
-  if @cards.has(id) {
+  if @find_card(id) is not none {
     fail error.conflict("A card already has that id.", code: "card_exists")
   }
 
-  @cards.insert(id, CardRow { card, last_entry: 1 })
+  @cards.insert((shelf_of(card), id), CardRow { card, last_entry: 1 })
   @history.insert((id, 1), activity.opening(card, tx.user_id, tx.now))
 }
 
 // Returns the card as it is afterward.
 pub fn State.change_card(edit self, tx: Tx, id: Str, change: Change) -> Card {
-  was = error.found(@cards.get(id))
+  (key, was) = error.found(@find_card(id))
   card = was.card.after(change, time.date(tx.now)) catch refusal {
     fail error.conflict(code: "{refusal}")
   }
 
   last_entry = was.last_entry + 1
-  @cards.put(id, CardRow { card, last_entry })
+  @cards.remove(key)
+  @cards.insert((shelf_of(card), id), CardRow { card, last_entry })
   @history.insert((id, last_entry), activity.of_change(change, card, tx.user_id, tx.now))
   card
 }
@@ -61,12 +84,13 @@ pub State is saved_state.Stored {
     // A new table won't compile until it's listed here.
     State { cards, history } = after
 
-    none_removed = cards.all_changes(before.cards, (_, _, row) => row is not none)
+    none_removed =
+      cards.all_changes(before.cards, ((_, id), _, _) => after.find_card(id) is not none)
     tx.guard_rule("a card is never removed", none_removed)
 
-    is_recorded = cards.all_changes(before.cards, (id, _, new_row) => {
+    is_recorded = cards.all_changes(before.cards, ((_, id), _, new_row) => {
       row = new_row else return true
-      row.last_entry > (before.cards.get(id)?.last_entry else 0)
+      row.last_entry > (before.find_card(id)?.1.last_entry else 0)
         and history.get((id, row.last_entry))?.card == row.card
     })
 

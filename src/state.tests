@@ -1,3 +1,8 @@
+import maps
+import ./buckets { Bucket }
+import ./us_states { UsState }
+
+// ## Rules
 // These tests break each of `State.rules` on purpose, so that it's noticed if one is weakened.
 
 const card = Card { owner_state: :ohio, balance: 500, last_activity: time.date(Moment.epoch()) }
@@ -18,12 +23,13 @@ test "an ordinary change breaks no rule" {
 }
 
 test "a card can't be removed" {
-  expect broken_rule((state, _) => state.cards.remove("a")) == "a card is never removed"
+  expect broken_rule((state, _) => state.cards.remove((shelf_of(card), "a")))
+    == "a card is never removed"
 }
 
 test "a card can't be changed without an entry" {
   row = CardRow { card: Card { ..card, balance: 1 }, last_entry: each(1, 2) }
-  expect broken_rule((state, _) => state.cards.put("a", row))
+  expect broken_rule((state, _) => state.cards.put((shelf_of(card), "a"), row))
     == "each change to a card is in its history"
 }
 
@@ -35,4 +41,104 @@ test "an entry has to account for the balance" {
   entry = activity.of_change(:reload(1), Card { ..card, balance: 502 }, "shop", Moment.epoch())
   expect broken_rule((state, _) => state.history.insert(("a", 2), entry))
     == "a balance moves by just the amount in its history"
+}
+
+// ## Totals, against a plain model
+
+// These are few, so that steps often meet. Each age or jump is at a bucket's edge, or next to one.
+type Name = a | b | c | d
+type Cents = Int where 1 <= it <= 9
+
+table Home | state: UsState {
+  first    | :alabama
+  second   | :alaska
+  last     | :virgin_islands
+}
+
+table Age  | days: Int {
+  new      | 0
+  nearly_1 | 364
+  just_1   | 365
+  nearly_3 | 1094
+  just_3   | 1095
+  nearly_5 | 1824
+  just_5   | 1825
+  ancient  | 700_000
+}
+
+table Jump  | days: Int {
+  day       | 1
+  year      | 365
+  day_back  | -1
+  year_back | -365
+}
+
+type Step = add(Name, Home, Age, Cents) | redeem(Name, Cents) | reload(Name, Cents) | jump(Jump)
+
+data ModelCard { state: UsState, cents: Int, active_on: Int }
+
+// The real State beside the model. Days are counted from 1970-01-01.
+type World { state: State = State {}, model: Map<Text, ModelCard> = Map(), day: Int = 20_000 }
+
+fn World.today(self) -> Date { date_of(@day) }
+
+fn date_of(day: Int) -> Date { time.date(Moment.epoch() + 24h * day) }
+
+fn World.take_step(edit self, step: Step) {
+  tx = saved_state.fake_tx("shop", @today().start_of_day())
+  match step {
+    :add(name, home, age, cents) => {
+      if @model.has(name.name) { return }
+      active_on = @day - age.days
+      @state.add_card(tx, name.name, Card {
+        owner_state: home.state,
+        balance: cents,
+        last_activity: date_of(active_on),
+      })
+
+      @model[name.name] = ModelCard { state: home.state, cents, active_on }
+    }
+    :redeem(name, cents) => @change(tx, name.name, :redemption(cents), -cents)
+    :reload(name, cents) => @change(tx, name.name, :reload(cents), cents)
+    :jump(jump) => @day += jump.days
+  }
+}
+
+fn World.change(edit self, tx: Tx, id: Str, change: Change, cents: Int) {
+  was = @model.get(id) else return
+  if was.cents + cents < 0 {
+    expect @state.change_card(tx, id, change) fails error.Error { status: 409, .. }
+    return
+  }
+
+  _ = @state.change_card(tx, id, change)
+  @model[id] = ModelCard { state: was.state, cents: was.cents + cents, active_on: @day }
+}
+
+fn World.model_total(self, group: Group) -> i128 {
+  maps.sum(@model, each_card => {
+    years = ((@day - each_card.active_on) / 365).clamp(0, 5)
+    if each_card.state == group.state and years == Int(group.bucket) { each_card.cents } else { 0 }
+  })
+}
+
+fn all_groups() -> List<Group> {
+  Home.all.flat_map(home => Bucket.all.map(bucket => Group { state: home.state, bucket }))
+}
+
+test "each total is the sum of its cards, and together they count every cent once" (
+  steps: List<Step>,
+) {
+  var world = World {}
+  for step in steps {
+    world.take_step(step)
+    var all_cents = 0
+    for group in all_groups() {
+      total = world.state.total(group, world.today())
+      expect total == world.model_total(group)
+      all_cents += total
+    }
+
+    expect all_cents == maps.sum(world.model, each_card => each_card.cents)
+  }
 }
