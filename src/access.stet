@@ -39,3 +39,14 @@ pub Till is verbs.Caller<Text> {
     Till { caller: by }
   }
 }
+
+pub check Finance {}
+
+pub Finance is verbs.Caller<Text> {
+  checks = ["finance"]
+  may_write = false
+  fn admit(take by: SignedIn<Text>, _: (), edit _tx: NoDatabase) -> Finance {
+    if by.role != finance_role { fail error.forbidden() }
+    Finance {}
+  }
+}

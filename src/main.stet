@@ -11,12 +11,14 @@ import server/saved_state_disk
 import ./access
 import ./card_routes
 import ./state { database }
+import ./total_routes
 
 // One till's token may stand for every shop, and send more than the default of 100,000 keys a day.
 const store_options = saved_state.Options { max_idempotency_keys_per_caller: 10_000_000 }
 
 fn add_routes(edit router: http.Router<Text>) {
   card_routes.add_routes(edit router)
+  total_routes.add_routes(edit router)
   router.health("/healthz", () => true)
 }
 

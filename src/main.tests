@@ -2,7 +2,7 @@
 // 2027-03-01, just after 09:00 UTC.
 import json
 import tasks
-import server/scenarios { Reply, TestClient, anonymous, as_user, kill, start }
+import server/scenarios { Reply, TestClient, anonymous, as_user, kill, move_clock, start }
 
 with scenarios
 
@@ -157,7 +157,72 @@ fn entry_at(page: Reply, index: Int) -> Text {
   "{what} leaves {page.int_at("{at}.balance_cents")} in {page.text_at("{at}.state")}"
 }
 
+// ## Totals
+
+// A view's totals that aren't zero, each as "CA under_1_year 500".
+fn totals(query: Str = "") -> List<Text> {
+  report = json.parse(finance().get("/totals{query}").body)
+  var lines = List<Text>(), all_cents = 0
+  for line in report.at("totals").items() {
+    cents = line.at("cents").int()
+    all_cents += cents
+    if cents != 0 {
+      lines.push("{line.at("state").text()} {line.at("bucket").text()} {cents}")
+    }
+  }
+
+  expect report.at("cents").int() == all_cents
+  lines
+}
+
+fn add_sample_cards() {
+  _ = add_card("ca-new", "CA", 1, "2027-03-01")
+  _ = add_card("ca-364-days", "CA", 20, "2026-03-02")
+  _ = add_card("ca-365-days", "CA", 300, "2026-03-01")
+  _ = add_card("ny-old", "NY", 4000, "2001-01-01")
+}
+
+test "the whole view has a total for every state and bucket" {
+  with_server(() => {
+    add_sample_cards()
+    expect totals() == ["CA under_1_year 21", "CA from_1_to_2_years 300", "NY from_5_years 4000"]
+
+    report = finance().get("/totals")
+    expect report.text_at("as_of") == "2027-03-01" and report.int_at("totals.size") == 56 * 6
+    expect (report.int_at("totals.1.from_days"), report.int_at("totals.1.to_days")) == (365, 730)
+    expect report.json_at("totals.5.to_days") == "null"
+  })
+}
+
+test "a view can be narrowed to some states and buckets" {
+  with_server(() => {
+    add_sample_cards()
+    expect totals("?state=NY&state=NY&state=TX") == ["NY from_5_years 4000"]
+    expect totals("?bucket=under_1_year") == ["CA under_1_year 21"]
+    expect finance().get("/totals?state=CA&bucket=from_5_years").int_at("totals.size") == 1
+    expect finance().get("/totals?state=XX").status() == 400
+    expect finance().get("/totals?bucket=old").status() == 400
+  })
+}
+
+test "a card changes bucket at midnight UTC" {
+  with_server(() => {
+    add_sample_cards()
+    move_clock(14h + 58m)
+    expect totals("?state=CA") == ["CA under_1_year 21", "CA from_1_to_2_years 300"]
+    move_clock(2m)
+    expect totals("?state=CA") == ["CA under_1_year 1", "CA from_1_to_2_years 320"]
+  })
+}
+
 // ## Who may call
+
+test "only finance staff can see totals" {
+  with_server(() => {
+    expect anonymous().get("/totals").status() == 401
+    expect till().get("/totals").status() == 403
+  })
+}
 
 fn expect_tills_only(method: Str, path: Str, body: Str, success: Int) {
   expect anonymous().call(method, path, body).status() == 401

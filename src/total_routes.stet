@@ -1,0 +1,44 @@
+// The routes that serve totals to finance staff.
+import json { Json }
+import time { Date }
+import server/http { Request }
+import server/verbs { Verbs }
+import ./access { Finance }
+import ./buckets { Bucket }
+import ./groups { Group }
+import ./state { database }
+import ./us_states { UsState }
+
+pub fn add_routes(edit router: http.Router<Text>) {
+  // Adding up millions of cards takes longer than a request is usually allowed.
+  router.with(http.Options { cpu: 30s }, group => { group.read("GET /totals", show) })
+}
+
+// The states and buckets to show. An empty list stands for all of them.
+data View is http.Query { state: List<UsState> = [], bucket: List<Bucket> = [] }
+
+// Each group comes once, however often it's asked for.
+fn View.groups(self) -> List<Group> {
+  states = UsState.all.filter(state => @state.is_empty() or @state.has(state))
+  buckets = Bucket.all.filter(bucket => @bucket.is_empty() or @bucket.has(bucket))
+  states.flat_map(state => buckets.map(bucket => Group { state, bucket }))
+}
+
+data Line { state: UsState, bucket: Bucket, from_days: Int, to_days: Int?, cents: Int }
+Line is Json { writes_null = true }
+
+data Report is Json { as_of: Date, cents: Int, totals: List<Line> }
+
+fn show(_: Finance, request: Request, view: View) -> Report {
+  // Every line is for one version of the data and one date. Otherwise a card that changed bucket
+  // partway through could be counted twice, or not at all.
+  snapshot = database.state()
+  today = time.date(Clock.now())
+  lines = view.groups().map(group => {
+    Group { state, bucket } = group
+    cents = request.compute(() => snapshot.total(group, today))
+    Line { state, bucket, from_days: bucket.from_days, to_days: bucket.to_days, cents }
+  })
+
+  Report { as_of: today, cents: lines.sum(line => line.cents), totals: lines }
+}
