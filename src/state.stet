@@ -7,6 +7,8 @@ import server/store
 import ./activity { Entry }
 import ./cards { Card, CardId, Change }
 import ./groups { Group, shelf_of }
+import ./revisions { Revisions }
+import ./us_states { UsState }
 
 // `last_entry` is the number of the card's latest entry in `State.history`.
 data CardRow { card: Card, last_entry: Int }
@@ -23,6 +25,7 @@ pub type State {
   cards: store.Table<CardKey, CardRow, store.InMemory, CardIndexes> = store.Table(),
   // By card id and entry number. It only grows, so it's kept out of memory.
   history: store.Table<(Text, Int), Entry, store.OnDisk> = store.Table(),
+  revisions: store.Table<Text, Revisions> = store.Table(),  // by the state's postal code
 }
 
 pub State is store.Tables { may edit }
@@ -52,27 +55,52 @@ pub fn State.total(self, group: Group, today: Date) -> Int {
   cents
 }
 
+// A number that goes up whenever the group's total for that date may have changed.
+pub fn State.revision(self, group: Group, today: Date) -> Int {
+  @revisions_of(group.state).of(group.bucket, today)
+}
+
+fn State.revisions_of(self, state: UsState) -> Revisions {
+  @revisions.get(state.code) else Revisions()
+}
+
 // ## Changing
+
+// Cards only enter and leave the table through these two, which clear the totals that include them.
+fn State.shelve(edit self, id: Str, row: CardRow, today: Date) {
+  @cards.insert((shelf_of(row.card), id), row)
+  @clear_totals_of(row.card, today)
+}
+
+fn State.unshelve(edit self, key: CardKey, today: Date) {
+  row = @cards.get(key) else panic("the card has just been found")
+  @cards.remove(key)
+  @clear_totals_of(row.card, today)
+}
+
+fn State.clear_totals_of(edit self, card: Card, today: Date) {
+  raised = @revisions_of(card.owner_state).raised(card.last_activity, today)
+  @revisions.put(card.owner_state.code, raised)
+}
 
 pub fn State.add_card(edit self, tx: Tx, id: CardId, card: Card) {
   if @find_card(id) is not none {
     fail error.conflict("A card already has that id.", code: "card_exists")
   }
 
-  @cards.insert((shelf_of(card), id), CardRow { card, last_entry: 1 })
+  @shelve(id, CardRow { card, last_entry: 1 }, time.date(tx.now))
   @history.insert((id, 1), activity.opening(card, tx.user_id, tx.now))
 }
 
 // Returns the card as it is afterward.
 pub fn State.change_card(edit self, tx: Tx, id: Str, change: Change) -> Card {
+  today = time.date(tx.now)
   (key, was) = error.found(@find_card(id))
-  card = was.card.after(change, time.date(tx.now)) catch refusal {
-    fail error.conflict(code: "{refusal}")
-  }
+  card = was.card.after(change, today) catch refusal { fail error.conflict(code: "{refusal}") }
 
   last_entry = was.last_entry + 1
-  @cards.remove(key)
-  @cards.insert((shelf_of(card), id), CardRow { card, last_entry })
+  @unshelve(key, today)
+  @shelve(id, CardRow { card, last_entry }, today)
   @history.insert((id, last_entry), activity.of_change(change, card, tx.user_id, tx.now))
   card
 }
@@ -82,7 +110,7 @@ pub fn State.change_card(edit self, tx: Tx, id: Str, change: Change) -> Card {
 pub State is saved_state.Stored {
   fn rules(before: State, after: State, edit tx: Tx) {
     // A new table won't compile until it's listed here.
-    State { cards, history } = after
+    State { cards, history, revisions: _ } = after
 
     none_removed =
       cards.all_changes(before.cards, ((_, id), _, _) => after.find_card(id) is not none)

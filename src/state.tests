@@ -142,3 +142,20 @@ test "each total is the sum of its cards, and together they count every cent onc
     expect all_cents == maps.sum(world.model, each_card => each_card.cents)
   }
 }
+
+// After each step, this asks for every total on today's date and on others, as a reader whose clock
+// differs from the writer's would.
+test "a revision never stands for two different totals" (steps: List<Step>) {
+  var world = World {}, seen = Map<(Group, Int, Int), Int>()
+  groups = all_groups()
+  for step in steps {
+    world.take_step(step)
+    for day in [world.day - 1, world.day, world.day + 1, 20_000] {
+      for group in groups {
+        total = world.state.total(group, date_of(day))
+        key = (group, day, world.state.revision(group, date_of(day)))
+        expect seen.get_or_insert(key, total) == total
+      }
+    }
+  }
+}
