@@ -2,7 +2,7 @@
 // 2027-03-01, just after 09:00 UTC.
 import json
 import tasks
-import server/scenarios { Reply, TestClient, anonymous, as_user, kill, move_clock, start }
+import server/scenarios { Reply, TestClient, anonymous, as_user, kill, move_clock, start, wait }
 
 with scenarios
 
@@ -212,6 +212,79 @@ test "a card changes bucket at midnight UTC" {
     expect totals("?state=CA") == ["CA under_1_year 21", "CA from_1_to_2_years 300"]
     move_clock(2m)
     expect totals("?state=CA") == ["CA under_1_year 1", "CA from_1_to_2_years 320"]
+  })
+}
+
+// ## The cache
+
+// The totals that a reload of the whole view has to add up again, each as "CA under_1_year".
+fn summed_again() -> List<Text> {
+  wait(1s)
+  now = Moment.from_ms(scenarios.checkpoint().at)
+  var lines = List<Text>()
+  report = json.parse(finance().get("/totals").body)
+  for line in report.at("totals").items() {
+    if line.at("summed_at").decode<Moment>() >= now {
+      lines.push("{line.at("state").text()} {line.at("bucket").text()}")
+    }
+  }
+
+  lines
+}
+
+test "a redemption or a reload clears the totals that its card leaves and joins, and no others" {
+  with_server(() => {
+    add_sample_cards()
+    expect summed_again().size == 56 * 6
+    expect summed_again().is_empty()
+
+    _ = redeem("ny-old", 1000)
+    expect summed_again() == ["NY under_1_year", "NY from_5_years"]
+    _ = reload("ca-new", 7)
+    expect summed_again() == ["CA under_1_year"]
+    expect redeem("ca-365-days", 301).status() == 409
+    expect summed_again().is_empty()
+    expect totals() == ["CA under_1_year 28", "CA from_1_to_2_years 300", "NY under_1_year 3000"]
+  })
+}
+
+test "a total from before a change doesn't come back when the clock is set back" {
+  with_server(() => {
+    add_sample_cards()
+    expect totals("?state=CA") == ["CA under_1_year 21", "CA from_1_to_2_years 300"]
+    move_clock(24h * 400)
+    _ = redeem("ca-365-days", 100)
+    move_clock(-24h * 400)
+    expect totals("?state=CA") == ["CA under_1_year 221"]
+  })
+}
+
+// Each reader and the till go at once, in many orders, starting from a cache that's empty or full.
+test "a view shows a redemption whole or not at all, and always once it's acknowledged" {
+  is_cached = each(false, true)
+  with_server(() => {
+    add_sample_cards()
+    before: List<Text> = ["NY from_5_years 4000"]
+    after: List<Text> = ["NY under_1_year 3000"]
+    if is_cached { _ = totals("?state=NY") }
+    simulate(only: [], () => tasks.map_index(3, i => {
+      if i == 0 { expect redeem("ny-old", 1000).status() == 200 }
+      seen = totals("?state=NY")
+      expect seen == after or (i > 0 and seen == before)
+    }))
+
+    expect totals("?state=NY") == after
+  })
+}
+
+test "whatever fails during a redemption, the totals agree with the card" {
+  with_server(() => {
+    _ = add_card("a", "NY", 500, "2027-03-01")
+    expect totals("?state=NY") == ["NY under_1_year 500"]
+    _ = simulate(() => tasks.all(() => redeem("a", 200), () => finance().get("/totals?state=NY")))
+    expect totals("?state=NY") == ["NY under_1_year {balance_of("a")}"]
+    _ = reload("a", 1)
+    expect totals("?state=NY") == ["NY under_1_year {balance_of("a")}"]
   })
 }
 

@@ -7,6 +7,7 @@ import ./access { Finance }
 import ./buckets { Bucket }
 import ./groups { Group }
 import ./state { database }
+import ./totals
 import ./us_states { UsState }
 
 pub fn add_routes(edit router: http.Router<Text>) {
@@ -24,7 +25,15 @@ fn View.groups(self) -> List<Group> {
   states.flat_map(state => buckets.map(bucket => Group { state, bucket }))
 }
 
-data Line { state: UsState, bucket: Bucket, from_days: Int, to_days: Int?, cents: Int }
+data Line {
+  state: UsState,
+  bucket: Bucket,
+  from_days: Int,
+  to_days: Int?,
+  cents: Int,
+  summed_at: Moment,
+}
+
 Line is Json { writes_null = true }
 
 data Report is Json { as_of: Date, cents: Int, totals: List<Line> }
@@ -36,8 +45,8 @@ fn show(_: Finance, request: Request, view: View) -> Report {
   today = time.date(Clock.now())
   lines = view.groups().map(group => {
     Group { state, bucket } = group
-    cents = request.compute(() => snapshot.total(group, today))
-    Line { state, bucket, from_days: bucket.from_days, to_days: bucket.to_days, cents }
+    totals.Total { cents, summed_at } = totals.get(request, snapshot, group, today)
+    Line { state, bucket, from_days: bucket.from_days, to_days: bucket.to_days, cents, summed_at }
   })
 
   Report { as_of: today, cents: lines.sum(line => line.cents), totals: lines }
