@@ -1,5 +1,6 @@
 // These tests run the real server on a simulated network, disk and clock. Each begins on
 // 2027-03-01, just after 09:00 UTC.
+import csv
 import json
 import tasks
 import server/scenarios { Reply, TestClient, anonymous, as_user, kill, move_clock, start, wait }
@@ -288,12 +289,46 @@ test "whatever fails during a redemption, the totals agree with the card" {
   })
 }
 
+// ## Spreadsheets
+
+test "a view is downloaded as a CSV file" {
+  with_server(() => {
+    add_sample_cards()
+    sheet = finance().get("/totals.csv?state=CA&bucket=from_1_to_2_years&bucket=from_5_years")
+    expect sheet.header("content-type") == "text/csv; charset=utf-8"
+    expect sheet.header("content-disposition").contains("liability-2027-03-01.csv")
+    expect sheet.body.split_text("\r\n").list() == [
+      "\u{feff}as_of,state,bucket,from_days,to_days,cents",
+      "2027-03-01,CA,from_1_to_2_years,365,730,300",
+      "2027-03-01,CA,from_5_years,1825,,0",
+      "",
+    ]
+  })
+}
+
+data SheetRow is csv.Csv { state: Text, bucket: Text, cents: Int }
+
+test "a download shows the same totals as the view, after a redemption too" {
+  with_server(() => {
+    add_sample_cards()
+    for _ in 0..2 {
+      rows = csv.decode<SheetRow>(finance().get("/totals.csv").body, ',')
+      expect rows.size == 56 * 6
+      expect rows.filter(row => row.cents != 0).map(row => "{row.state} {row.bucket} {row.cents}")
+        == totals()
+      expect redeem("ny-old", 1000).status() == 200
+    }
+  })
+}
+
 // ## Who may call
 
 test "only finance staff can see totals" {
   with_server(() => {
-    expect anonymous().get("/totals").status() == 401
-    expect till().get("/totals").status() == 403
+    for path in ["/totals", "/totals.csv"] {
+      expect anonymous().get(path).status() == 401
+      expect till().get(path).status() == 403
+    }
   })
 }
 

@@ -1,7 +1,9 @@
 // The routes that serve totals to finance staff.
+import csv
 import json { Json }
 import time { Date }
-import server/http { Request }
+import server/http { Request, Response }
+import server/sheets
 import server/verbs { Verbs }
 import ./access { Finance }
 import ./buckets { Bucket }
@@ -12,7 +14,10 @@ import ./us_states { UsState }
 
 pub fn add_routes(edit router: http.Router<Text>) {
   // Adding up millions of cards takes longer than a request is usually allowed.
-  router.with(http.Options { cpu: 30s }, group => { group.read("GET /totals", show) })
+  router.with(http.Options { cpu: 30s }, group => {
+    group.read("GET /totals", show)
+    group.read("GET /totals.csv", download)
+  })
 }
 
 // The states and buckets to show. An empty list stands for all of them.
@@ -38,7 +43,7 @@ Line is Json { writes_null = true }
 
 data Report is Json { as_of: Date, cents: Int, totals: List<Line> }
 
-fn show(_: Finance, request: Request, view: View) -> Report {
+fn report_of(request: Request, view: View) -> Report {
   // Every line is for one version of the data and one date. Otherwise a card that changed bucket
   // partway through could be counted twice, or not at all.
   snapshot = database.state()
@@ -50,4 +55,26 @@ fn show(_: Finance, request: Request, view: View) -> Report {
   })
 
   Report { as_of: today, cents: lines.sum(line => line.cents), totals: lines }
+}
+
+fn show(_: Finance, request: Request, view: View) -> Report { report_of(request, view) }
+
+// The sheet has no row for the grand total, so that summing its last column gives just that.
+fn download(_: Finance, request: Request, view: View) -> Response {
+  report = report_of(request, view)
+  var sheet = csv.Writer.for_people(',')
+  sheet.write_row(["as_of", "state", "bucket", "from_days", "to_days", "cents"])
+  for line in report.totals {
+    to_days = line.to_days.map(days => "{days}") else ""
+    sheet.write_row([
+      "{report.as_of}",
+      "{line.state}",
+      line.bucket.name,
+      "{line.from_days}",
+      to_days,
+      "{line.cents}",
+    ])
+  }
+
+  sheets.download("liability-{report.as_of}.csv", sheet)
 }
