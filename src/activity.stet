@@ -1,7 +1,7 @@
 // A card's history. It has an entry for each change, numbered from 1.
 import ./cards { Card, Change }
 
-pub type Kind = opening | redemption | reload
+pub type Kind = opening | redemption | reload | move
 
 // `cents` is how far the balance moved, so it's negative for a redemption. `card` is the card as
 // the change left it.
@@ -15,5 +15,6 @@ pub fn of_change(change: Change, card: Card, by: Str, at: Moment) -> Entry {
   match change {
     :redemption(cents) => Entry { at, by, kind: :redemption, cents: -cents, card }
     :reload(cents) => Entry { at, by, kind: :reload, cents, card }
+    :move(_) => Entry { at, by, kind: :move, cents: 0, card }
   }
 }

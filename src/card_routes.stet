@@ -16,6 +16,7 @@ pub fn add_routes(edit router: http.Router<Text>) {
   router.write("POST /cards", add)
   router.write("POST /cards/:id/redemptions", redeem)
   router.write("POST /cards/:id/reloads", reload)
+  router.write("PUT /cards/:id/state", move_owner)
 }
 
 data CardView is Json { id: Text, state: UsState, balance_cents: Int, last_activity: Date }
@@ -90,6 +91,12 @@ fn redeem(till: Till, request: Request, id: Str, payment: Payment) -> Response {
 
 fn reload(till: Till, request: Request, id: Str, payment: Payment) -> Response {
   change_card(till, request, id, :reload(payment.cents))
+}
+
+data NewState is Json { state: UsState }
+
+fn move_owner(till: Till, request: Request, id: Str, new: NewState) -> Response {
+  change_card(till, request, id, :move(new.state))
 }
 
 fn change_card(till: Till, request: Request, id: Str, change: Change) -> Response {

@@ -16,24 +16,32 @@ pub type Amount = Int where 1 <= it <= max_cents
 
 pub data Card { owner_state: UsState, balance: Balance, last_activity: Date }
 
-pub type Change = redemption(Amount) | reload(Amount)
+// In a move, the owner has gone to live in another state.
+pub type Change = redemption(Amount) | reload(Amount) | move(UsState)
 pub type Refusal = insufficient_balance | balance_too_large
 
 pub fn Card.after(self, change: Change, today: Date) -> Card {
   claim match change {
     :redemption(cents) => fails == (cents > @balance)
     :reload(cents) => fails == (@balance + cents > max_cents)
+    :move(_) => succeeds
   }
 
   claim if succeeds {
     match change {
       :redemption(cents) => result.balance == @balance - cents
       :reload(cents) => result.balance == @balance + cents
+      :move(_) => result.balance == @balance
     }
   }
 
+  // Only using a card resets its age, so correcting an address can't hide a dormant balance.
   claim if succeeds {
-    result.last_activity == today and result.owner_state == @owner_state
+    if change is :move(state) {
+      result.last_activity == @last_activity and result.owner_state == state
+    } else {
+      result.last_activity == today and result.owner_state == @owner_state
+    }
   }
 
   match change {
@@ -45,5 +53,6 @@ pub fn Card.after(self, change: Change, today: Date) -> Card {
       balance = Balance.of(@balance + cents) else fail Refusal.balance_too_large
       Card { ..self, balance, last_activity: today }
     }
+    :move(owner_state) => Card { ..self, owner_state }
   }
 }

@@ -249,6 +249,17 @@ test "a redemption or a reload clears the totals that its card leaves and joins,
   })
 }
 
+test "when an owner moves, the balance goes to the new state and keeps its age" {
+  with_server(() => {
+    add_sample_cards()
+    expect totals("?bucket=from_5_years") == ["NY from_5_years 4000"]
+    expect till().put("/cards/ny-old/state", `{"state":"OR"}`).status() == 200
+    expect totals("?bucket=from_5_years") == ["OR from_5_years 4000"]
+    expect entry_at(till().get("/cards/ny-old/activity"), 0)
+      == "move of 0 by shop leaves 4000 in OR"
+  })
+}
+
 test "a total from before a change doesn't come back when the clock is set back" {
   with_server(() => {
     add_sample_cards()
@@ -344,6 +355,7 @@ test "only a till can change a card" {
     expect_tills_only("POST", "/cards", new_card("a", "CA", 1, "2027-03-01"), 201)
     expect_tills_only("POST", "/cards/a/redemptions", cents_body(1), 200)
     expect_tills_only("POST", "/cards/a/reloads", cents_body(1), 200)
+    expect_tills_only("PUT", "/cards/a/state", `{"state":"NY"}`, 200)
     expect anonymous().get("/cards/a").status() == 401
     expect anonymous().get("/cards/a/activity").status() == 401
   })

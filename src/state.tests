@@ -73,7 +73,12 @@ table Jump  | days: Int {
   year_back | -365
 }
 
-type Step = add(Name, Home, Age, Cents) | redeem(Name, Cents) | reload(Name, Cents) | jump(Jump)
+type Step =
+  | add(Name, Home, Age, Cents)
+  | redeem(Name, Cents)
+  | reload(Name, Cents)
+  | move(Name, Home)
+  | jump(Jump)
 
 data ModelCard { state: UsState, cents: Int, active_on: Int }
 
@@ -100,6 +105,11 @@ fn World.take_step(edit self, step: Step) {
     }
     :redeem(name, cents) => @change(tx, name.name, :redemption(cents), -cents)
     :reload(name, cents) => @change(tx, name.name, :reload(cents), cents)
+    :move(name, home) => {
+      edit moved = @model.get(name.name) else return
+      moved.state = home.state
+      _ = @state.change_card(tx, name.name, :move(home.state))
+    }
     :jump(jump) => @day += jump.days
   }
 }
