@@ -17,6 +17,10 @@ pub fn add_routes(edit router: http.Router<Text>) {
   router.write("POST /cards/:id/redemptions", redeem)
   router.write("POST /cards/:id/reloads", reload)
   router.write("PUT /cards/:id/state", move_owner)
+  router.with(
+    http.Options { max_body: 1_000_000 },
+    group => group.write("POST /imports", import_cards),
+  )
 }
 
 data CardView is Json { id: Text, state: UsState, balance_cents: Int, last_activity: Date }
@@ -80,6 +84,25 @@ fn add(till: Till, request: Request, new: NewCard) -> Response {
     card = new.to_card(time.date(tx.now))
     state.add_card(tx, new.id, card)
     Created(view_of(new.id, card)).respond()
+  })
+}
+
+// Every other write waits for an import, so a large one has to come in batches.
+type Batch = List<NewCard> where it.size <= 1_000, "must have at most 1,000 cards"
+
+data Import is Json { cards: Batch }
+data Imported is Json { added: Int }
+
+// Adds all of the cards, or none if any is refused.
+fn import_cards(till: Till, request: Request, batch: Import) -> Response {
+  database.write(request, till.caller, (state, tx) => {
+    for index, new in batch.cards {
+      state.add_card(tx, new.id, new.to_card(time.date(tx.now))) catch refusal {
+        fail error.with_field(refusal, "cards[{index}]")
+      }
+    }
+
+    Created(Imported { added: batch.cards.size }).respond()
   })
 }
 

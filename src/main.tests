@@ -76,6 +76,25 @@ test "a card that makes no sense is refused" {
   })
 }
 
+fn import_cards(cards: [Text]) -> Reply {
+  till().post("/imports", "\{\"cards\":[{cards.join(",")}]}")
+}
+
+test "an import adds all of its cards or none, and says which was refused" {
+  with_server(() => {
+    good = new_card("a", "CA", 1, "2027-03-01")
+    twice = import_cards([good, good])
+    expect twice.status() == 409 and twice.contains("cards[1]")
+    early = import_cards([good, new_card("b", "NY", 20, "2027-03-02")])
+    expect early.status() == 400 and early.contains("cards[1]")
+    expect import_cards(List.filled(1_001, good)).status() == 400
+    expect totals().is_empty()
+
+    expect import_cards([good, new_card("b", "NY", 20, "2001-01-01")]).int_at("added") == 2
+    expect totals() == ["CA under_1_year 1", "NY from_5_years 20"]
+  })
+}
+
 // ## Redemptions and reloads
 
 test "a redemption or a reload changes the balance and resets the age" {
@@ -356,6 +375,7 @@ test "only a till can change a card" {
     expect_tills_only("POST", "/cards/a/redemptions", cents_body(1), 200)
     expect_tills_only("POST", "/cards/a/reloads", cents_body(1), 200)
     expect_tills_only("PUT", "/cards/a/state", `{"state":"NY"}`, 200)
+    expect_tills_only("POST", "/imports", `{"cards":[]}`, 201)
     expect anonymous().get("/cards/a").status() == 401
     expect anonymous().get("/cards/a/activity").status() == 401
   })
