@@ -1,0 +1,117 @@
+#!/usr/bin/env python3
+"""Runs the built server on many cards, and compares its totals with sums that are worked out here.
+
+PROGRAM is the server and PORT is a free port. Run it in an empty folder. CARDS sets the size.
+"""
+import collections
+import datetime
+import http.client
+import json
+import os
+import random
+import subprocess
+import time
+from concurrent.futures import ThreadPoolExecutor
+
+CARDS = int(os.environ.get("CARDS", 100_000))
+FINANCE, TILL = "finance-token-0123456789", "till-token-0123456789"
+STATES = ["CA"] * 3 + ["TX", "NY", "FL", "DE", "IN", "OR", "VI"]
+BUCKETS = ["under_1_year"] + [f"from_{n}_to_{n + 1}_years" for n in range(1, 5)] + ["from_5_years"]
+
+
+def start():
+    settings = {**os.environ, "FINANCE_TOKENS": f"ann:{FINANCE}", "TILL_TOKENS": f"shop:{TILL}"}
+    with open("server.log", "a") as log:
+        server = subprocess.Popen([os.environ["PROGRAM"]], env=settings, stdout=subprocess.PIPE, stderr=log)
+    assert server.stdout.readline(), "the server didn't start"
+    return server
+
+
+def call(token, method, path, body=None):
+    connection = http.client.HTTPConnection("127.0.0.1", int(os.environ["PORT"]), timeout=120)
+    headers = {"authorization": f"Bearer {token}", "content-type": "application/json"}
+    connection.request(method, path, body and json.dumps(body), headers)
+    response = connection.getresponse()
+    text = response.read()
+    connection.close()
+    assert response.status < 300, (method, path, response.status, text)
+    return json.loads(text)
+
+
+def timed(name, work):
+    began = time.monotonic()
+    result = work()
+    print(f"{name}: {time.monotonic() - began:.3f} s", flush=True)
+    return result
+
+
+def card_id(number):
+    # The first batch has the longest ids that are allowed.
+    return str(number).zfill(64 if number < 1000 else 16)
+
+
+def import_cards():
+    rng = random.Random(1)
+    today = datetime.datetime.now(datetime.timezone.utc).date()
+    dates = [str(today - datetime.timedelta(days=age)) for age in range(2500)]
+    for first in range(0, CARDS, 1000):
+        batch = [
+            {
+                "id": card_id(number),
+                "state": rng.choice(STATES),
+                "balance_cents": rng.randint(100, 100_000_000),
+                "last_activity": rng.choice(dates),
+            }
+            for number in range(first, min(first + 1000, CARDS))
+        ]
+        call(TILL, "POST", "/imports", {"cards": batch})
+        cards.extend(batch)
+
+
+def check_totals(name):
+    report = timed(name, lambda: call(FINANCE, "GET", "/totals"))
+    today = datetime.date.fromisoformat(report["as_of"])
+    expected = collections.Counter()
+    for card in cards:
+        age = (today - datetime.date.fromisoformat(card["last_activity"])).days
+        expected[card["state"], BUCKETS[min(age // 365, 5)]] += card["balance_cents"]
+    served = {(line["state"], line["bucket"]): line["cents"] for line in report["totals"] if line["cents"]}
+    assert served == dict(expected), name
+    return report["cents"]
+
+
+def redeem_while_reading(opening_cents):
+    """Eight callers each redeem a cent and then reload the view, over and over."""
+    started, acknowledged = [], []
+
+    def redeem_and_read(number):
+        started.append(number)
+        cards[number] = call(TILL, "POST", f"/cards/{card_id(number)}/redemptions", {"cents": 1})
+        acknowledged.append(number)
+        at_least = len(acknowledged)
+        redeemed = opening_cents - call(FINANCE, "GET", "/totals")["cents"]
+        assert at_least <= redeemed <= len(started), (at_least, redeemed, len(started))
+
+    with ThreadPoolExecutor(8) as pool:
+        list(pool.map(redeem_and_read, range(200)))
+
+
+cards = []
+server = start()
+try:
+    timed(f"importing {CARDS:,} cards", import_cards)
+    check_totals("the first view")
+    cents = check_totals("a cached view")
+    timed("200 redemptions, each followed by a view", lambda: redeem_while_reading(cents))
+    check_totals("a view after them")
+
+    server.kill()
+    server.wait()
+    server = timed("starting after a kill", start)
+    check_totals("the first view after that")
+    assert len(call(FINANCE, "GET", f"/cards/{card_id(0)}/activity")["activity"]) == 2
+
+    server.terminate()
+    assert server.wait(60) == 0, "the server didn't stop cleanly"
+finally:
+    server.kill()
