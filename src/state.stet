@@ -46,10 +46,28 @@ pub fn State.history_of(self, id: Str, cursor: Str, limit: Int) -> store.Page<En
 
 // Adds up the balances of the group's cards, in cents.
 pub fn State.total(self, group: Group, today: Date) -> Int {
+  claim if @is_in_order() { result == @liability(group, today) }
+
   shelves = group.shelves(today)
+  walk = @cards.all().from(shelves.first).before(shelves.end)
+  spec on_shelves = walk.rows_left()
+  spec var left = on_shelves
   var cents = 0
-  for row in @cards.all().from(shelves.first).before(shelves.end) {
+  for row in take walk {
+    invariant every key: CardKey { left.get(key) == _rest.rows_left().get(key) }
+    invariant cents + balance_of(left) == balance_of(on_shelves)
+
     cents += row.read(stored => stored.card.balance)
+    spec left = left.without(row.key())
+  }
+
+  prove cents == balance_of(on_shelves)
+  prove every key: CardKey {
+    on_shelves.get(key) == if shelves.first <= key.0 < shelves.end { @cards.row(key) } else { none }
+  }
+
+  prove if @is_in_order() { balance_of(on_shelves) == @liability(group, today) } by {
+    sums_agree(on_shelves, @cards.contents(), group, today)
   }
 
   cents
@@ -105,6 +123,55 @@ pub fn State.change_card(edit self, tx: Tx, id: Str, change: Change) -> Card {
   card
 }
 
+// ## What the claims mean
+
+// What a total has to be: the sum over every stored card, counting those that are in the group.
+spec fn State.liability(self, group: Group, today: Date) -> Int {
+  share_of(@cards.contents(), group, today)
+}
+
+spec fn share_of(rows: SpecMap<CardKey, CardRow>, group: Group, today: Date) -> Int {
+  rows.entry_list()
+    .sum(entry => if group.has(entry.value.card, today) { entry.value.card.balance } else { 0 })
+}
+
+spec fn balance_of(rows: SpecMap<CardKey, CardRow>) -> Int {
+  rows.entry_list().sum(entry => entry.value.card.balance)
+}
+
+// Each card is on its own shelf.
+spec fn State.is_in_order(self) -> Bool {
+  every key: CardKey {
+    if @cards.row(key) is some(row) { key.0 == shelf_of(row.card) }
+  }
+}
+
+pub proof fn new_state_is_in_order() { claim State {}.is_in_order() }
+
+proof fn sums_agree(
+  some_rows: SpecMap<CardKey, CardRow>,
+  rows: SpecMap<CardKey, CardRow>,
+  group: Group,
+  today: Date,
+) {
+  require every key: CardKey {
+    some_rows.get(key)
+      == if rows.get(key) is some(row) and group.has(row.card, today) {
+        rows.get(key)
+      } else {
+        none
+      }
+  }
+
+  claim balance_of(some_rows) == share_of(rows, group, today)
+  decreases rows.size()
+
+  if rows.size() > 0 {
+    key = rows.keys()[0]
+    sums_agree(some_rows.without(key), rows.without(key), group, today)
+  }
+}
+
 // ## Rules
 
 pub State is saved_state.Stored {
@@ -132,5 +199,9 @@ pub State is saved_state.Stored {
     })
 
     tx.guard_rule("a balance moves by just the amount in its history", adds_up)
+
+    if not tx.skips_proof {
+      proved require if before.is_in_order() { after.is_in_order() }
+    }
   }
 }
