@@ -7,7 +7,7 @@ import server/verbs { Verbs }
 import ./access { Till }
 import ./activity
 import ./cards { Amount, Balance, Card, CardId, Change }
-import ./state { database }
+import ./state { clearing_carries_over, database }
 import ./us_states { UsState }
 
 pub fn add_routes(edit router: http.Router<Text>) {
@@ -96,10 +96,16 @@ data Imported is Json { added: Int }
 // Adds all of the cards, or none if any is refused.
 fn import_cards(till: Till, request: Request, batch: Import) -> Response {
   database.write(request, till.caller, (state, tx) => {
+    spec opening = state
     for index, new in batch.cards {
+      invariant state.clears_changed_totals(opening)
+
+      spec previous = state
       state.add_card(tx, new.id, new.to_card(time.date(tx.now))) catch refusal {
         fail error.with_field(refusal, "cards[{index}]")
       }
+
+      proof clearing_carries_over(opening, previous, state)
     }
 
     Created(Imported { added: batch.cards.size }).respond()

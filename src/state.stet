@@ -86,22 +86,49 @@ fn State.revisions_of(self, state: UsState) -> Revisions {
 
 // Cards only enter and leave the table through these two, which clear the totals that include them.
 fn State.shelve(edit self, id: Str, row: CardRow, today: Date) {
+  claim @clears_changed_totals(old self)
+
+  spec was = @cards.contents()
   @cards.insert((shelf_of(row.card), id), row)
   @clear_totals_of(row.card, today)
+  prove every group: Group, date: Date {
+    if not group.has(row.card, date) {
+      share_of(@cards.contents(), group, date) == share_of(was, group, date)
+    }
+  } by {
+    shares_agree(@cards.contents(), was, group, date)
+  }
 }
 
 fn State.unshelve(edit self, key: CardKey, today: Date) {
+  claim @clears_changed_totals(old self)
+
+  spec was = @cards.contents()
   row = @cards.get(key) else panic("the card has just been found")
   @cards.remove(key)
   @clear_totals_of(row.card, today)
+  prove every group: Group, date: Date {
+    if not group.has(row.card, date) {
+      share_of(@cards.contents(), group, date) == share_of(was, group, date)
+    }
+  } by {
+    shares_agree(@cards.contents(), was, group, date)
+  }
 }
 
 fn State.clear_totals_of(edit self, card: Card, today: Date) {
+  claim every group: Group, date: Date {
+    @revision(group, date)
+      >= (old self).revision(group, date) + if group.has(card, date) { 1 } else { 0 }
+  }
+
   raised = @revisions_of(card.owner_state).raised(card.last_activity, today)
   @revisions.put(card.owner_state.code, raised)
 }
 
 pub fn State.add_card(edit self, tx: Tx, id: CardId, card: Card) {
+  claim if succeeds { @clears_changed_totals(old self) }
+
   if @find_card(id) is not none {
     fail error.conflict("A card already has that id.", code: "card_exists")
   }
@@ -146,6 +173,21 @@ spec fn State.is_in_order(self) -> Bool {
   }
 }
 
+// Revisions only go up, and a total whose revision is the same still has the same sum. So across
+// any number of changes, a revision never stands for two different sums.
+pub spec fn State.clears_changed_totals(self, before: State) -> Bool {
+  every group: Group, date: Date {
+    @revision(group, date) > before.revision(group, date)
+      or (@revision(group, date) == before.revision(group, date)
+        and @liability(group, date) == before.liability(group, date))
+  }
+}
+
+pub proof fn clearing_carries_over(first: State, second: State, third: State) {
+  require second.clears_changed_totals(first), third.clears_changed_totals(second)
+  claim third.clears_changed_totals(first)
+}
+
 pub proof fn new_state_is_in_order() { claim State {}.is_in_order() }
 
 proof fn sums_agree(
@@ -169,6 +211,29 @@ proof fn sums_agree(
   if rows.size() > 0 {
     key = rows.keys()[0]
     sums_agree(some_rows.without(key), rows.without(key), group, today)
+  }
+}
+
+proof fn shares_agree(
+  a: SpecMap<CardKey, CardRow>,
+  b: SpecMap<CardKey, CardRow>,
+  group: Group,
+  today: Date,
+) {
+  require every key: CardKey {
+    if a.get(key) is some(row) and group.has(row.card, today) { b.get(key) == a.get(key) }
+  }
+
+  require every key: CardKey {
+    if b.get(key) is some(row) and group.has(row.card, today) { b.get(key) == a.get(key) }
+  }
+
+  claim share_of(a, group, today) == share_of(b, group, today)
+  decreases a.size() + b.size()
+
+  if a.size() + b.size() > 0 {
+    key = if a.size() > 0 { a.keys()[0] } else { b.keys()[0] }
+    shares_agree(a.without(key), b.without(key), group, today)
   }
 }
 
@@ -202,6 +267,7 @@ pub State is saved_state.Stored {
 
     if not tx.skips_proof {
       proved require if before.is_in_order() { after.is_in_order() }
+      proved require after.clears_changed_totals(before)
     }
   }
 }
