@@ -3,6 +3,8 @@
 import csv
 import json
 import tasks
+import server/access_test { Customer }
+import server/request_search
 import server/scenarios { Reply, TestClient, anonymous, as_user, kill, move_clock, start, wait }
 
 with scenarios
@@ -387,4 +389,19 @@ test "the server won't start if one caller is both a till and finance staff" {
   scenarios.run(main, autostart: false, settings: settings, () => {
     expect scenarios.start_command("").wait_for_exit(5s) == 2
   })
+}
+
+// ## Generated requests
+
+fn set_up_company(name: Str) -> Customer {
+  id = "{name}-card"
+  _ = (add_card(id, "CA", 2, "2020-01-01"), redeem(id, 1), reload(id, 1))
+  _ = till().put("/cards/{id}/state", `{"state":"NY"}`)
+  _ = import_cards([new_card("{name}-imported", "TX", 2, "2026-03-01")])
+  Customer { people: [till(), finance()] }
+}
+
+// This fails if a request breaks a rule in state.stet, causes a panic or gets a 500.
+test "no sequence of requests breaks a rule" (seed: request_search.Seed) {
+  request_search.run(with_server, seed, set_up_company)
 }
