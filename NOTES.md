@@ -22,3 +22,19 @@
 5. A redemption or a reload moves the balance by just its amount, and resets the card's age. One
    that was acknowledged is never lost, and a retry under the same key doesn't repeat it.
 6. Only finance staff see totals, and only tills change cards.
+
+## Other rules
+- A card holds at most $1,000,000, and a redemption or a reload is at least a cent.
+- A redemption of more than the balance is refused whole, with 409 `insufficient_balance`. A reload
+  past the limit gets 409 `balance_too_large`. Neither resets the card's age.
+- An owner's move takes the whole balance to the new state, and doesn't reset the card's age.
+- A card's id is 1 to 64 letters, digits, `-` or `_`, and case matters. An id that's in use gets 409
+  `card_exists`. Cards are never removed, even when they're empty.
+- A new card's last activity can't be in the future. If the clock is set back so that one seems to
+  be, the card is 0 days old.
+- A view lists totals of zero too. All of its totals are for one moment, so no card is counted twice.
+- A spreadsheet's amounts are in cents, and it has no row for the grand total.
+- Every total is added up afresh after midnight UTC or a restart. A state's first change of the day
+  clears all six of its totals, and later ones clear only those that the card leaves and joins.
+- The server won't start if a name or a token is listed both for a till and for finance staff.
+- One till may use ten million idempotency keys a day.
