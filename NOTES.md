@@ -15,7 +15,7 @@
 
 ## Rules that must always hold
 1. Each total is the sum of the balances of the cards in its state and bucket, in cents.
-2. Every card is in exactly one bucket. A bucket includes its first day, and not its last.
+2. Every card is in exactly one bucket. A bucket includes its lower boundary, and not its upper one.
 3. No balance is ever negative.
 4. Once a card's change has been saved, nobody is given a total that was cached before it and
    includes that card.
