@@ -5,7 +5,9 @@ import json
 import tasks
 import server/access_test { Customer }
 import server/request_search
-import server/scenarios { Reply, TestClient, anonymous, as_user, kill, move_clock, start, wait }
+import server/scenarios {
+  Reply, TestClient, anonymous, as_user, kill, move_clock, power_loss, start, wait,
+}
 
 with scenarios
 
@@ -78,9 +80,9 @@ test "a card that makes no sense is refused" {
   })
 }
 
-fn import_cards(cards: [Text]) -> Reply {
-  till().post("/imports", "\{\"cards\":[{cards.join(",")}]}")
-}
+fn import_body(cards: [Text]) -> Text { "\{\"cards\":[{cards.join(",")}]}" }
+
+fn import_cards(cards: [Text]) -> Reply { till().post("/imports", import_body(cards)) }
 
 test "an import adds all of its cards or none, and says which was refused" {
   with_server(() => {
@@ -148,6 +150,119 @@ test "whatever fails, an acknowledged redemption is kept and a retry doesn't rep
     if first.end is :status(200) { expect balance_of("a") == 300 }
     expect redeem_once("a", 200, "key").status() == 200
     expect balance_of("a") == 300
+  })
+}
+
+// ## Retries
+
+// One request for each route that writes, and the totals once it's been done to card "a".
+table Write | method: Str | path: Str              | status: Int | leaves: Str {
+  add       | "POST"      | "/cards"               | 201         | "CA from_5_years 500, TX under_1_year 7"
+  batch     | "POST"      | "/imports"             | 201         | "CA from_5_years 500, TX under_1_year 7, TX from_5_years 80"
+  redeem    | "POST"      | "/cards/a/redemptions" | 200         | "CA under_1_year 300"
+  reload    | "POST"      | "/cards/a/reloads"     | 200         | "CA under_1_year 700"
+  move      | "PUT"       | "/cards/a/state"       | 200         | "NY from_5_years 500"
+}
+
+fn Write.body(self) -> Text {
+  b = new_card("b", "TX", 7, "2027-03-01")
+  match self {
+    :add => b
+    :batch => import_body([b, new_card("c", "TX", 80, "2020-01-01")])
+    :redeem | :reload => cents_body(200)
+    :move => `{"state":"NY"}`
+  }
+}
+
+fn Write.send_with_key(self) -> Reply {
+  till().with_header("idempotency-key", "key").call(@method, @path, @body())
+}
+
+fn Write.expect_done_once(self) {
+  expect totals("?state=CA&state=NY&state=TX").join(", ") == @leaves
+  entries = if self is :add | :batch { 1 } else { 2 }
+  expect till().get("/cards/a/activity").int_at("activity.size") == entries
+}
+
+fn with_card_a(scene: fn()) {
+  with_server(() => {
+    _ = add_card("a", "CA", 500, "2020-01-01")
+    scene()
+  })
+}
+
+test "the retry tests cover every route that writes" {
+  with_server(() => {
+    writes = scenarios.served_routes().filter(((method, _)) => method != "GET")
+    expect writes.map(((_, path)) => path.replace(":id", "a")).sorted()
+      == Write.all.map(write => copy write.path).sorted()
+  })
+}
+
+test "a retry gets the first reply and does nothing more, after a power loss or most of a day" {
+  write = each(Write.all)
+  with_card_a(() => {
+    first = write.send_with_key()
+    expect first.status() == write.status
+    for is_later in [false, true] {
+      if is_later {
+        power_loss()
+        start([])
+        move_clock(23h + 59m)
+        wait(10s)
+      }
+
+      again = write.send_with_key()
+      expect (again.status(), again.body) == (write.status, first.body)
+      write.expect_done_once()
+    }
+  })
+}
+
+test "a write that races its own retries is done once" {
+  write = each(Write.all)
+  with_card_a(() => {
+    replies = simulate(only: [], () => tasks.map_index(3, _ => write.send_with_key()))
+    expect replies.all(reply => reply.status() == write.status and reply.body == replies[0].body)
+    write.expect_done_once()
+  })
+}
+
+test "whatever fails, an acknowledged write is kept and a retry doesn't repeat it" {
+  write = each(Write.all)
+  with_card_a(() => {
+    first = simulate(() => write.send_with_key())
+    if first.end == :status(write.status) { write.expect_done_once() }
+    expect write.send_with_key().status() == write.status
+    write.expect_done_once()
+  })
+}
+
+test "a late retry of a move doesn't undo a later one" {
+  with_card_a(() => {
+    _ = Write.move.send_with_key()
+    _ = till().put("/cards/a/state", `{"state":"OR"}`)
+    expect Write.move.send_with_key().status() == 200
+    expect totals() == ["OR from_5_years 500"]
+  })
+}
+
+test "a key that's used again for a different write is refused" {
+  with_card_a(() => {
+    _ = Write.redeem.send_with_key()
+    for reused in [Write.reload.send_with_key(), redeem_once("a", 1, "key")] {
+      expect reused.status() == 409 and reused.contains("key_reused")
+    }
+
+    Write.redeem.expect_done_once()
+  })
+}
+
+test "a refused write doesn't use up its key" {
+  with_card_a(() => {
+    expect redeem_once("a", 501, "key").status() == 409
+    _ = reload("a", 1)
+    expect redeem_once("a", 501, "key").int_at("balance_cents") == 0
   })
 }
 
