@@ -3,10 +3,11 @@
 import csv
 import json
 import tasks
+import time
 import server/access_test { Customer }
 import server/request_search
 import server/scenarios {
-  Reply, TestClient, anonymous, as_user, kill, move_clock, power_loss, start, wait,
+  Reply, TestClient, anonymous, as_user, kill, move_clock, power_loss, set_disk_fault, start, wait,
 }
 
 with scenarios
@@ -297,8 +298,10 @@ fn entry_at(page: Reply, index: Int) -> Text {
 // ## Totals
 
 // A view's totals that aren't zero, each as "CA under_1_year 500".
-fn totals(query: Str = "") -> List<Text> {
-  report = json.parse(finance().get("/totals{query}").body)
+fn totals(query: Str = "") -> List<Text> { totals_in(finance().get("/totals{query}")) }
+
+fn totals_in(view: Reply) -> List<Text> {
+  report = json.parse(view.body)
   var lines = List<Text>(), all_cents = 0
   for line in report.at("totals").items() {
     cents = line.at("cents").int()
@@ -433,6 +436,70 @@ test "whatever fails during a redemption, the totals agree with the card" {
     expect totals("?state=NY") == ["NY under_1_year {balance_of("a")}"]
     _ = reload("a", 1)
     expect totals("?state=NY") == ["NY under_1_year {balance_of("a")}"]
+  })
+}
+
+// ## Midnight
+
+// Both cards change bucket at the end of 2027-03-01, so a writer and a reader on different sides of
+// that midnight disagree about which totals they're in.
+fn add_cards_that_age_tonight() {
+  _ = add_card("idle", "CA", 1, "2026-03-02")
+  _ = add_card("used", "CA", 500, "2025-03-02")
+}
+
+// What California's view has to show on each date, before and after 200 is redeemed from "used".
+table california(as_of: Str, is_redeemed: Bool) -> Str {
+  "2027-03-01" | false => "CA under_1_year 1, CA from_1_to_2_years 500"
+  "2027-03-01" | true  => "CA under_1_year 301"
+  "2027-03-02" | false => "CA from_1_to_2_years 1, CA from_2_to_3_years 500"
+  "2027-03-02" | true  => "CA under_1_year 300, CA from_1_to_2_years 1"
+  _            | _     => "no other date is expected"
+}
+
+fn shows_california(view: Reply, is_redeemed: Bool) -> Bool {
+  totals_in(view).join(", ") == california(view.text_at("as_of"), is_redeemed)
+}
+
+fn set_clock_before_midnight(by: Duration) {
+  midnight = time.parse("2027-03-02T00:00:00Z") else panic("that's a time")
+  move_clock(midnight - by - Moment.from_ms(scenarios.checkpoint().at))
+}
+
+test "views that overlap a redemption and midnight are each right for their own date" {
+  is_cached = each(false, true)
+  time_left = each(1ms, 5ms, 20ms, 100ms)
+  with_server(() => {
+    add_cards_that_age_tonight()
+    if is_cached { _ = totals("?state=CA") }
+    set_clock_before_midnight(time_left)
+    simulate(only: [], () => tasks.map_index(3, i => {
+      if i == 0 { expect redeem("used", 200).status() == 200 }
+      view = finance().get("/totals?state=CA")
+      expect shows_california(view, true) or (i > 0 and shows_california(view, false))
+    }))
+
+    wait(1s)
+    expect totals("?state=CA").join(", ") == california("2027-03-02", true)
+  })
+}
+
+test "a redemption that's dated before midnight and saved after it clears the new day's totals" {
+  with_server(() => {
+    add_cards_that_age_tonight()
+    set_clock_before_midnight(1s)
+    set_disk_fault(:slow(3s))
+    (redeemed, meanwhile) = tasks.all(
+      () => redeem("used", 200),
+      () => {
+        wait(2s)
+        finance().get("/totals?state=CA")
+      },
+    )
+
+    expect redeemed.text_at("last_activity") == "2027-03-01"
+    expect meanwhile.text_at("as_of") == "2027-03-02" and shows_california(meanwhile, false)
+    expect totals("?state=CA").join(", ") == california("2027-03-02", true)
   })
 }
 
