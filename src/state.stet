@@ -265,6 +265,50 @@ pub State is saved_state.Stored {
 
     tx.guard_rule("a balance moves by just the amount in its history", adds_up)
 
+    is_applied = history.all_changes(before.history, ((id, number), _, _) => {
+      number <= (after.find_card(id)?.1.last_entry else 0)
+    })
+
+    tx.guard_rule("each entry is applied to its card", is_applied)
+
+    is_signed = history.all_changes(before.history, (_, _, new_entry) => {
+      new_entry is not some(entry) or (entry.at == tx.now and entry.by == tx.user_id)
+    })
+
+    tx.guard_rule("an entry says when it was made, and by whom", is_signed)
+
+    // Otherwise a redemption of nothing could reset a card's age.
+    fits_kind = history.all_changes(before.history, ((_, number), _, new_entry) => {
+      entry = new_entry else return true
+      match entry.kind {
+        :opening => number == 1
+        :redemption => number > 1 and entry.cents < 0
+        :reload => number > 1 and entry.cents > 0
+        :move => number > 1 and entry.cents == 0
+      }
+    })
+
+    tx.guard_rule("an entry's place and amount fit its kind", fits_kind)
+
+    ages_by_use = history.all_changes(before.history, ((id, number), _, new_entry) => {
+      entry = new_entry else return true
+      match entry.kind {
+        :opening => entry.card.last_activity <= time.date(entry.at)
+        :redemption | :reload => entry.card.last_activity == time.date(entry.at)
+        :move => history.get((id, number - 1))?.card.last_activity == entry.card.last_activity
+      }
+    })
+
+    tx.guard_rule("a card's age is reset by a redemption or a reload alone", ages_by_use)
+
+    stays_in_state = history.all_changes(before.history, ((id, number), _, new_entry) => {
+      entry = new_entry else return true
+      entry.kind is :opening | :move
+        or history.get((id, number - 1))?.card.owner_state == entry.card.owner_state
+    })
+
+    tx.guard_rule("a card's state is changed by a move alone", stays_in_state)
+
     if not tx.skips_proof {
       proved require if before.is_in_order() { after.is_in_order() }
       proved require after.clears_changed_totals(before)

@@ -7,9 +7,12 @@ import ./us_states { UsState }
 
 const card = Card { owner_state: :ohio, balance: 500, last_activity: time.date(Moment.epoch()) }
 
+// The time of each change below, when `card` has been dormant for years.
+const now = Moment.epoch() + 24h * 2_000
+
 // Makes a change to a State that holds `card` as "a". Returns the rule that it breaks, or "".
 fn broken_rule(change: fn(edit State, Tx)) -> Text {
-  var before = State {}, tx = saved_state.fake_tx("shop", Moment.epoch())
+  var before = State {}, tx = saved_state.fake_tx("shop", now)
   before.add_card(tx, "a", card)
   var after = copy before
   change(edit after, tx)
@@ -19,7 +22,15 @@ fn broken_rule(change: fn(edit State, Tx)) -> Text {
 
 test "an ordinary change breaks no rule" {
   expect broken_rule((state, tx) => state.add_card(tx, "b", card)) == ""
-  expect broken_rule((state, tx) => { _ = state.change_card(tx, "a", :reload(1)) }) == ""
+  change = each(Change.reload(1), :redemption(500), :move(:utah), :move(:ohio))
+  expect broken_rule((state, tx) => { _ = state.change_card(tx, "a", change) }) == ""
+}
+
+test "one change may take a card through several steps" {
+  steps: List<Change> = [:move(:utah), :redemption(1), :move(:iowa), :reload(1)]
+  expect broken_rule((state, tx) => {
+    for step in steps { _ = state.change_card(tx, "a", step) }
+  }) == ""
 }
 
 test "a card can't be removed" {
@@ -41,6 +52,83 @@ test "an entry has to account for the balance" {
   entry = activity.of_change(:reload(1), Card { ..card, balance: 502 }, "shop", Moment.epoch())
   expect broken_rule((state, _) => state.history.insert(("a", 2), entry))
     == "a balance moves by just the amount in its history"
+}
+
+test "an entry can't be added without changing its card" {
+  id = each("a", "b")
+  entry = if id == "a" {
+    activity.of_change(:move(:utah), Card { ..card, owner_state: :utah }, "shop", now)
+  } else {
+    activity.opening(card, "shop", now)
+  }
+
+  expect broken_rule((state, _) => state.history.insert((id, if id == "a" { 2 } else { 1 }), entry))
+    == "each entry is applied to its card"
+}
+
+// The rule that's broken by giving card "a" this entry, and the values in it.
+fn broken_by_entry(entry: Entry) -> Text {
+  broken_rule((state, _) => {
+    state.cards.remove((shelf_of(card), "a"))
+    state.cards.insert((shelf_of(entry.card), "a"), CardRow { card: entry.card, last_entry: 2 })
+    state.history.insert(("a", 2), entry)
+  })
+}
+
+// An entry that takes `card` to this state and last activity, and moves its balance by `cents`.
+fn entry_of(kind: activity.Kind, cents: Int, owner_state: UsState, last_activity: Date) -> Entry {
+  changed = Card { owner_state, balance: card.balance + cents, last_activity }
+  Entry { at: now, by: "shop", kind, cents, card: changed }
+}
+
+const today = time.date(now)
+
+test "an entry can't be backdated, or put in another's name" {
+  honest = entry_of(:reload, 1, :ohio, today)
+  expect broken_by_entry(honest) == ""
+  forged = each(Entry { ..honest, at: now - 24h }, Entry { ..honest, by: "other-shop" })
+  expect broken_by_entry(forged) == "an entry says when it was made, and by whom"
+}
+
+test "an entry can't pass for another kind" {
+  entry = each(
+    entry_of(:redemption, each(0, 1), :ohio, today),
+    entry_of(:reload, each(0, -1), :ohio, today),
+    entry_of(:move, each(1, -1), :utah, card.last_activity),
+    entry_of(:opening, 0, :utah, today),
+  )
+
+  expect broken_by_entry(entry) == "an entry's place and amount fit its kind"
+}
+
+test "a card's history can't begin with anything but its opening" {
+  new = Card { ..card, last_activity: today }
+  expect broken_rule((state, _) => {
+    state.cards.insert((shelf_of(new), "b"), CardRow { card: new, last_entry: 1 })
+    state.history.insert(("b", 1), activity.of_change(:reload(500), new, "shop", now))
+  }) == "an entry's place and amount fit its kind"
+}
+
+const age_rule = "a card's age is reset by a redemption or a reload alone"
+
+test "a move can't reset a dormant card's age" {
+  expect broken_by_entry(entry_of(:move, 0, each(UsState.ohio, :utah), today)) == age_rule
+}
+
+test "a redemption or a reload has to make the card active on its own date" {
+  date = each(card.last_activity, time.date(now - 24h), time.date(now + 24h))
+  expect broken_by_entry(entry_of(:redemption, -1, :ohio, date)) == age_rule
+  expect broken_by_entry(entry_of(:reload, 1, :ohio, date)) == age_rule
+}
+
+test "a new card can't have been active in the future" {
+  early = Card { ..card, last_activity: time.date(now + 24h) }
+  expect broken_rule((state, tx) => state.add_card(tx, "b", early)) == age_rule
+}
+
+test "a redemption or a reload can't take a card to another state" {
+  entry = each(entry_of(:redemption, -1, :utah, today), entry_of(:reload, 1, :utah, today))
+  expect broken_by_entry(entry) == "a card's state is changed by a move alone"
 }
 
 // ## Totals, against a plain model
