@@ -7,7 +7,7 @@ import server/verbs { Verbs }
 import ./access { Till }
 import ./activity
 import ./cards { Amount, Balance, Card, CardId, Change }
-import ./state { clearing_carries_over, database }
+import ./state { State, clearing_carries_over, database }
 import ./us_states { UsState }
 
 pub fn add_routes(edit router: http.Router<Text>) {
@@ -115,21 +115,34 @@ fn import_cards(till: Till, request: Request, batch: Import) -> Response {
 data Payment is Json { cents: Amount }
 
 fn redeem(till: Till, request: Request, id: Str, payment: Payment) -> Response {
+  claim before State.change_card(_, _, named, change) {
+    named == id and change == :redemption(payment.cents)
+  }
+
   change_card(till, request, id, :redemption(payment.cents))
 }
 
 fn reload(till: Till, request: Request, id: Str, payment: Payment) -> Response {
+  claim before State.change_card(_, _, named, change) {
+    named == id and change == :reload(payment.cents)
+  }
+
   change_card(till, request, id, :reload(payment.cents))
 }
 
 data NewState is Json { state: UsState }
 
 fn move_owner(till: Till, request: Request, id: Str, new: NewState) -> Response {
+  claim before State.change_card(_, _, named, change) { named == id and change == :move(new.state) }
+
   change_card(till, request, id, :move(new.state))
 }
 
 fn change_card(till: Till, request: Request, id: Str, change: Change) -> Response {
   database.write(request, till.caller, (state, tx) => {
+    // The change is made once, and a refusal isn't passed off as a success.
+    claim State.change_card.calls.size == 1 and succeeds == (State.change_card returned _)
+
     http.json_of(200, view_of(id, state.change_card(tx, id, change)))
   })
 }

@@ -36,7 +36,14 @@ pub const database = saved_state.Database<State>.new()
 
 fn State.find_card(self, id: Str) -> (CardKey, CardRow)? { @cards.find(it => it.id, id) }
 
-pub fn State.card(self, id: Str) -> Card { error.found(@find_card(id)).1.card }
+pub fn State.card(self, id: Str) -> Card {
+  claim fails == @lacks(id)
+  claim every card: Card {
+    if @holds(id, card) { succeeds and result == card }
+  }
+
+  error.found(@find_card(id)).1.card
+}
 
 // The card's entries, newest first.
 pub fn State.history_of(self, id: Str, cursor: Str, limit: Int) -> store.Page<Entry> {
@@ -127,6 +134,8 @@ fn State.clear_totals_of(edit self, card: Card, today: Date) {
 }
 
 pub fn State.add_card(edit self, tx: Tx, id: CardId, card: Card) {
+  claim succeeds == (old self).lacks(id)
+  claim if succeeds { @holds(id, card) and @keeps_cards_but(id, old self) }
   claim if succeeds { @clears_changed_totals(old self) }
 
   if @find_card(id) is not none {
@@ -139,6 +148,19 @@ pub fn State.add_card(edit self, tx: Tx, id: CardId, card: Card) {
 
 // Returns the card as it is afterward.
 pub fn State.change_card(edit self, tx: Tx, id: Str, change: Change) -> Card {
+  claim if (old self).lacks(id) { fails }
+  claim every card: Card {
+    if (old self).holds(id, card) {
+      if card.after(change, time.date(tx.now)) returns changed {
+        succeeds and result == changed and @holds(id, changed)
+      } else {
+        fails
+      }
+    }
+  }
+
+  claim if succeeds { @keeps_cards_but(id, old self) } else { identical(self, old self) }
+
   today = time.date(tx.now)
   (key, was) = error.found(@find_card(id))
   card = was.card.after(change, today) catch refusal { fail error.conflict(code: "{refusal}") }
@@ -151,6 +173,26 @@ pub fn State.change_card(edit self, tx: Tx, id: Str, change: Change) -> Card {
 }
 
 // ## What the claims mean
+
+// This card is stored under the id, and no other is.
+pub spec fn State.holds(self, id: Str, card: Card) -> Bool {
+  @cards.row((shelf_of(card), id))?.card == card and every key: CardKey {
+    if key.1 == id and key.0 != shelf_of(card) { @cards.row(key) is none }
+  }
+}
+
+pub spec fn State.lacks(self, id: Str) -> Bool {
+  every key: CardKey {
+    if key.1 == id { @cards.row(key) is none }
+  }
+}
+
+// No card with another id has been added, changed or removed.
+pub spec fn State.keeps_cards_but(self, id: Str, before: State) -> Bool {
+  every key: CardKey {
+    if key.1 != id { @cards.row(key) == before.cards.row(key) }
+  }
+}
 
 // What a total has to be: the sum over every stored card, counting those that are in the group.
 spec fn State.liability(self, group: Group, today: Date) -> Int {
