@@ -3,6 +3,7 @@ import error
 import json { Json }
 import time { Date }
 import server/http { Created, Reply, Request, Response, SignedIn }
+import server/saved_state { Tx }
 import server/verbs { Verbs }
 import ./access { Till }
 import ./activity
@@ -79,11 +80,36 @@ fn NewCard.to_card(self, today: Date) -> Card {
   Card { owner_state: @state, balance: @balance_cents, last_activity }
 }
 
+spec fn NewCard.can_add(self, state: State, today: Date) -> Bool {
+  state.lacks(@id) and (@last_activity else today) <= today
+}
+
+// Says that `state` has this card, with just the values that were sent.
+spec fn NewCard.is_stored_in(self, state: State, today: Date) -> Bool {
+  state.holds(@id, Card {
+    owner_state: @state,
+    balance: @balance_cents,
+    last_activity: @last_activity else today,
+  })
+}
+
+fn NewCard.add_to(self, edit state: State, tx: Tx) -> Card {
+  spec today = time.date(tx.now)
+  claim succeeds == @can_add(old state, today)
+  claim if succeeds { @is_stored_in(state, today) and state.holds(@id, result) }
+  claim if succeeds { state.keeps_cards_but([@id], old state) }
+  claim if succeeds { state.clears_changed_totals(old state) }
+
+  card = @to_card(time.date(tx.now))
+  state.add_card(tx, @id, card)
+  card
+}
+
 fn add(till: Till, request: Request, new: NewCard) -> Response {
   database.write(request, till.caller, (state, tx) => {
-    card = new.to_card(time.date(tx.now))
-    state.add_card(tx, new.id, card)
-    Created(view_of(new.id, card)).respond()
+    claim if succeeds { new.is_stored_in(state, time.date(tx.now)) }
+
+    Created(view_of(new.id, new.add_to(edit state, tx))).respond()
   })
 }
 
@@ -93,21 +119,44 @@ type Batch = List<NewCard> where it.size <= 1_000, "must have at most 1,000 card
 data Import is Json { cards: Batch }
 data Imported is Json { added: Int }
 
+fn Import.add_to(self, edit state: State, tx: Tx) {
+  spec today = time.date(tx.now)
+  claim succeeds == every i in 0..@cards.size { @can_add(i, old state, today) }
+  claim if succeeds {
+    every new in @cards { new.is_stored_in(state, today) }
+  }
+
+  claim if succeeds { state.keeps_cards_but(@cards.map(new => new.id), old state) }
+  claim if succeeds { state.clears_changed_totals(old state) }
+
+  for index, new in @cards {
+    invariant every i in 0..index { @can_add(i, old state, today) }
+    invariant every i in 0..index { @cards[i].is_stored_in(state, today) }
+    invariant state.keeps_cards_but(@cards[..index].map(added => added.id), old state)
+    invariant state.clears_changed_totals(old state)
+
+    spec previous = state
+    _ = new.add_to(edit state, tx) catch refusal {
+      fail error.with_field(refusal, "cards[{index}]")
+    }
+
+    proof clearing_carries_over(old state, previous, state)
+  }
+}
+
+// The card at `index` could be added by itself, and no earlier one in the batch has its id.
+spec fn Import.can_add(self, index: Int, state: State, today: Date) -> Bool {
+  @cards[index].can_add(state, today) and every i in 0..index { @cards[i].id != @cards[index].id }
+}
+
 // Adds all of the cards, or none if any is refused.
 fn import_cards(till: Till, request: Request, batch: Import) -> Response {
   database.write(request, till.caller, (state, tx) => {
-    spec opening = state
-    for index, new in batch.cards {
-      invariant state.clears_changed_totals(opening)
-
-      spec previous = state
-      state.add_card(tx, new.id, new.to_card(time.date(tx.now))) catch refusal {
-        fail error.with_field(refusal, "cards[{index}]")
-      }
-
-      proof clearing_carries_over(opening, previous, state)
+    claim if succeeds {
+      every new in batch.cards { new.is_stored_in(state, time.date(tx.now)) }
     }
 
+    batch.add_to(edit state, tx)
     Created(Imported { added: batch.cards.size }).respond()
   })
 }

@@ -135,7 +135,7 @@ fn State.clear_totals_of(edit self, card: Card, today: Date) {
 
 pub fn State.add_card(edit self, tx: Tx, id: CardId, card: Card) {
   claim succeeds == (old self).lacks(id)
-  claim if succeeds { @holds(id, card) and @keeps_cards_but(id, old self) }
+  claim if succeeds { @holds(id, card) and @keeps_cards_but([id], old self) }
   claim if succeeds { @clears_changed_totals(old self) }
 
   if @find_card(id) is not none {
@@ -159,7 +159,7 @@ pub fn State.change_card(edit self, tx: Tx, id: Str, change: Change) -> Card {
     }
   }
 
-  claim if succeeds { @keeps_cards_but(id, old self) } else { identical(self, old self) }
+  claim if succeeds { @keeps_cards_but([id], old self) } else { identical(self, old self) }
 
   today = time.date(tx.now)
   (key, was) = error.found(@find_card(id))
@@ -188,9 +188,9 @@ pub spec fn State.lacks(self, id: Str) -> Bool {
 }
 
 // No card with another id has been added, changed or removed.
-pub spec fn State.keeps_cards_but(self, id: Str, before: State) -> Bool {
+pub spec fn State.keeps_cards_but(self, ids: [Text], before: State) -> Bool {
   every key: CardKey {
-    if key.1 != id { @cards.row(key) == before.cards.row(key) }
+    if not ids.has(key.1) { @cards.row(key) == before.cards.row(key) }
   }
 }
 
