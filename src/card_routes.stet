@@ -99,6 +99,7 @@ fn NewCard.add_to(self, edit state: State, tx: Tx) -> Card {
   claim if succeeds { @is_stored_in(state, today) and state.holds(@id, result) }
   claim if succeeds { state.keeps_cards_but([@id], old state) }
   claim if succeeds { state.clears_changed_totals(old state) }
+  claim if succeeds { state.only_opens_cards(old state, tx) }
 
   card = @to_card(time.date(tx.now))
   state.add_card(tx, @id, card)
@@ -128,12 +129,14 @@ fn Import.add_to(self, edit state: State, tx: Tx) {
 
   claim if succeeds { state.keeps_cards_but(@cards.map(new => new.id), old state) }
   claim if succeeds { state.clears_changed_totals(old state) }
+  claim if succeeds { state.only_opens_cards(old state, tx) }
 
   for index, new in @cards {
     invariant every i in 0..index { @can_add(i, old state, today) }
     invariant every i in 0..index { @cards[i].is_stored_in(state, today) }
     invariant state.keeps_cards_but(@cards[..index].map(added => added.id), old state)
     invariant state.clears_changed_totals(old state)
+    invariant state.only_opens_cards(old state, tx)
 
     spec previous = state
     _ = new.add_to(edit state, tx) catch refusal {

@@ -34,7 +34,14 @@ pub const database = saved_state.Database<State>.new()
 
 // ## Reading
 
-fn State.find_card(self, id: Str) -> (CardKey, CardRow)? { @cards.find(it => it.id, id) }
+fn State.find_card(self, id: Str) -> (CardKey, CardRow)? {
+  claim if result is some((key, row)) { key.1 == id and @cards.row(key) == row }
+  claim every key: CardKey {
+    if key.1 == id and @cards.row(key) is some(row) { result == (key, row) }
+  }
+
+  @cards.find(it => it.id, id)
+}
 
 pub fn State.card(self, id: Str) -> Card {
   claim fails == @lacks(id)
@@ -137,6 +144,7 @@ pub fn State.add_card(edit self, tx: Tx, id: CardId, card: Card) {
   claim succeeds == (old self).lacks(id)
   claim if succeeds { @holds(id, card) and @keeps_cards_but([id], old self) }
   claim if succeeds { @clears_changed_totals(old self) }
+  claim if succeeds and card.last_activity <= time.date(tx.now) { @only_opens_cards(old self, tx) }
 
   if @find_card(id) is not none {
     fail error.conflict("A card already has that id.", code: "card_exists")
@@ -215,6 +223,31 @@ spec fn State.is_in_order(self) -> Bool {
   }
 }
 
+// Each id has one card, which is as its latest entry left it.
+spec fn State.matches_history(self) -> Bool {
+  every key: CardKey {
+    if @cards.row(key) is some(row) {
+      @holds(key.1, row.card)
+        and row.last_entry >= 1
+        and @history.row((key.1, row.last_entry))?.card == row.card
+    }
+  }
+}
+
+// Each new entry is the opening of a stored card, which wasn't active in the future.
+pub spec fn State.only_opens_cards(self, before: State, tx: Tx) -> Bool {
+  every key: (Text, Int) {
+    @history.row(key) == before.history.row(key)
+      or (@history.row(key) is some(entry)
+        and key.1 == 1
+        and entry.kind == :opening
+        and entry.cents == entry.card.balance
+        and entry.at == tx.now
+        and entry.card.last_activity <= time.date(tx.now)
+        and @cards.row((shelf_of(entry.card), key.0))?.last_entry == 1)
+  }
+}
+
 // Revisions only go up, and a total whose revision is the same still has the same sum. So across
 // any number of changes, a revision never stands for two different sums.
 pub spec fn State.clears_changed_totals(self, before: State) -> Bool {
@@ -230,7 +263,7 @@ pub proof fn clearing_carries_over(first: State, second: State, third: State) {
   claim third.clears_changed_totals(first)
 }
 
-pub proof fn new_state_is_in_order() { claim State {}.is_in_order() }
+pub proof fn new_state_is_valid() { claim State {}.is_in_order() and State {}.matches_history() }
 
 proof fn sums_agree(
   some_rows: SpecMap<CardKey, CardRow>,
@@ -297,7 +330,8 @@ pub State is saved_state.Stored {
     })
 
     tx.guard_rule("each change to a card is in its history", is_recorded)
-    tx.guard_rule("history is never rewritten", history.all_old_rows(before.history, _ => false))
+    never_rewritten = history.all_old_rows(before.history, _ => false)
+    tx.guard_rule("history is never rewritten", never_rewritten)
 
     adds_up = history.all_changes(before.history, ((id, number), _, new_entry) => {
       entry = new_entry else return true
@@ -354,6 +388,18 @@ pub State is saved_state.Stored {
     if not tx.skips_proof {
       proved require if before.is_in_order() { after.is_in_order() }
       proved require after.clears_changed_totals(before)
+      proved require if before.matches_history() { after.matches_history() }
+
+      // So no route runs into one of the guards above.
+      proved require if before.matches_history() { none_removed }
+      proved require if before.matches_history() { is_recorded }
+      proved require if before.matches_history() { never_rewritten }
+      proved require if before.matches_history() { adds_up }
+      proved require if before.matches_history() { is_applied }
+      proved require if before.matches_history() { is_signed }
+      proved require if before.matches_history() { fits_kind }
+      proved require if before.matches_history() { ages_by_use }
+      proved require if before.matches_history() { stays_in_state }
     }
   }
 }
