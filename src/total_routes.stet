@@ -3,12 +3,13 @@ import csv
 import json { Json }
 import time { Date }
 import server/http { Request, Response }
+import server/saved_state
 import server/sheets
 import server/verbs { Verbs }
 import ./access { Finance }
 import ./buckets { Bucket }
 import ./groups { Group }
-import ./state { database }
+import ./state { State, database }
 import ./totals
 import ./us_states { UsState }
 
@@ -23,11 +24,42 @@ pub fn add_routes(edit router: http.Router<Text>) {
 // The states and buckets to show. An empty list stands for all of them.
 data View is http.Query { state: List<UsState> = [], bucket: List<Bucket> = [] }
 
-// Each group comes once, however often it's asked for.
+spec fn View.asks_for(self, group: Group) -> Bool {
+  (@state.is_empty() or @state.has(group.state))
+    and (@bucket.is_empty() or @bucket.has(group.bucket))
+}
+
 fn View.groups(self) -> List<Group> {
+  // Each group comes once, however often it's asked for.
+  claim every group: Group {
+    result.count(listed => listed == group) == if @asks_for(group) { 1 } else { 0 }
+  }
+
   states = UsState.all.filter(state => @state.is_empty() or @state.has(state))
   buckets = Bucket.all.filter(bucket => @bucket.is_empty() or @bucket.has(bucket))
-  states.flat_map(state => buckets.map(bucket => Group { state, bucket }))
+  groups = states.flat_map(state => buckets.map(bucket => Group { state, bucket }))
+  prove every group: Group {
+    groups.count(listed => listed == group) == if @asks_for(group) { 1 } else { 0 }
+  } by {
+    listed_once(group)
+    pairs_counted(states, buckets, group)
+  }
+
+  groups
+}
+
+proof fn listed_once(group: Group) {
+  claim UsState.all.count(state => state == group.state) == 1 by { cases group.state }
+  claim Bucket.all.count(bucket => bucket == group.bucket) == 1 by { cases group.bucket }
+}
+
+proof fn pairs_counted(states: [UsState], buckets: [Bucket], group: Group) {
+  claim states
+      .flat_map(state => buckets.map(bucket => Group { state, bucket }))
+      .count(listed => listed == group)
+    == states.count(state => state == group.state) * buckets.count(bucket => bucket == group.bucket)
+
+  if states.size > 0 { pairs_counted(states[..states.size - 1], buckets, group) }
 }
 
 data Line {
@@ -44,6 +76,27 @@ Line is Json { writes_null = true }
 data Report is Json { as_of: Date, cents: Int, totals: List<Line> }
 
 fn report_of(request: Request, view: View) -> Report {
+  claim if succeeds {
+    result.totals.map(line => Group { state: line.state, bucket: line.bucket }) == view.groups()
+  }
+
+  claim if succeeds { result.cents == result.totals.sum(line => line.cents) }
+  claim saved_state.Database.state.calls.size <= 1
+  claim before totals.get(_, summed, _, _) {
+    last saved_state.Database<State>.state returned saved and identical(summed, saved)
+  }
+
+  claim if succeeds {
+    every line in result.totals {
+      any totals.get(_, _, group, date) returned total {
+        group.state == line.state
+          and group.bucket == line.bucket
+          and date == result.as_of
+          and total.cents == line.cents
+      }
+    }
+  }
+
   // Every line is for one version of the data and one date. Otherwise a card that changed bucket
   // partway through could be counted twice, or not at all.
   snapshot = database.state()
