@@ -35,6 +35,8 @@ pub check Till { pub readonly caller: SignedIn<Text> }
 pub Till is verbs.Caller<Text> {
   checks = ["till"]
   fn admit(take by: SignedIn<Text>, _: (), edit _tx: NoDatabase) -> Till {
+    claim succeeds == (by.role == till_role)
+
     if by.role != till_role { fail error.forbidden() }
     Till { caller: by }
   }
@@ -46,6 +48,8 @@ pub Finance is verbs.Caller<Text> {
   checks = ["finance"]
   may_write = false
   fn admit(take by: SignedIn<Text>, _: (), edit _tx: NoDatabase) -> Finance {
+    claim succeeds == (by.role == finance_role)
+
     if by.role != finance_role { fail error.forbidden() }
     Finance {}
   }

@@ -8,13 +8,21 @@ import server/config
 import server/http
 import server/saved_state
 import server/saved_state_disk
-import ./access
+import ./access { Finance, Till }
 import ./card_routes
-import ./state { database }
+import ./state { State, database }
 import ./total_routes
+import ./totals
 
 // One till's token may stand for every shop, and send more than the default of 100,000 keys a day.
 const store_options = saved_state.Options { max_idempotency_keys_per_caller: 10_000_000 }
+
+// Whatever the route, a total is only fetched or added up once its caller has passed as finance
+// staff, and a card is only added or changed once its caller has passed as a till.
+claim before totals.get inside http.run_route { Finance.admit returned _ }
+claim before State.total inside http.run_route { Finance.admit returned _ }
+claim before State.shelve inside http.run_route { Till.admit returned _ }
+claim before State.unshelve inside http.run_route { Till.admit returned _ }
 
 fn add_routes(edit router: http.Router<Text>) {
   card_routes.add_routes(edit router)
