@@ -573,6 +573,125 @@ test "the server won't start if one caller is both a till and finance staff" {
   })
 }
 
+// ## The whole server, against a plain list
+
+// These are few, so that actions often meet. Each age is at a bucket's edge, or next to one.
+type Name = a | b | c
+type Cents = Int where 1 <= it <= 9
+
+table Home | code: Str {
+  west     | "CA"
+  east     | "NY"
+}
+
+table Age  | days: Int {
+  new      | 0
+  nearly_1 | 364
+  just_1   | 365
+  nearly_5 | 1824
+  just_5   | 1825
+}
+
+table Jump | days: Int {
+  day      | 1
+  year     | 365
+  day_back | -1
+}
+
+type Action =
+  | add(Name, Home, Age, Cents)
+  | redeem(Name, Cents)
+  | reload(Name, Cents)
+  | move(Name, Home)
+  | jump(Jump)
+  | restart
+
+type Actions = List<Action> where it.size <= 16
+
+// Days are counted from 2027-03-01.
+data ModelCard { home: Home, cents: Int, active_on: Int }
+type Model { cards: Map<Text, ModelCard> = Map(), day: Int = 0 }
+
+fn date_on(day: Int) -> Text {
+  first = time.parse("2027-03-01T00:00:00Z") else panic("that's a time")
+  "{time.date(first + 24h * day)}"
+}
+
+// Takes the action on the server and in the model, and compares their replies.
+fn Model.act(edit self, action: Action) {
+  match action {
+    :add(name, home, age, cents) => {
+      card = ModelCard { home, cents, active_on: @day - age.days }
+      status = add_card(name.name, home.code, cents, date_on(card.active_on)).status()
+      expect status == if @cards.has(name.name) { 409 } else { 201 }
+      _ = @cards.get_or_insert(name.name, card)
+    }
+    :redeem(name, cents) => expect redeem(name.name, cents).status() == @use_card(name, -cents)
+    :reload(name, cents) => expect reload(name.name, cents).status() == @use_card(name, cents)
+    :move(name, home) => {
+      reply = till().put("/cards/{name.name}/state", json.object().put("state", home.code).finish())
+      expect reply.status() == if @cards.has(name.name) { 200 } else { 404 }
+      if edit @cards.get(name.name) is some(card) { card.home = home }
+    }
+    :jump(jump) => {
+      move_clock(24h * jump.days)
+      @day += jump.days
+    }
+    :restart => {
+      kill()
+      start([])
+    }
+  }
+}
+
+// Returns the status that the server should give.
+fn Model.use_card(edit self, name: Name, cents: Int) -> Int {
+  was = @cards.get(name.name) else return 404
+  if was.cents + cents < 0 { return 409 }
+  @cards[name.name] = ModelCard { home: was.home, cents: was.cents + cents, active_on: @day }
+  200
+}
+
+const bucket_names = [
+  "under_1_year",
+  "from_1_to_2_years",
+  "from_2_to_3_years",
+  "from_3_to_4_years",
+  "from_4_to_5_years",
+  "from_5_years",
+]
+
+fn Model.totals(self) -> List<Text> {
+  var lines = List<Text>()
+  for home in Home.all {
+    for years, bucket in bucket_names {
+      cents = @cards.values()
+        .filter(card => card.home == home and ((@day - card.active_on) / 365).clamp(0, 5) == years)
+        .sum(card => card.cents)
+      if cents != 0 { lines.push("{home.code} {bucket} {cents}") }
+    }
+  }
+
+  lines
+}
+
+// The view is read after every action, so each total is cached when the next one comes.
+test "cards and cached totals agree with a plain list" (actions: Actions) {
+  with_server(() => {
+    var model = Model {}
+    opening: List<Action> = [:add(:a, :west, :nearly_1, 9)]
+    for action in opening + actions {
+      model.act(action)
+      expect totals("?state=CA&state=NY") == model.totals()
+    }
+
+    for id, card in model.cards {
+      expect till().get("/cards/{id}").body
+        == new_card(id, card.home.code, card.cents, date_on(card.active_on))
+    }
+  })
+}
+
 // ## Generated requests
 
 fn set_up_company(name: Str) -> Customer {
