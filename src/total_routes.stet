@@ -49,8 +49,8 @@ fn View.groups(self) -> List<Group> {
 }
 
 proof fn listed_once(group: Group) {
-  claim UsState.all.count(state => state == group.state) == 1 by { cases group.state }
-  claim Bucket.all.count(bucket => bucket == group.bucket) == 1 by { cases group.bucket }
+  claim UsState.all.count(state => state == group.state) == 1
+  claim Bucket.all.count(bucket => bucket == group.bucket) == 1
 }
 
 proof fn pairs_counted(states: [UsState], buckets: [Bucket], group: Group) {
