@@ -19,9 +19,10 @@
 3. No balance is ever negative.
 4. Once a card's change has been saved, nobody is given a total that was cached before it and
    includes that card.
-5. A redemption or a reload moves the balance by just its amount, and resets the card's age. One
-   that was acknowledged is never lost, and a retry under the same key doesn't repeat it.
-6. Only finance staff see totals, and only tills change cards.
+5. A redemption or a reload moves the balance by just its amount, and resets the card's age.
+   Nothing else resets it, and only an owner's move changes a card's state.
+6. A write that was acknowledged is never lost, and a retry under the same key doesn't repeat it.
+7. Only finance staff see totals, and only tills change cards.
 
 ## Other rules
 - A card holds at most $1,000,000, and a redemption or a reload is at least a cent.
@@ -37,4 +38,6 @@
 - Every total is added up afresh after midnight UTC or a restart. A state's first change of the day
   clears all six of its totals, and later ones clear only those that the card leaves and joins.
 - The server won't start if a name or a token is listed both for a till and for finance staff.
+- A retry gets the first reply, even if the card has changed since. A key that's used again for a
+  different write gets 409 `key_reused`, but a refused write doesn't use up its key.
 - One till may use ten million idempotency keys a day.

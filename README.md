@@ -54,18 +54,41 @@ With three million cards on four cores, the whole view took 0.2 s from an empty 
 a full one, and a restart took 7 s. `slow/millions.sh tmp/main` measures that.
 
 ## What's checked
-**Proved,** trusting the store's own tables:
+**Proved,** trusting the store's own tables, and for data that only this service has written:
 - Adding up a total gives the sum of the balances of just the cards in its state and bucket.
 - Every card is in exactly one bucket on any date, and reaches the next on the days listed above.
-- A card's new balance is the old one less the redemption, or plus the reload, and its age is reset.
-  A redemption is refused exactly when it's more than the balance, so no balance goes negative.
-  Passing the request's amount to that step, and saving its answer, are only tested.
 - No route can change a total's sum, for any date, without raising its revision, and no revision
-  ever goes down. That the cache then looks a total up by its current revision is only tested.
+  ever goes down.
+- A view has one line for each state and bucket that was asked for, and no others, and its grand
+  total is their sum. Every line is for the view's date and for one snapshot of the data.
+- Each line's total is looked up under its state, its bucket, that date and its revision in that
+  snapshot, and no two such keys are written alike. If it isn't cached, it's added up from the same
+  snapshot. That the cache gives back what was put under a key, that the snapshot has every
+  acknowledged write, and that the date is today's, are only tested.
+- A redemption, a reload or a move is made once, with the request's amount or state, to the card
+  that it names, and leaves every other card alone. The saved balance is the old one less the
+  redemption, or plus the reload, and the card is active on that day. A move changes only the state.
+- That step refuses a redemption exactly when it's more than the balance, so no balance goes
+  negative. It refuses a reload exactly when it would pass the limit, and any change to an unknown
+  card.
+- A new card, or each card of an import, is stored as it was sent, and no other card changes. That
+  step refuses them exactly when an id is taken or repeated, or a last activity is in the future.
+  That a refused import then saves none of its cards is only tested.
+- No route fetches a total unless its caller has the role of finance staff, or changes a card unless
+  its caller has a till's. Getting the role from the token is only tested.
 
-**Checked on every write:** a card is never removed, and its id is unique. Each change to it is in
-its history, which accounts for its balance and is never rewritten.
+**Proved for every route, and also checked on every write:**
+- A card is never removed, and its id is unique.
+- Each change to a card is in its history, with its time and its caller, and each entry is applied
+  to its card. The history accounts for the balance, and is never rewritten.
+- Only a redemption or a reload, of at least a cent, resets a card's age, and each one does. Only a
+  move changes its state.
 
-**Only tested:** who may call each route, what the JSON and the CSV say, that unchanged totals stay
-cached, views that overlap a redemption, retries, crashes, power losses and a full disk. The totals
-are also compared with a plain model, and with sums worked out apart from the built server.
+The proofs about a request start from its inputs once they've been read, and stop before its reply
+is written.
+
+**Only tested:** reading requests, that a valid one gets through to the steps above, what the JSON
+and the CSV say, who may see a card, and that unchanged totals stay cached. So are views that
+overlap a redemption or midnight UTC, and a retry of each kind of write, with races, crashes, power
+losses and a full disk. The cards and totals are also compared with plain models, and with sums
+worked out apart from the built server.
