@@ -109,6 +109,7 @@ fn NewCard.add_to(self, edit state: State, tx: Tx) -> Card {
 fn add(till: Till, request: Request, new: NewCard) -> Response {
   database.write(request, till.caller, (state, tx) => {
     claim if succeeds { new.is_stored_in(state, time.date(tx.now)) }
+    claim if succeeds { state.keeps_cards_but([new.id], old state) }
 
     Created(view_of(new.id, new.add_to(edit state, tx))).respond()
   })
@@ -159,6 +160,10 @@ fn import_cards(till: Till, request: Request, batch: Import) -> Response {
       every new in batch.cards { new.is_stored_in(state, time.date(tx.now)) }
     }
 
+    claim if succeeds {
+      state.keeps_cards_but(batch.cards.map(new => new.id), old state)
+    }
+
     batch.add_to(edit state, tx)
     Created(Imported { added: batch.cards.size }).respond()
   })
@@ -194,6 +199,7 @@ fn change_card(till: Till, request: Request, id: Str, change: Change) -> Respons
   database.write(request, till.caller, (state, tx) => {
     // The change is made once, and a refusal isn't passed off as a success.
     claim State.change_card.calls.size == 1 and succeeds == (State.change_card returned _)
+    claim if succeeds { state.keeps_cards_but([id], old state) }
 
     http.json_of(200, view_of(id, state.change_card(tx, id, change)))
   })
