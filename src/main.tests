@@ -230,6 +230,7 @@ test "a write that races its own retries is done once" {
 }
 
 test "whatever fails, an acknowledged write is kept and a retry doesn't repeat it" {
+  set_time_limit(120s)
   write = each(Write.all)
   with_card_a(() => {
     first = simulate(() => write.send_with_key())
