@@ -77,7 +77,9 @@ data Report is Json { as_of: Date, cents: Int, totals: List<Line> }
 
 fn report_of(request: Request, view: View) -> Report {
   claim if succeeds {
-    result.totals.map(line => Group { state: line.state, bucket: line.bucket }) == view.groups()
+    result.totals.size == view.groups().size and every i, line in result.totals {
+      view.groups()[i] == Group { state: line.state, bucket: line.bucket }
+    }
   }
 
   claim if succeeds { result.cents == result.totals.sum(line => line.cents) }
