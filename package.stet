@@ -7,5 +7,7 @@ limits src/main.stet
   // `including` lets an operator link a subfolder to another disk, which they name in MORE_DATA.
   may edit ($DATA or data) including $MORE_DATA
   nobody may use saved_state.Tx.skip_proof
+  // Unlike `write`, it ignores idempotency keys, and one request could call it twice.
+  nobody may use saved_state.Database.change
   // Any other caller could put an answer of its own under a total's key.
   only src/totals may use cached.any_answer

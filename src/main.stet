@@ -24,6 +24,9 @@ claim before State.total inside http.run_route { Finance.admit returned _ }
 claim before State.shelve inside http.run_route { Till.admit returned _ }
 claim before State.unshelve inside http.run_route { Till.admit returned _ }
 
+// Nor is anything else saved. package.stet leaves `write` as the only way to save.
+claim before saved_state.Database.write inside http.run_route { Till.admit returned _ }
+
 fn add_routes(edit router: http.Router<Text>) {
   card_routes.add_routes(edit router)
   total_routes.add_routes(edit router)

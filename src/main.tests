@@ -700,7 +700,16 @@ fn set_up_company(name: Str) -> Customer {
   _ = (add_card(id, "CA", 2, "2020-01-01"), redeem(id, 1), reload(id, 1))
   _ = till().put("/cards/{id}/state", `{"state":"NY"}`)
   _ = import_cards([new_card("{name}-imported", "TX", 2, "2026-03-01")])
-  Customer { people: [till(), finance()] }
+  Customer {
+    people: [till(), finance()],
+    refused: [(finance(), "POST PUT PATCH DELETE /*"), (till(), "GET /* except /cards/* /healthz")],
+  }
+}
+
+// This finds the routes by itself, so it also covers one that's added later.
+test "finance staff are refused by every write, and tills by every other route but a card's" {
+  set_time_limit(120s)
+  access_test.run(with_server, set_up_company, [:shared("/*")])
 }
 
 // This fails if a request breaks a rule in state.stet, causes a panic or gets a 500.
