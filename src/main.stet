@@ -27,6 +27,13 @@ claim before State.unshelve inside http.run_route { Till.admit returned _ }
 // Nor is anything else saved. package.stet leaves `write` as the only way to save.
 claim before saved_state.Database.write inside http.run_route { Till.admit returned _ }
 
+// A till that's told of a success hands over the goods, so its reply has to be that of the write.
+claim before http.route_answers(_, _, answer) inside http.run_route {
+  if Till.admit returned _ and answer is :passed(reply) {
+    last saved_state.Database.write returned saved and identical(reply, saved)
+  }
+}
+
 fn add_routes(edit router: http.Router<Text>) {
   card_routes.add_routes(edit router)
   total_routes.add_routes(edit router)

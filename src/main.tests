@@ -240,6 +240,19 @@ test "whatever fails, an acknowledged write is kept and a retry doesn't repeat i
   })
 }
 
+test "a write that can't be saved is refused, and can be sent again" {
+  write = each(Write.all)
+  with_card_a(() => {
+    set_disk_fault(:full)
+    expect write.send_with_key().status() == 507
+    expect totals() == ["CA from_5_years 500"]
+
+    set_disk_fault(:ok)
+    expect write.send_with_key().status() == write.status
+    write.expect_done_once()
+  })
+}
+
 test "a late retry of a move doesn't undo a later one" {
   with_card_a(() => {
     _ = Write.move.send_with_key()
