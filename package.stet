@@ -9,5 +9,7 @@ limits src/main.stet
   nobody may use saved_state.Tx.skip_proof
   // Unlike `write`, it ignores idempotency keys, and one request could call it twice.
   nobody may use saved_state.Database.change
+  // It makes other authors for a change, such as no caller at all.
+  nobody may use server/rules
   // Any other caller could put an answer of its own under a total's key.
   only src/totals may use cached.any_answer

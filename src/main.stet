@@ -5,7 +5,7 @@ import cores
 import settings
 import system
 import server/config
-import server/http
+import server/http { SignedIn }
 import server/saved_state
 import server/saved_state_disk
 import ./access { Finance, Till }
@@ -26,6 +26,13 @@ claim before State.unshelve inside http.run_route { Till.admit returned _ }
 
 // Nor is anything else saved. package.stet leaves `write` as the only way to save.
 claim before saved_state.Database.write inside http.run_route { Till.admit returned _ }
+
+// A change is made in the name of the till that asked for it, which its history then shows.
+claim before saved_state.Database<State>.write<SignedIn<Text>>(
+  _, _, author, _,
+) inside http.run_route {
+  last Till.admit returned till and identical(author, till.caller)
+}
 
 // A till that's told of a success hands over the goods, so its reply has to be that of the write.
 claim before http.route_answers(_, _, answer) inside http.run_route {

@@ -14,11 +14,15 @@ with scenarios
 
 const finance_token = "finance-token-0123456789"
 const till_token = "till-token-0123456789"
+const kiosk_token = "kiosk-token-0123456789"
 
 fn with_server(scene: fn()) {
   scenarios.run(
     main,
-    settings: ["FINANCE_TOKENS=ann:{finance_token}", "TILL_TOKENS=shop:{till_token}"],
+    settings: [
+      "FINANCE_TOKENS=ann:{finance_token}",
+      "TILL_TOKENS=shop:{till_token},kiosk:{kiosk_token}",
+    ],
     scene,
   )
 }
@@ -30,6 +34,8 @@ fn with_token(name: Str, token: Str) -> TestClient {
 fn finance() -> TestClient { with_token("ann", finance_token) }
 
 fn till() -> TestClient { with_token("shop", till_token) }
+
+fn kiosk() -> TestClient { with_token("kiosk", kiosk_token) }
 
 fn new_card(id: Str, state: Str, cents: Int, last_activity: Str) -> Text {
   json.object()
@@ -273,6 +279,17 @@ test "a key that's used again for a different write is refused" {
   })
 }
 
+test "two tills that choose the same key each have their write done" {
+  with_card_a(() => {
+    for client in [till(), kiosk()] {
+      keyed = client.with_header("idempotency-key", "key")
+      expect keyed.post("/cards/a/redemptions", cents_body(200)).status() == 200
+    }
+
+    expect balance_of("a") == 100
+  })
+}
+
 test "a refused write doesn't use up its key" {
   with_card_a(() => {
     expect redeem_once("a", 501, "key").status() == 409
@@ -300,6 +317,15 @@ test "a card's activity is listed newest first, in pages" {
     expect rest.int_at("activity.size") == 1 and rest.json_at("next") == "null"
     expect entry_at(rest, 0) == "opening of 500 by shop leaves 500 in CA"
     expect finance().get("/cards/b/activity").status() == 404
+  })
+}
+
+test "every write is recorded in the name of the till that sent it" {
+  write = each(Write.all)
+  with_card_a(() => {
+    expect kiosk().call(write.method, write.path, write.body()).status() == write.status
+    id = if write is :add | :batch { "b" } else { "a" }
+    expect finance().get("/cards/{id}/activity").text_at("activity.0.by") == "kiosk"
   })
 }
 
