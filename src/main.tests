@@ -561,6 +561,7 @@ test "a view is downloaded as a CSV file" {
 }
 
 data SheetRow is csv.Csv { state: Text, bucket: Text, cents: Int }
+SheetRow is json.Json
 
 test "a download shows the same totals as the view, after a redemption too" {
   with_server(() => {
@@ -572,6 +573,23 @@ test "a download shows the same totals as the view, after a redemption too" {
         == totals()
       expect redeem("ny-old", 1000).status() == 200
     }
+  })
+}
+
+test "a view and its download have just the lines that were asked for" {
+  states = each("", "&state=NY", "&state=NY&state=CA&state=NY")
+  buckets = each("", "&bucket=from_5_years", "&bucket=from_5_years&bucket=under_1_year")
+  query = states + buckets
+  with_server(() => {
+    add_sample_cards()
+    whole = csv.decode<SheetRow>(finance().get("/totals.csv").body, ',')
+    wanted = whole.filter(row => {
+      (states == "" or states.contains(row.state))
+        and (buckets == "" or buckets.contains(row.bucket))
+    })
+
+    expect csv.decode<SheetRow>(finance().get("/totals.csv?{query}").body, ',') == wanted
+    expect json.decode<List<SheetRow>>(finance().get("/totals?{query}").json_at("totals")) == wanted
   })
 }
 

@@ -112,10 +112,18 @@ fn report_of(request: Request, view: View) -> Report {
   Report { as_of: today, cents: lines.sum(line => line.cents), totals: lines }
 }
 
-fn show(_: Finance, request: Request, view: View) -> Report { report_of(request, view) }
+fn show(_: Finance, request: Request, view: View) -> Report {
+  claim before report_of(_, shown) { shown == view }
+  claim if succeeds { last report_of returned report and report == result }
+
+  report_of(request, view)
+}
 
 // The sheet has no row for the grand total, so that summing its last column gives just that.
 fn download(_: Finance, request: Request, view: View) -> Response {
+  claim before report_of(_, shown) { shown == view }
+  claim report_of.calls.size == 1
+
   report = report_of(request, view)
   var sheet = csv.Writer.for_people(',')
   sheet.write_row(["as_of", "state", "bucket", "from_days", "to_days", "cents"])
