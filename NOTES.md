@@ -1,11 +1,30 @@
 # Notes
 
 ## Open questions about the spec
+- **May a view that's already under way miss a redemption?** Here it may. A view shows the cards as
+  they were when it began, so it can arrive after a redemption's reply and still have that card's
+  old, cached total. Read to the letter, the spec forbids that. With three million cards a view took
+  up to 2.4 s under heavy load. The alternatives are to start the view again, which may never end
+  while tills are busy, or to make tills wait for views.
+- **Should a card without a `last_activity` be refused?** If that's left out or null, the card is
+  active today, in an import too. So an old card whose date went missing is reported as new, and
+  nothing can correct that afterward. The alternative is to require the date in an import.
+- **Should a misspelled filter be refused?** A query's unknown names are ignored, so `?states=NY`
+  gives every state and the nationwide sum, and `?as_of=2026-06-30` gives today's totals. Each
+  reply does name its states and its date. The alternative is a 400, as for a body's unknown field.
+- **How does a balance leave the totals once it's been paid to a state?** Only by a redemption,
+  which the history then shows as the card being used. The alternative is an entry of its own kind.
 - **Which buckets?** The spec names none. They are 365 days wide, up to an open-ended one at 1,825
   days. The law counts dormancy in calendar years, and three of those can be 1,096 days, so a card
   can reach a bucket a day or two before its legal anniversary.
 - **What is a whole day?** Here it's a date in UTC, so every card gets a day older at midnight UTC,
-  whatever the hour of its last activity.
+  whatever the hour of its last activity. That can be up to a day sooner than counting 24 hours at a
+  time. It also dates a view tomorrow on an American evening, and refuses Guam's own date as in the
+  future until 10:00 there.
+- **What if the server's clock is wrong?** A redemption or a reload takes the clock's date, even if
+  that's before the card's last activity. So a card that's used while the clock is years slow looks
+  dormant until it's used again. The alternative is to keep the later of the two dates, but then a
+  date from a clock that was fast would hide a dormant card.
 - **Which cards are due to a state?** The spec gives no dormancy periods, so the service gives the
   totals and leaves that to finance staff.
 - **What about an owner whose address is unknown, or abroad?** Such a card is refused. Each card
@@ -17,8 +36,8 @@
 1. Each total is the sum of the balances of the cards in its state and bucket, in cents.
 2. Every card is in exactly one bucket. A bucket includes its lower boundary, and not its upper one.
 3. No balance is ever negative.
-4. Once a card's change has been saved, nobody is given a total that was cached before it and
-   includes that card.
+4. Once a card's change has been saved, nobody who then asks is given a total that was cached before
+   it and includes that card. A view that's already under way shows the change whole or not at all.
 5. A redemption or a reload moves the balance by just its amount, and resets the card's age.
    Nothing else resets it, and only an owner's move changes a card's state.
 6. A write that was acknowledged is never lost, and a retry under the same key doesn't repeat it.
@@ -40,4 +59,5 @@
 - The server won't start if a name or a token is listed both for a till and for finance staff.
 - A retry gets the first reply, even if the card has changed since. A key that's used again for a
   different write gets 409 `key_reused`, but a refused write doesn't use up its key.
-- One till may use ten million idempotency keys a day.
+- Each till has its own idempotency keys, and may use ten million a day.
+- If `from` isn't a `next` from that card's history, the first page is given.

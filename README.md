@@ -11,7 +11,8 @@ owner's state and by age since the last activity.
 
 Both settings are lists of `name:token`, separated by commas. Finance staff read the totals, and
 tills, the company's own selling systems, change cards. It listens on `HOST` and `PORT`
-(127.0.0.1:8080), and keeps its data in the folder `DATA` (data/).
+(127.0.0.1:8080), and keeps its data in the folder `DATA` (data/). After the first start, set
+`DATA_THERE=1`, so that it won't start without its data and report totals of zero.
 
     till() { curl -H "Authorization: Bearer $TILL_TOKEN" "$@"; }
     finance() { curl -H "Authorization: Bearer $FINANCE_TOKEN" "$@"; }
@@ -26,7 +27,7 @@ tills, the company's own selling systems, change cards. It listens on `HOST` and
 | `GET /totals` | Finance | Today's total for each state and bucket, and their sum. `state` and `bucket` narrow the view, and may be repeated |
 | `GET /totals.csv` | Finance | The same view as a spreadsheet |
 | `POST /cards` | Till | Adds a card. `last_activity` is today if it's left out |
-| `POST /imports` | Till | Adds `{"cards":[…]}`, up to 1,000 at a time, all or none |
+| `POST /imports` | Till | Adds `{"cards":[…]}`, each as above, up to 1,000 at a time, all or none |
 | `POST /cards/ID/redemptions` | Till | Takes `{"cents":N}` off the card |
 | `POST /cards/ID/reloads` | Till | Puts `{"cents":N}` on the card |
 | `PUT /cards/ID/state` | Till | Records that the owner now lives in `{"state":"NY"}` |
@@ -48,7 +49,8 @@ A write that's repeated within a day under the same `Idempotency-Key` is only do
 ## The cache
 Each total has a revision, and is cached under that and the date. Changing a card raises the
 revisions of the totals that it leaves and joins, in the same transaction. A total's `summed_at`
-says when it was added up.
+says when it was added up. A view shows the cards as they were when it began, so it can miss a
+change that's saved while it's being put together.
 
 With three million cards on four cores, the whole view took 0.2 s from an empty cache and 3 ms from
 a full one, and a restart took 7 s. `slow/millions.sh tmp/main` measures that.
@@ -60,7 +62,8 @@ a full one, and a restart took 7 s. `slow/millions.sh tmp/main` measures that.
 - No route can change a total's sum, for any date, without raising its revision, and no revision
   ever goes down.
 - A view has one line for each state and bucket that was asked for, and no others, and its grand
-  total is their sum. Every line is for the view's date and for one snapshot of the data.
+  total is their sum. Every line is for the view's date and for one snapshot of the data. A download
+  fetches the same view, and copying its lines to the sheet is only tested.
 - Each line's total is looked up under its state, its bucket, that date and its revision in that
   snapshot, and no two such keys are written alike. If it isn't cached, it's added up from the same
   snapshot. That the cache gives back what was put under a key, that the snapshot has every
@@ -76,6 +79,8 @@ a full one, and a restart took 7 s. `slow/millions.sh tmp/main` measures that.
   That a refused import then saves none of its cards is only tested.
 - No route fetches a total unless its caller has the role of finance staff, or changes a card unless
   its caller has a till's. Getting the role from the token is only tested.
+- Nothing is saved except in the name of the till that asked for it, and a till is only told of a
+  success by the reply that its write returned.
 
 **Proved for every route, and also checked on every write:**
 - A card is never removed, and its id is unique.
