@@ -5,6 +5,7 @@ import json
 import tasks
 import time
 import server/access_test { Customer }
+import server/cached
 import server/request_search
 import server/scenarios {
   Reply, TestClient, anonymous, as_user, kill, move_clock, power_loss, set_disk_fault, start, wait,
@@ -16,9 +17,11 @@ const finance_token = "finance-token-0123456789"
 const till_token = "till-token-0123456789"
 const kiosk_token = "kiosk-token-0123456789"
 
-fn with_server(scene: fn()) {
+fn with_server(scene: fn()) { with_program(main, scene) }
+
+fn with_program(program: concurrent fn() -> u8, scene: fn()) {
   scenarios.run(
-    main,
+    program,
     settings: [
       "FINANCE_TOKENS=ann:{finance_token}",
       "TILL_TOKENS=shop:{till_token},kiosk:{kiosk_token}",
@@ -543,6 +546,83 @@ test "a redemption that's dated before midnight and saved after it clears the ne
   })
 }
 
+// ## Changes during a view
+
+// In a scene, adding up takes no time. With this around the real cache, each total that isn't
+// cached takes `sum_time`.
+type SlowCache {}
+
+const sum_time = 50ms
+
+SlowCache is cached.Store {
+  forward load
+  fn add(self, key: Str, text: Frozen<Text>, ttl: Duration) -> cached.Store.add {
+    _ = tasks.sleep(sum_time)
+    cached.Store.add(key, text, ttl)
+  }
+}
+
+fn slow_main() -> u8 {
+  with cached.Store = cached.MemoryStore.new(), cached.Store = SlowCache {} { main() }
+}
+
+fn add_dormant_cards() {
+  _ = add_card("ny", "NY", 4000, "2015-01-01")
+  _ = add_card("ca", "CA", 700, "2015-01-01")
+}
+
+fn with_slow_sums(scene: fn()) {
+  with_program(slow_main, () => {
+    add_dormant_cards()
+    scene()
+  })
+}
+
+// Asks for `path`, and calls `meanwhile` once that many totals have been added up.
+fn view_during(path: Str, summed: Int, meanwhile: concurrent fn()) -> Reply {
+  ((view, answered_at), done_at) = tasks.all(
+    () => (finance().get(path), Clock.monotonic()),
+    () => {
+      wait(sum_time * summed + sum_time / 2)
+      meanwhile()
+      Clock.monotonic()
+    },
+  )
+
+  expect view.status() == 200 and done_at < answered_at
+  view
+}
+
+const both_states = "/totals?state=CA&state=NY"
+
+test "a view shows a redemption from a cached total, made while it adds up another" {
+  summed = each(0..6)
+  with_slow_sums(() => {
+    expect totals("?state=NY") == ["NY from_5_years 4000"]
+    view = view_during(both_states, summed, () => { expect redeem("ny", 1000).status() == 200 })
+    expect totals_in(view) == ["CA from_5_years 700", "NY under_1_year 3000"]
+  })
+}
+
+test "a download shows a reload that's made while it adds up" {
+  summed = each(0, 335)
+  with_slow_sums(() => {
+    sheet = view_during("/totals.csv", summed, () => { expect reload("ca", 500).status() == 200 })
+    expect totals_in_sheet(sheet) == ["CA under_1_year 1200", "NY from_5_years 4000"]
+  })
+}
+
+test "a view shows a move to a state that it has already added up" {
+  summed = each(6..12)
+  with_slow_sums(() => {
+    view = view_during(both_states, summed, () => {
+      expect till().put("/cards/ny/state", `{"state":"CA"}`).status() == 200
+    })
+
+    expect totals_in(view) == ["CA from_5_years 4700"]
+  })
+}
+
 // ## Spreadsheets
 
 test "a view is downloaded as a CSV file" {
@@ -562,6 +642,11 @@ test "a view is downloaded as a CSV file" {
 
 data SheetRow is csv.Csv { state: Text, bucket: Text, cents: Int }
 SheetRow is json.Json
+
+fn totals_in_sheet(sheet: Reply) -> List<Text> {
+  rows = csv.decode<SheetRow>(sheet.body, ',')
+  rows.filter(row => row.cents != 0).map(row => "{row.state} {row.bucket} {row.cents}")
+}
 
 test "a download shows the same totals as the view, after a redemption too" {
   with_server(() => {
