@@ -579,14 +579,14 @@ fn with_slow_sums(scene: fn()) {
 }
 
 // Asks for `path`, and calls `meanwhile` once that many totals have been added up.
-fn view_during(path: Str, summed: Int, meanwhile: concurrent fn()) -> Reply {
-  ((view, answered_at), done_at) = tasks.all(
-    () => (finance().get(path), Clock.monotonic()),
+fn view_during(path: Str, summed: Int, meanwhile: fn()) -> Reply {
+  (done_at, (view, answered_at)) = tasks.all(
     () => {
       wait(sum_time * summed + sum_time / 2)
       meanwhile()
       Clock.monotonic()
     },
+    () => (finance().get(path), Clock.monotonic()),
   )
 
   expect view.status() == 200 and done_at < answered_at
@@ -832,6 +832,41 @@ test "cards and cached totals agree with a plain list" (actions: Actions) {
       expect till().get("/cards/{id}").body
         == new_card(id, card.home.code, card.cents, date_on(card.active_on))
     }
+  })
+}
+
+// How many totals are added up before an action is taken.
+type Pause = Int where 0 <= it <= 3
+type TimedActions = List<(Pause, Action)> where it.size <= 6
+
+// The last four states have no cards. They keep the view adding up until every action is over.
+const long_view = "/totals?state=CA&state=NY&state=WY&state=GU&state=PR&state=VI"
+
+test "a view is for one moment, after every change that's saved while it adds up" (
+  cached_home: Home?,
+  actions: TimedActions,
+) {
+  with_program(slow_main, () => {
+    var model = Model {}
+    model.act(:add(:a, :west, :nearly_1, 9))
+    model.act(:add(:b, :east, :nearly_5, 9))
+    if cached_home is some(home) { _ = totals("?state={home.code}") }
+
+    // The days on which the cards have been as they are now. The view may be for any of them.
+    var days: List<Int> = [model.day]
+    view = view_during(long_view, 0, () => {
+      for (pause, action) in actions {
+        if action is :restart { continue }  // The view would get no reply.
+        wait(sum_time * pause)
+        was = copy model.cards
+        model.act(action)
+        if model.cards != was { days.clear() }
+        days.push(model.day)
+      }
+    })
+
+    day = days.first_where(day => date_on(day) == view.text_at("as_of"))
+    expect day is some(as_of) and totals_in(view) == Model { ..model, day: as_of }.totals()
   })
 }
 

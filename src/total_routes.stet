@@ -83,6 +83,12 @@ fn report_of(request: Request, view: View) -> Report {
   }
 
   claim if succeeds { result.cents == result.totals.sum(line => line.cents) }
+
+  // Cards may change during any wait, so the data is read again after the last one.
+  claim if succeeds {
+    after totals.get returned _ { saved_state.Database.state called }
+  }
+
   claim saved_state.Database.state.calls.size <= 1
   claim before totals.get(_, summed, _, _) {
     last saved_state.Database<State>.state returned saved and identical(summed, saved)
