@@ -8,7 +8,7 @@ import server/verbs { Verbs }
 import ./access { Till }
 import ./activity
 import ./cards { Amount, Balance, Card, CardId, Change }
-import ./state { State, clearing_carries_over, database }
+import ./state { State, clearing_carries_over, database, tallying_carries_over }
 import ./us_states { UsState }
 
 pub fn add_routes(edit router: http.Router<Text>) {
@@ -98,7 +98,10 @@ fn NewCard.add_to(self, edit state: State, tx: Tx) -> Card {
   claim succeeds == @can_add(old state, today)
   claim if succeeds { @is_stored_in(state, today) and state.holds(@id, result) }
   claim if succeeds { state.keeps_cards_but([@id], old state) }
-  claim if succeeds { state.clears_changed_totals(old state) }
+  claim if succeeds {
+    state.clears_changed_totals(old state) and state.tallies_changes(old state)
+  }
+
   claim if succeeds { state.only_opens_cards(old state, tx) }
 
   card = @to_card(time.date(tx.now))
@@ -129,7 +132,10 @@ fn Import.add_to(self, edit state: State, tx: Tx) {
   }
 
   claim if succeeds { state.keeps_cards_but(@cards.map(new => new.id), old state) }
-  claim if succeeds { state.clears_changed_totals(old state) }
+  claim if succeeds {
+    state.clears_changed_totals(old state) and state.tallies_changes(old state)
+  }
+
   claim if succeeds { state.only_opens_cards(old state, tx) }
 
   for index, new in @cards {
@@ -137,6 +143,7 @@ fn Import.add_to(self, edit state: State, tx: Tx) {
     invariant every i in 0..index { @cards[i].is_stored_in(state, today) }
     invariant state.keeps_cards_but(@cards[..index].map(added => added.id), old state)
     invariant state.clears_changed_totals(old state)
+    invariant state.tallies_changes(old state)
     invariant state.only_opens_cards(old state, tx)
 
     spec previous = state
@@ -145,6 +152,7 @@ fn Import.add_to(self, edit state: State, tx: Tx) {
     }
 
     proof clearing_carries_over(old state, previous, state)
+    proof tallying_carries_over(old state, previous, state)
   }
 }
 

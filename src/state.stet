@@ -5,9 +5,10 @@ import time { Date }
 import server/saved_state { Tx }
 import server/store
 import ./activity { Entry }
+import ./buckets { bucket_of }
 import ./cards { Card, CardId, Change }
 import ./groups { Group, shelf_of }
-import ./revisions { Revisions }
+import ./revisions { Revisions, Tally }
 import ./us_states { UsState }
 
 // `last_entry` is the number of the card's latest entry in `State.history`.
@@ -92,58 +93,95 @@ pub fn State.revision(self, group: Group, today: Date) -> Int {
   @revisions_of(group.state).of(group.bucket, today)
 }
 
+// How far the group's total for that date has moved since `earlier`, in cents. It's none if one of
+// the state's cards has changed meanwhile on another date.
+pub fn State.movement_since(self, earlier: State, group: Group, today: Date) -> Int? {
+  claim if @tallies_changes(earlier) and result is some(cents) {
+    @liability(group, today) == earlier.liability(group, today) + cents
+  }
+
+  was = earlier.tally(group, today)
+  tally = @tally(group, today)
+  if tally.start == was.start { tally.cents - was.cents } else { none }
+}
+
+fn State.tally(self, group: Group, today: Date) -> Tally {
+  @revisions_of(group.state).tally(group.bucket, today)
+}
+
 fn State.revisions_of(self, state: UsState) -> Revisions {
   @revisions.get(state.code) else Revisions()
 }
 
 // ## Changing
 
-// Cards only enter and leave the table through these two, which clear the totals that include them.
+// Cards only enter and leave the table through these two, which clear the totals that include them
+// and add to their tallies.
 fn State.shelve(edit self, id: Str, row: CardRow, today: Date) {
-  claim @clears_changed_totals(old self)
+  claim @clears_changed_totals(old self) and @tallies_changes(old self)
 
   spec was = @cards.contents()
-  @cards.insert((shelf_of(row.card), id), row)
-  @clear_totals_of(row.card, today)
+  key: CardKey = (shelf_of(row.card), id)
+  @cards.insert(key, row)
+  @clear_totals_of(row.card, row.card.balance, today)
   prove every group: Group, date: Date {
-    if not group.has(row.card, date) {
-      share_of(@cards.contents(), group, date) == share_of(was, group, date)
-    }
+    share_of(@cards.contents(), group, date)
+      == share_of(was, group, date) + if group.has(row.card, date) { row.card.balance } else { 0 }
   } by {
-    shares_agree(@cards.contents(), was, group, date)
+    shares_agree(@cards.contents().without(key), was, group, date)
   }
 }
 
 fn State.unshelve(edit self, key: CardKey, today: Date) {
-  claim @clears_changed_totals(old self)
+  claim @clears_changed_totals(old self) and @tallies_changes(old self)
 
   spec was = @cards.contents()
   row = @cards.get(key) else panic("the card has just been found")
   @cards.remove(key)
-  @clear_totals_of(row.card, today)
+  @clear_totals_of(row.card, -row.card.balance, today)
   prove every group: Group, date: Date {
-    if not group.has(row.card, date) {
-      share_of(@cards.contents(), group, date) == share_of(was, group, date)
-    }
+    share_of(@cards.contents(), group, date)
+      == share_of(was, group, date) - if group.has(row.card, date) { row.card.balance } else { 0 }
   } by {
-    shares_agree(@cards.contents(), was, group, date)
+    shares_agree(@cards.contents(), was.without(key), group, date)
   }
 }
 
-fn State.clear_totals_of(edit self, card: Card, today: Date) {
+fn State.clear_totals_of(edit self, card: Card, cents: Int, today: Date) {
   claim every group: Group, date: Date {
     @revision(group, date)
       >= (old self).revision(group, date) + if group.has(card, date) { 1 } else { 0 }
   }
 
-  raised = @revisions_of(card.owner_state).raised(card.last_activity, today)
+  claim every group: Group, date: Date {
+    @tally(group, date).start > (old self).tally(group, date).start
+      or (@tally(group, date).start == (old self).tally(group, date).start
+        and @tally(group, date).cents
+          == (old self).tally(group, date).cents + if group.has(card, date) { cents } else { 0 })
+  }
+
+  raised = @revisions_of(card.owner_state).raised(card.last_activity, cents, today)
   @revisions.put(card.owner_state.code, raised)
+  prove every state: UsState {
+    @revisions_of(state)
+      == if state == card.owner_state { raised } else { (old self).revisions_of(state) }
+  } by {
+    us_states.codes_differ(state, card.owner_state)
+  }
+
+  prove every group: Group {
+    group.has(card, today)
+      == (group.state == card.owner_state and group.bucket == bucket_of(card.last_activity, today))
+  }
 }
 
 pub fn State.add_card(edit self, tx: Tx, id: CardId, card: Card) {
   claim succeeds == (old self).lacks(id)
   claim if succeeds { @holds(id, card) and @keeps_cards_but([id], old self) }
-  claim if succeeds { @clears_changed_totals(old self) }
+  claim if succeeds {
+    @clears_changed_totals(old self) and @tallies_changes(old self)
+  }
+
   claim if succeeds and card.last_activity <= time.date(tx.now) { @only_opens_cards(old self, tx) }
 
   if @find_card(id) is not none {
@@ -261,6 +299,22 @@ pub spec fn State.clears_changed_totals(self, before: State) -> Bool {
 pub proof fn clearing_carries_over(first: State, second: State, third: State) {
   require second.clears_changed_totals(first), third.clears_changed_totals(second)
   claim third.clears_changed_totals(first)
+}
+
+// A tally's start only goes up, and while that's the same, the tally moves by just what the sum
+// does. So that holds across any number of changes too.
+pub spec fn State.tallies_changes(self, before: State) -> Bool {
+  every group: Group, date: Date {
+    @tally(group, date).start > before.tally(group, date).start
+      or (@tally(group, date).start == before.tally(group, date).start
+        and @tally(group, date).cents - before.tally(group, date).cents
+          == @liability(group, date) - before.liability(group, date))
+  }
+}
+
+pub proof fn tallying_carries_over(first: State, second: State, third: State) {
+  require second.tallies_changes(first), third.tallies_changes(second)
+  claim third.tallies_changes(first)
 }
 
 pub proof fn new_state_is_valid() { claim State {}.is_in_order() and State {}.matches_history() }
@@ -388,6 +442,7 @@ pub State is saved_state.Stored {
     if not tx.skips_proof {
       proved require if before.is_in_order() { after.is_in_order() }
       proved require after.clears_changed_totals(before)
+      proved require after.tallies_changes(before)
       proved require if before.matches_history() { after.matches_history() }
 
       // So no route runs into one of the guards above.

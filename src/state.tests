@@ -213,9 +213,9 @@ fn World.change(edit self, tx: Tx, id: Str, change: Change, cents: Int) {
   @model[id] = ModelCard { state: was.state, cents: was.cents + cents, active_on: @day }
 }
 
-fn World.model_total(self, group: Group) -> i128 {
+fn World.model_total(self, group: Group, day: Int) -> i128 {
   maps.sum(@model, each_card => {
-    years = ((@day - each_card.active_on) / 365).clamp(0, 5)
+    years = ((day - each_card.active_on) / 365).clamp(0, 5)
     if each_card.state == group.state and years == Int(group.bucket) { each_card.cents } else { 0 }
   })
 }
@@ -233,7 +233,7 @@ test "each total is the sum of its cards, and together they count every cent onc
     var all_cents = 0
     for group in all_groups() {
       total = world.state.total(group, world.today())
-      expect total == world.model_total(group)
+      expect total == world.model_total(group, world.day)
       all_cents += total
     }
 
@@ -253,6 +253,30 @@ test "a revision never stands for two different totals" (steps: List<Step>) {
         total = world.state.total(group, date_of(day))
         key = (group, day, world.state.revision(group, date_of(day)))
         expect seen.get_or_insert(key, total) == total
+      }
+    }
+  }
+}
+
+// The movement has to be known unless the date has changed, or a busy view would never be answered.
+test "an earlier total and its movement add up to the present one" (
+  first: List<Step>,
+  then: List<Step>,
+) {
+  var world = World {}
+  for step in first { world.take_step(step) }
+  earlier = copy world
+  var is_same_day = true
+  for step in then {
+    world.take_step(step)
+    if step is :jump(_) { is_same_day = false }
+    for day in [earlier.day, world.day] {
+      for group in all_groups() {
+        if world.state.movement_since(earlier.state, group, date_of(day)) is some(cents) {
+          expect earlier.model_total(group, day) + cents == world.model_total(group, day)
+        } else {
+          expect not is_same_day
+        }
       }
     }
   }

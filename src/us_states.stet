@@ -69,6 +69,9 @@ pub UsState is FromText {
   fn read(text: Str) -> UsState? { UsState.all.first_where(state => state.code == text) }
 }
 
+// So one state's rows can be stored under its code without touching another's.
+pub proof fn codes_differ(a: UsState, b: UsState) { claim (a.code == b.code) == (a == b) }
+
 test "each state is read back from its code" {
   state = each(UsState.all)
   expect UsState.read("{state}") == state
