@@ -1,11 +1,6 @@
 # Notes
 
 ## Open questions about the spec
-- **May a view that's already under way miss a redemption?** Here it may. A view shows the cards as
-  they were when it began, so it can arrive after a redemption's reply and still have that card's
-  old, cached total. Read to the letter, the spec forbids that. With three million cards a view took
-  up to 2.4 s under heavy load. The alternatives are to start the view again, which may never end
-  while tills are busy, or to make tills wait for views.
 - **Should a card without a `last_activity` be refused?** If that's left out or null, the card is
   active today, in an import too. So an old card whose date went missing is reported as new, and
   nothing can correct that afterward. The alternative is to require the date in an import.
@@ -36,12 +31,14 @@
 1. Each total is the sum of the balances of the cards in its state and bucket, in cents.
 2. Every card is in exactly one bucket. A bucket includes its lower boundary, and not its upper one.
 3. No balance is ever negative.
-4. Once a card's change has been saved, nobody who then asks is given a total that was cached before
-   it and includes that card. A view that's already under way shows the change whole or not at all.
+4. Once a redemption, a reload or a move has been saved, no view that's still waiting or adding up,
+   or that's asked for later, gives that card's totals from before it. All of a view's totals are
+   for one moment and one date.
 5. A redemption or a reload moves the balance by just its amount, and resets the card's age.
    Nothing else resets it, and only an owner's move changes a card's state.
 6. A write that was acknowledged is never lost, and a retry under the same key doesn't repeat it.
 7. Only finance staff see totals, and only tills change cards.
+8. A view is answered however busy the tills are, and no till waits for its cards to be added up.
 
 ## Other rules
 - A card holds at most $1,000,000, and a redemption or a reload is at least a cent.
@@ -52,7 +49,7 @@
   `card_exists`. Cards are never removed, even when they're empty.
 - A new card's last activity can't be in the future. If the clock is set back so that one seems to
   be, the card is 0 days old.
-- A view lists totals of zero too. All of its totals are for one moment, so no card is counted twice.
+- A view lists totals of zero too.
 - A spreadsheet's amounts are in cents, and it has no row for the grand total.
 - Every total is added up afresh after midnight UTC or a restart. A state's first change of the day
   clears all six of its totals, and later ones clear only those that the card leaves and joins.

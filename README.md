@@ -48,26 +48,38 @@ A write that's repeated within a day under the same `Idempotency-Key` is only do
 
 ## The cache
 Each total has a revision, and is cached under that and the date. Changing a card raises the
-revisions of the totals that it leaves and joins, in the same transaction. A total's `summed_at`
-says when it was added up. A view shows the cards as they were when it began, so it can miss a
-change that's saved while it's being put together.
+revisions of the totals that it leaves and joins, in the same transaction, and adds the cents to a
+running tally for each. A view first gets its totals for one snapshot of the data. It then reads the
+data again, and adds how far each tally has moved, which takes no waiting and reads no cards. A
+total's `summed_at` says when it was added up, or brought up to date in that way.
+
+So a view or a download shows every change that's saved before it has finished waiting and adding
+up. **It can only miss one that's saved in its last few milliseconds,** while the reply is put
+together and sent. If midnight UTC passes during a view, and a card in one of its states then
+changes, the view starts again for the new date, and can take twice as long.
 
 With three million cards on four cores, the whole view took 0.2 s from an empty cache and 3 ms from
-a full one, and a restart took 7 s. `slow/millions.sh tmp/main` measures that.
+a full one, and a restart took 7 s. With eight tills that never paused, a view took 0.2 s and was
+about 5 ms behind when it arrived, and a redemption took 3 ms. `slow/millions.sh tmp/main` measures
+that.
 
 ## What's checked
 **Proved,** trusting the store's own tables, and for data that only this service has written:
 - Adding up a total gives the sum of the balances of just the cards in its state and bucket.
 - Every card is in exactly one bucket on any date, and reaches the next on the days listed above.
 - No route can change a total's sum, for any date, without raising its revision, and no revision
-  ever goes down.
+  ever goes down. Where two of a total's tallies can be compared, they differ by just what its sum
+  does.
 - A view has one line for each state and bucket that was asked for, and no others, and its grand
-  total is their sum. Every line is for the view's date and for one snapshot of the data. A download
-  fetches the same view, and copying its lines to the sheet is only tested.
-- Each line's total is looked up under its state, its bucket, that date and its revision in that
-  snapshot, and no two such keys are written alike. If it isn't cached, it's added up from the same
-  snapshot. That the cache gives back what was put under a key, that the snapshot has every
-  acknowledged write, and that the date is today's, are only tested.
+  total is their sum. A download fetches the same view, and copying its lines to the sheet is only
+  tested.
+- Each line's total is looked up under its state, its bucket, the view's date and its revision in
+  one snapshot of the data, and no two such keys are written alike. If it isn't cached, it's added
+  up from the same snapshot.
+- A view reads the data again after its last wait. Each line is the total that was looked up, plus
+  how far its tally had moved by that one reading. That the cache gives back what was put under a
+  key, that a reading has every acknowledged write, that the date is today's, and that a view is
+  answered in good time without holding up tills, are only tested.
 - A redemption, a reload or a move is made once, with the request's amount or state, to the card
   that it names, and leaves every other card alone. The saved balance is the old one less the
   redemption, or plus the reload, and the card is active on that day. A move changes only the state.

@@ -404,10 +404,14 @@ test "a card changes bucket at midnight UTC" {
 fn summed_again() -> List<Text> {
   wait(1s)
   now = Moment.from_ms(scenarios.checkpoint().at)
+  summed_since(finance().get("/totals"), now)
+}
+
+fn summed_since(view: Reply, since: Moment) -> List<Text> {
   var lines = List<Text>()
-  report = json.parse(finance().get("/totals").body)
+  report = json.parse(view.body)
   for line in report.at("totals").items() {
-    if line.at("summed_at").decode<Moment>() >= now {
+    if line.at("summed_at").decode<Moment>() >= since {
       lines.push("{line.at("state").text()} {line.at("bucket").text()}")
     }
   }
@@ -620,6 +624,46 @@ test "a view shows a move to a state that it has already added up" {
     })
 
     expect totals_in(view) == ["CA from_5_years 4700"]
+  })
+}
+
+test "a total that's brought up to date says so, and the others keep their times" {
+  with_slow_sums(() => {
+    _ = totals("?state=NY")
+    wait(1s)
+    began = Moment.from_ms(scenarios.checkpoint().at)
+    view = view_during(both_states, 0, () => { expect redeem("ny", 1000).status() == 200 })
+    expect summed_since(view, began).filter(line => line.starts_with("NY"))
+      == ["NY under_1_year", "NY from_5_years"]
+  })
+}
+
+test "a view takes no longer while tills and imports never pause" {
+  with_slow_sums(() => {
+    began = Clock.monotonic()
+    (_, (status, took)) = tasks.all(
+      () => {
+        for n in 0..60 {
+          expect redeem("ny", 1).status() == 200
+          expect import_cards([new_card("{n}", "CA", 1, "2015-01-01")]).status() == 201
+          wait(sum_time / 2)
+        }
+      },
+      () => (finance().get(both_states).status(), Clock.monotonic() - began),
+    )
+
+    expect status == 200 and took < sum_time * 13
+  })
+}
+
+test "a view that began before midnight shows a redemption after it, for the new date" {
+  with_slow_sums(() => {
+    add_cards_that_age_tonight()
+    set_clock_before_midnight(sum_time * 2)
+    view = view_during("/totals?state=CA", 4, () => { expect redeem("used", 200).status() == 200 })
+    expect view.text_at("as_of") == "2027-03-02"
+    expect totals_in(view)
+      == ["CA under_1_year 300", "CA from_1_to_2_years 1", "CA from_5_years 700"]
   })
 }
 

@@ -241,7 +241,7 @@ pub spec fn State.keeps_cards_but(self, ids: [Text], before: State) -> Bool {
 }
 
 // What a total has to be: the sum over every stored card, counting those that are in the group.
-spec fn State.liability(self, group: Group, today: Date) -> Int {
+pub spec fn State.liability(self, group: Group, today: Date) -> Int {
   share_of(@cards.contents(), group, today)
 }
 

@@ -75,32 +75,48 @@ Line is Json { writes_null = true }
 
 data Report is Json { as_of: Date, cents: Int, totals: List<Line> }
 
+// It only takes another try if the date changes meanwhile, however busy the tills are.
 fn report_of(request: Request, view: View) -> Report {
-  claim if succeeds {
-    result.totals.size == view.groups().size and every i, line in result.totals {
+  claim before try_report(_, tried) { tried == view }
+  claim if succeeds { last try_report returned some(report) and report == result }
+
+  loop {
+    if try_report(request, view) is some(report) { return report }
+  }
+}
+
+// Returns none if a card in one of the view's states changes meanwhile, on another date.
+fn try_report(request: Request, view: View) -> Report? {
+  claim if succeeds and result is some(report) {
+    report.totals.size == view.groups().size and every i, line in report.totals {
       view.groups()[i] == Group { state: line.state, bucket: line.bucket }
     }
   }
 
-  claim if succeeds { result.cents == result.totals.sum(line => line.cents) }
+  claim if succeeds and result is some(report) {
+    report.cents == report.totals.sum(line => line.cents)
+  }
 
   // Cards may change during any wait, so the data is read again after the last one.
   claim if succeeds {
     after totals.get returned _ { saved_state.Database.state called }
   }
 
-  claim saved_state.Database.state.calls.size <= 1
   claim before totals.get(_, summed, _, _) {
-    last saved_state.Database<State>.state returned saved and identical(summed, saved)
+    saved_state.Database.state.calls.size == 1
+      and last saved_state.Database<State>.state returned saved
+      and identical(summed, saved)
   }
 
-  claim if succeeds {
-    every line in result.totals {
-      any totals.get(_, _, group, date) returned total {
+  // Each line is its group's total, plus how far that had moved by the last reading of the data.
+  claim if succeeds and result is some(report) {
+    last saved_state.Database<State>.state returned saved and every line in report.totals {
+      any totals.get(_, summed, group, date) returned total {
         group.state == line.state
           and group.bucket == line.bucket
-          and date == result.as_of
-          and total.cents == line.cents
+          and date == report.as_of
+          and saved.movement_since(summed, group, date) is some(moved)
+          and line.cents == total.cents + moved
       }
     }
   }
@@ -109,11 +125,37 @@ fn report_of(request: Request, view: View) -> Report {
   // partway through could be counted twice, or not at all.
   snapshot = database.state()
   today = time.date(Clock.now())
-  lines = view.groups().map(group => {
+  groups = view.groups()
+  sums = groups.map(group => totals.get(request, snapshot, group, today))
+
+  prove every i in 0..groups.size {
+    any totals.get(_, summed, group, date) returned total {
+      identical(summed, snapshot) and group == groups[i] and date == today and total == sums[i]
+    }
+  }
+
+  // Nothing may wait from here until the reply, or it would miss what's saved meanwhile.
+  latest = database.state()
+  now = Clock.now()
+  var lines = List<Line>()
+  for index, group in groups {
+    invariant lines.size == index and every i, line in lines {
+      groups[i] == Group { state: line.state, bucket: line.bucket }
+        and latest.movement_since(snapshot, groups[i], today) is some(moved)
+        and line.cents == sums[i].cents + moved
+    }
+
     Group { state, bucket } = group
-    totals.Total { cents, summed_at } = totals.get(request, snapshot, group, today)
-    Line { state, bucket, from_days: bucket.from_days, to_days: bucket.to_days, cents, summed_at }
-  })
+    totals.Total { cents, summed_at } = try sums[index].updated(snapshot, latest, group, today, now)
+    lines.push(Line {
+      state,
+      bucket,
+      from_days: bucket.from_days,
+      to_days: bucket.to_days,
+      cents,
+      summed_at,
+    })
+  }
 
   Report { as_of: today, cents: lines.sum(line => line.cents), totals: lines }
 }
@@ -122,6 +164,9 @@ fn show(_: Finance, request: Request, view: View) -> Report {
   claim before report_of(_, shown) { shown == view }
   claim if succeeds { last report_of returned report and report == result }
 
+  // It waits for nothing but totals, so `try_report` has read the data after its last wait.
+  claim never uses tasks except [totals.get, saved_state.Store.state]
+
   report_of(request, view)
 }
 
@@ -129,6 +174,7 @@ fn show(_: Finance, request: Request, view: View) -> Report {
 fn download(_: Finance, request: Request, view: View) -> Response {
   claim before report_of(_, shown) { shown == view }
   claim report_of.calls.size == 1
+  claim never uses tasks except [totals.get, saved_state.Store.state]
 
   report = report_of(request, view)
   var sheet = csv.Writer.for_people(',')

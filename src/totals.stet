@@ -39,6 +39,25 @@ pub fn get(request: Request, snapshot: Frozen<State>, group: Group, today: Date)
   })
 }
 
+// Takes the group's total in `earlier`, and returns its total in `latest`, without reading a card.
+// It's none if the total has to be added up again.
+pub fn Total.updated(
+  self,
+  earlier: State,
+  latest: State,
+  group: Group,
+  today: Date,
+  now: Moment,
+) -> Total? {
+  claim if latest.tallies_changes(earlier) and @cents == earlier.liability(group, today) {
+    if result is some(total) { total.cents == latest.liability(group, today) }
+  }
+
+  moved = try latest.movement_since(earlier, group, today)
+  is_cleared = latest.revision(group, today) != earlier.revision(group, today)
+  Total { cents: @cents + moved, summed_at: if is_cleared { now } else { @summed_at } }
+}
+
 // The cache knows a key by its JSON, so two different keys mustn't be written alike.
 pub proof fn keys_read_back(key: CacheKey) {
   claim json.try_decode<CacheKey>(json.encode(key)) == key

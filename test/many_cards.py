@@ -9,7 +9,9 @@ import http.client
 import json
 import os
 import random
+import statistics
 import subprocess
+import threading
 import time
 from concurrent.futures import ThreadPoolExecutor
 
@@ -96,6 +98,44 @@ def redeem_while_reading(opening_cents):
         list(pool.map(redeem_and_read, range(200)))
 
 
+def read_while_tills_never_pause(opening_cents):
+    """Eight tills redeem a cent at a time from random cards, during twenty whole views."""
+    done = threading.Event()
+
+    def keep_redeeming(till):
+        rng, spans = random.Random(till), []
+        while not done.is_set():
+            number, began = rng.randrange(till, CARDS, 8), time.monotonic()
+            cards[number] = call(TILL, "POST", f"/cards/{card_id(number)}/redemptions", {"cents": 1})
+            spans.append((began, time.monotonic()))
+        return spans
+
+    views = []
+    with ThreadPoolExecutor(8) as pool:
+        tills = pool.map(keep_redeeming, range(8))
+        try:
+            for _ in range(20):
+                began = time.monotonic()
+                redeemed = opening_cents - call(FINANCE, "GET", "/totals")["cents"]
+                views.append((began, time.monotonic(), redeemed))
+        finally:
+            done.set()
+        redemptions = [span for spans in tills for span in spans]
+
+    # A view is behind by the time since the first redemption that it lacks was acknowledged.
+    acknowledged = sorted(ended for _, ended in redemptions) + [float("inf")]
+    behind = statistics.median(max(ended - acknowledged[redeemed], 0) for _, ended, redeemed in views)
+    view = statistics.median(ended - began for began, ended, _ in views)
+    redemption = statistics.median(ended - began for began, ended in redemptions)
+    print(f"medians: a view {view:.3f} s and {behind:.3f} s behind, a redemption {redemption:.3f} s")
+    assert all(acknowledged[redeemed] > began for began, _, redeemed in views)
+
+    # With fewer cards, adding them up is too quick to tell from the rest of a request.
+    if CARDS >= 3_000_000:
+        assert behind < view / 5, "views missed changes while they added up"
+        assert redemption < view / 5, "tills waited for views"
+
+
 cards = []
 server = start()
 try:
@@ -103,13 +143,15 @@ try:
     check_totals("the first view")
     cents = check_totals("a cached view")
     timed("200 redemptions, each followed by a view", lambda: redeem_while_reading(cents))
-    check_totals("a view after them")
+    cents = check_totals("a view after them")
 
     server.kill()
     server.wait()
     server = timed("starting after a kill", start)
     check_totals("the first view after that")
     assert len(call(FINANCE, "GET", f"/cards/{card_id(0)}/activity")["activity"]) == 2
+    read_while_tills_never_pause(cents)
+    check_totals("a view after those")
 
     server.terminate()
     assert server.wait(60) == 0, "the server didn't stop cleanly"
