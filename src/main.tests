@@ -109,6 +109,28 @@ test "an import adds all of its cards or none, and says which was refused" {
   })
 }
 
+test "an import is refused whole if a card's last activity is missing or null" {
+  ending = each("}", `,"last_activity":null}`)
+  with_server(() => {
+    add_dormant_cards()
+    undated = `{"id":"b","state":"TX","balance_cents":200` + ending
+    refused = import_cards([new_card("a", "TX", 100, "2016-03-01"), undated])
+    expect refused.status() == 400 and refused.text_at("field") == "cards[1].last_activity"
+    expect till().get("/cards/a").status() == 404
+    expect finance().get("/totals").int_at("cents") == 4700
+  })
+}
+
+test "a card that's being sold is active today if its last activity is missing or null" {
+  with_server(() => {
+    add_dormant_cards()
+    expect till().post("/cards", `{"id":"b","state":"TX","balance_cents":200}`).status() == 201
+    with_null = `{"id":"c","state":"TX","balance_cents":30,"last_activity":null}`
+    expect till().post("/cards", with_null).status() == 201
+    expect totals("?state=TX") == ["TX under_1_year 230"]
+  })
+}
+
 // ## Redemptions and reloads
 
 test "a redemption or a reload changes the balance and resets the age" {
