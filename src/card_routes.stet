@@ -168,6 +168,15 @@ fn import_cards(till: Till, request: Request, batch: Import) -> Response {
       every new in batch.cards { new.is_stored_in(state, time.date(tx.now)) }
     }
 
+    // An imported card's age starts from a date that was sent with it.
+    claim if succeeds {
+      every new in batch.cards {
+        every card: Card {
+          if state.holds(new.id, card) { new.last_activity == card.last_activity }
+        }
+      }
+    }
+
     claim if succeeds {
       state.keeps_cards_but(batch.cards.map(new => new.id), old state)
     }

@@ -121,6 +121,35 @@ test "an import is refused whole if a card's last activity is missing or null" {
   })
 }
 
+type SentDate = missing | null | empty | days_ago(u16)
+type SentDates = List<SentDate> where it.size <= 5
+
+fn SentDate.card(self, id: Str) -> Text {
+  start = `{"id":"` + id + `","state":"TX","balance_cents":1`
+  match self {
+    :missing => start + "}"
+    :null => start + `,"last_activity":null}`
+    :empty => start + `,"last_activity":""}`
+    :days_ago(days) => new_card(id, "TX", 1, date_on(-Int(days)))
+  }
+}
+
+test "an import stores the dates that were sent, or names the first card without one" (
+  dates: SentDates,
+) {
+  with_server(() => {
+    cards = List.filled_by(dates.size, i => dates[i].card("{i}"))
+    reply = import_cards(cards)
+    if dates.find_where(date => date is not :days_ago(_)) is some(first) {
+      expect reply.status() == 400 and reply.text_at("field") == "cards[{first}].last_activity"
+      expect totals("?state=TX").is_empty()
+    } else {
+      expect reply.status() == 201
+      for i, card in cards { expect till().get("/cards/{i}").body == card }
+    }
+  })
+}
+
 test "a card that's being sold is active today if its last activity is missing or null" {
   with_server(() => {
     add_dormant_cards()
