@@ -1,9 +1,6 @@
 # Notes
 
 ## Open questions about the spec
-- **Should a card without a `last_activity` be refused?** If that's left out or null, the card is
-  active today, in an import too. So an old card whose date went missing is reported as new, and
-  nothing can correct that afterward. The alternative is to require the date in an import.
 - **Should a misspelled filter be refused?** A query's unknown names are ignored, so `?states=NY`
   gives every state and the nationwide sum, and `?as_of=2026-06-30` gives today's totals. Each
   reply does name its states and its date. The alternative is a 400, as for a body's unknown field.
@@ -39,6 +36,7 @@
 6. A write that was acknowledged is never lost, and a retry under the same key doesn't repeat it.
 7. Only finance staff see totals, and only tills change cards.
 8. A view is answered however busy the tills are, and no till waits for its cards to be added up.
+9. An imported card's age starts from a date that was sent with it.
 
 ## Other rules
 - A card holds at most $1,000,000, and a redemption or a reload is at least a cent.

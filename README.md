@@ -26,8 +26,8 @@ tills, the company's own selling systems, change cards. It listens on `HOST` and
 |-|-|-|
 | `GET /totals` | Finance | Today's total for each state and bucket, and their sum. `state` and `bucket` narrow the view, and may be repeated |
 | `GET /totals.csv` | Finance | The same view as a spreadsheet |
-| `POST /cards` | Till | Adds a card. `last_activity` is today if it's left out |
-| `POST /imports` | Till | Adds `{"cards":[…]}`, each as above, up to 1,000 at a time, all or none |
+| `POST /cards` | Till | Adds a card that's being sold. `last_activity` is today if it's left out or null |
+| `POST /imports` | Till | Adds `{"cards":[…]}`, up to 1,000 at a time, all or none. Each needs its `last_activity`, or else the 400 names the first that lacks it, as in `"field":"cards[1].last_activity"` |
 | `POST /cards/ID/redemptions` | Till | Takes `{"cents":N}` off the card |
 | `POST /cards/ID/reloads` | Till | Puts `{"cents":N}` on the card |
 | `PUT /cards/ID/state` | Till | Records that the owner now lives in `{"state":"NY"}` |
@@ -86,9 +86,10 @@ that.
 - That step refuses a redemption exactly when it's more than the balance, so no balance goes
   negative. It refuses a reload exactly when it would pass the limit, and any change to an unknown
   card.
-- A new card, or each card of an import, is stored as it was sent, and no other card changes. That
-  step refuses them exactly when an id is taken or repeated, or a last activity is in the future.
-  That a refused import then saves none of its cards is only tested.
+- A new card, or each card of an import, is stored as it was sent, and no other card changes. An
+  imported card's age starts from the date that was sent with it. That step refuses them exactly
+  when an id is taken or repeated, or a last activity is in the future. That an import without a
+  date gets 400, and that a refused import saves none of its cards, are only tested.
 - No route fetches a total unless its caller has the role of finance staff, or changes a card unless
   its caller has a till's. Getting the role from the token is only tested.
 - Nothing is saved except in the name of the till that asked for it, and a till is only told of a

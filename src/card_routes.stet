@@ -68,51 +68,68 @@ fn show_activity(_: SignedIn<Text>, request: Request, id: Str, wanted: PageWante
   ActivityPage { activity: entries, next: page.next }
 }
 
-// `last_activity` is for a card that was sold before this service knew of it.
-data NewCard is Json { id: CardId, state: UsState, balance_cents: Balance, last_activity: Date? }
+// `last_activity` has no default, since that would pass a dormant card off as an active one.
+data NewCard is Json { id: CardId, state: UsState, balance_cents: Balance, last_activity: Date }
 
 fn NewCard.to_card(self, today: Date) -> Card {
-  last_activity = @last_activity else today
-  if last_activity > today {
+  if @last_activity > today {
     fail error.bad_request("The last activity can't be in the future.", code: "future_activity")
   }
 
-  Card { owner_state: @state, balance: @balance_cents, last_activity }
+  Card { owner_state: @state, balance: @balance_cents, last_activity: @last_activity }
 }
 
 spec fn NewCard.can_add(self, state: State, today: Date) -> Bool {
-  state.lacks(@id) and (@last_activity else today) <= today
+  state.lacks(@id) and @last_activity <= today
 }
 
 // Says that `state` has this card, with just the values that were sent.
-spec fn NewCard.is_stored_in(self, state: State, today: Date) -> Bool {
+spec fn NewCard.is_stored_in(self, state: State) -> Bool {
   state.holds(@id, Card {
     owner_state: @state,
     balance: @balance_cents,
-    last_activity: @last_activity else today,
+    last_activity: @last_activity,
   })
 }
 
 fn NewCard.add_to(self, edit state: State, tx: Tx) -> Card {
   spec today = time.date(tx.now)
   claim succeeds == @can_add(old state, today)
-  claim if succeeds { @is_stored_in(state, today) and state.holds(@id, result) }
+  claim if succeeds { @is_stored_in(state) and state.holds(@id, result) }
   claim if succeeds { state.keeps_cards_but([@id], old state) }
   claim if succeeds {
     state.clears_changed_totals(old state) and state.tallies_changes(old state)
   }
 
   claim if succeeds { state.only_opens_cards(old state, tx) }
+  claim if succeeds and (old state).matches_history() { state.matches_history() }
 
   card = @to_card(time.date(tx.now))
   state.add_card(tx, @id, card)
   card
 }
 
-fn add(till: Till, request: Request, new: NewCard) -> Response {
+// A card that's being sold is active today, unless it says otherwise.
+data SoldCard is Json { id: CardId, state: UsState, balance_cents: Balance, last_activity: Date? }
+
+fn add(till: Till, request: Request, sold: SoldCard) -> Response {
   database.write(request, till.caller, (state, tx) => {
-    claim if succeeds { new.is_stored_in(state, time.date(tx.now)) }
-    claim if succeeds { state.keeps_cards_but([new.id], old state) }
+    claim if succeeds {
+      state.holds(sold.id, Card {
+        owner_state: sold.state,
+        balance: sold.balance_cents,
+        last_activity: sold.last_activity else time.date(tx.now),
+      })
+    }
+
+    claim if succeeds { state.keeps_cards_but([sold.id], old state) }
+
+    new = NewCard {
+      id: sold.id,
+      state: sold.state,
+      balance_cents: sold.balance_cents,
+      last_activity: sold.last_activity else time.date(tx.now),
+    }
 
     Created(view_of(new.id, new.add_to(edit state, tx))).respond()
   })
@@ -128,7 +145,7 @@ fn Import.add_to(self, edit state: State, tx: Tx) {
   spec today = time.date(tx.now)
   claim succeeds == every i in 0..@cards.size { @can_add(i, old state, today) }
   claim if succeeds {
-    every new in @cards { new.is_stored_in(state, today) }
+    every new in @cards { new.is_stored_in(state) }
   }
 
   claim if succeeds { state.keeps_cards_but(@cards.map(new => new.id), old state) }
@@ -137,14 +154,16 @@ fn Import.add_to(self, edit state: State, tx: Tx) {
   }
 
   claim if succeeds { state.only_opens_cards(old state, tx) }
+  claim if succeeds and (old state).matches_history() { state.matches_history() }
 
   for index, new in @cards {
     invariant every i in 0..index { @can_add(i, old state, today) }
-    invariant every i in 0..index { @cards[i].is_stored_in(state, today) }
+    invariant every i in 0..index { @cards[i].is_stored_in(state) }
     invariant state.keeps_cards_but(@cards[..index].map(added => added.id), old state)
     invariant state.clears_changed_totals(old state)
     invariant state.tallies_changes(old state)
     invariant state.only_opens_cards(old state, tx)
+    invariant if (old state).matches_history() { state.matches_history() }
 
     spec previous = state
     _ = new.add_to(edit state, tx) catch refusal {
@@ -165,15 +184,13 @@ spec fn Import.can_add(self, index: Int, state: State, today: Date) -> Bool {
 fn import_cards(till: Till, request: Request, batch: Import) -> Response {
   database.write(request, till.caller, (state, tx) => {
     claim if succeeds {
-      every new in batch.cards { new.is_stored_in(state, time.date(tx.now)) }
+      every new in batch.cards { new.is_stored_in(state) }
     }
 
     // An imported card's age starts from a date that was sent with it.
     claim if succeeds {
       every new in batch.cards {
-        every card: Card {
-          if state.holds(new.id, card) { new.last_activity == card.last_activity }
-        }
+        state.card(new.id) returns card and card.last_activity == new.last_activity
       }
     }
 

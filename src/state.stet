@@ -183,6 +183,7 @@ pub fn State.add_card(edit self, tx: Tx, id: CardId, card: Card) {
   }
 
   claim if succeeds and card.last_activity <= time.date(tx.now) { @only_opens_cards(old self, tx) }
+  claim if succeeds and (old self).matches_history() { @matches_history() }
 
   if @find_card(id) is not none {
     fail error.conflict("A card already has that id.", code: "card_exists")
@@ -262,7 +263,7 @@ spec fn State.is_in_order(self) -> Bool {
 }
 
 // Each id has one card, which is as its latest entry left it.
-spec fn State.matches_history(self) -> Bool {
+pub spec fn State.matches_history(self) -> Bool {
   every key: CardKey {
     if @cards.row(key) is some(row) {
       @holds(key.1, row.card)
@@ -277,10 +278,12 @@ pub spec fn State.only_opens_cards(self, before: State, tx: Tx) -> Bool {
   every key: (Text, Int) {
     @history.row(key) == before.history.row(key)
       or (@history.row(key) is some(entry)
+        and before.history.row(key) is none
         and key.1 == 1
         and entry.kind == :opening
         and entry.cents == entry.card.balance
         and entry.at == tx.now
+        and entry.by == tx.user_id
         and entry.card.last_activity <= time.date(tx.now)
         and @cards.row((shelf_of(entry.card), key.0))?.last_entry == 1)
   }
