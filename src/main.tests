@@ -439,6 +439,28 @@ test "a view can be narrowed to some states and buckets" {
   })
 }
 
+fn is_unknown_name(reply: Reply, name: Str) -> Bool {
+  reply.status() == 400
+    and reply.text_at("error") == "unknown_name"
+    and reply.text_at("field") == name
+}
+
+test "a misspelled filter is refused, once the caller is known to be finance staff" {
+  with_server(() => {
+    add_dormant_cards()
+    expect is_unknown_name(finance().get("/totals?states=NY"), "states")
+    expect is_unknown_name(finance().get("/totals?State=NY"), "State")
+    expect is_unknown_name(finance().get("/totals.csv?state=NY&as_of=2026-06-30"), "as_of")
+    expect finance().get("/totals?state=NY&state=NY&bucket=from_5_years").int_at("cents") == 4000
+    for path in ["/totals?states=NY", "/totals.csv?states=NY"] {
+      expect till().get(path).status() == 403 and anonymous().get(path).status() == 401
+    }
+
+    // Other routes still ignore a name that they don't know.
+    expect finance().get("/cards/ny/activity?states=NY").status() == 200
+  })
+}
+
 test "a card changes bucket at midnight UTC" {
   with_server(() => {
     add_sample_cards()
