@@ -461,6 +461,47 @@ test "a misspelled filter is refused, once the caller is known to be finance sta
   })
 }
 
+// One part of a query, and the name in it that isn't a filter's.
+table Part    | text: Str             | unknown: Str? {
+  state       | "state=NY"            | none
+  bucket      | "bucket=from_5_years" | none
+  escaped     | "st%61te=NY"          | none
+  nothing     | ""                    | none
+  upper_case  | "BUCKET=from_5_years" | "BUCKET"
+  shorter     | "stat=NY"             | "stat"
+  indexed     | "state%5B%5D=NY"      | "state[]"
+  spaced      | "state+=NY"           | "state "
+  second_mark | "?state=NY"           | "?state"
+  no_value    | "NY"                  | "NY"
+  empty_value | "as_of="              | "as_of"
+}
+
+type Parts = List<Part> where it.size <= 4
+
+// This finds the routes by itself, so it also covers a view that's added later.
+test "every view refuses the first name in its query that isn't a filter" (
+  parts: Parts,
+  name: Text,
+) {
+  query = parts.map(part => part.text).join("&")
+  unknown = parts.filter_map(part => part.unknown).first()
+  with_server(() => {
+    for (_, path) in scenarios.served_routes().filter(((_, path)) => path.starts_with("/totals")) {
+      reply = finance().get("{path}?{query}")
+      expect if unknown is some(first) {
+        is_unknown_name(reply, first)
+      } else {
+        reply.status() == 200
+      }
+
+      // An unknown name is reported even if a filter's value is wrong too.
+      if name is not "" | "state" | "bucket" {
+        expect is_unknown_name(finance().get("{path}?state=XX&{name.percent_encode()}=1"), name)
+      }
+    }
+  })
+}
+
 test "a card changes bucket at midnight UTC" {
   with_server(() => {
     add_sample_cards()
