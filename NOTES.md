@@ -1,9 +1,6 @@
 # Notes
 
 ## Open questions about the spec
-- **Should a misspelled filter be refused?** A query's unknown names are ignored, so `?states=NY`
-  gives every state and the nationwide sum, and `?as_of=2026-06-30` gives today's totals. Each
-  reply does name its states and its date. The alternative is a 400, as for a body's unknown field.
 - **How does a balance leave the totals once it's been paid to a state?** Only by a redemption,
   which the history then shows as the card being used. The alternative is an entry of its own kind.
 - **Which buckets?** The spec names none. They are 365 days wide, up to an open-ended one at 1,825

@@ -24,7 +24,7 @@ tills, the company's own selling systems, change cards. It listens on `HOST` and
 
 | Route | Who | What it does |
 |-|-|-|
-| `GET /totals` | Finance | Today's total for each state and bucket, and their sum. `state` and `bucket` narrow the view, and may be repeated |
+| `GET /totals` | Finance | Today's total for each state and bucket, and their sum. `state` and `bucket` narrow the view, and may be repeated. Any other name, even `State`, gets 400 `unknown_name` with that name in `field` |
 | `GET /totals.csv` | Finance | The same view as a spreadsheet |
 | `POST /cards` | Till | Adds a card that's being sold. `last_activity` is today if it's left out or null |
 | `POST /imports` | Till | Adds `{"cards":[…]}`, up to 1,000 at a time, all or none. Each needs its `last_activity`, or else the 400 names the first that lacks it, as in `"field":"cards[1].last_activity"` |
@@ -105,7 +105,7 @@ that.
 The proofs about a request start from its inputs once they've been read, and stop before its reply
 is written.
 
-**Only tested:** reading requests, that a valid one gets through to the steps above, what the JSON
+**Only tested:** reading requests, which includes refusing a misspelled filter, that a valid one gets through to the steps above, what the JSON
 and the CSV say, who may see a card, and that unchanged totals stay cached. So are views that
 overlap a redemption or midnight UTC, and a retry of each kind of write, with races, crashes, power
 losses and a full disk. The cards and totals are also compared with plain models, and with sums

@@ -1,8 +1,10 @@
 // The routes that serve totals to finance staff.
 import csv
+import error
 import json { Json }
 import time { Date }
-import server/http { Request, Response }
+import url
+import server/http { Later, Request, Response }
 import server/saved_state
 import server/sheets
 import server/verbs { Verbs }
@@ -23,6 +25,23 @@ pub fn add_routes(edit router: http.Router<Text>) {
 
 // The states and buckets to show. An empty list stands for all of them.
 data View is http.Query { state: List<UsState> = [], bucket: List<Bucket> = [] }
+
+// `http.Query` ignores a name that it doesn't know, and a view that lost a filter would pass every
+// state's money off as one state's.
+fn read_view(request: Request, query: Later<View>) -> View {
+  claim if succeeds { last Later<View>.read returned view and view == result }
+
+  for param in url.parse_query(request.target().cut('?').1 else "") {
+    if param.name is not "state" | "bucket" {
+      fail error.with_field(
+        error.bad_request("isn't a known field", code: "unknown_name"),
+        param.name,
+      )
+    }
+  }
+
+  query.read()
+}
 
 spec fn View.asks_for(self, group: Group) -> Bool {
   (@state.is_empty() or @state.has(group.state))
@@ -160,23 +179,23 @@ fn try_report(request: Request, view: View) -> Report? {
   Report { as_of: today, cents: lines.sum(line => line.cents), totals: lines }
 }
 
-fn show(_: Finance, request: Request, view: View) -> Report {
-  claim before report_of(_, shown) { shown == view }
+fn show(_: Finance, request: Request, query: Later<View>) -> Report {
+  claim before report_of(_, shown) { last read_view returned view and shown == view }
   claim if succeeds { last report_of returned report and report == result }
 
   // It waits for nothing but totals, so `try_report` has read the data after its last wait.
   claim never uses tasks except [totals.get, saved_state.Store.state]
 
-  report_of(request, view)
+  report_of(request, read_view(request, query))
 }
 
 // The sheet has no row for the grand total, so that summing its last column gives just that.
-fn download(_: Finance, request: Request, view: View) -> Response {
-  claim before report_of(_, shown) { shown == view }
-  claim report_of.calls.size == 1
+fn download(_: Finance, request: Request, query: Later<View>) -> Response {
+  claim before report_of(_, shown) { last read_view returned view and shown == view }
+  claim report_of.calls.size == if read_view returned _ { 1 } else { 0 }
   claim never uses tasks except [totals.get, saved_state.Store.state]
 
-  report = report_of(request, view)
+  report = report_of(request, read_view(request, query))
   var sheet = csv.Writer.for_people(',')
   sheet.write_row(["as_of", "state", "bucket", "from_days", "to_days", "cents"])
   for line in report.totals {
