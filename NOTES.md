@@ -34,6 +34,7 @@
 7. Only finance staff see totals, and only tills change cards.
 8. A view is answered however busy the tills are, and no till waits for its cards to be added up.
 9. An imported card's age starts from a date that was sent with it.
+10. Each till may use ten million idempotency keys a day.
 
 ## Other rules
 - A card holds at most $1,000,000, and a redemption or a reload is at least a cent.
@@ -51,5 +52,5 @@
 - The server won't start if a name or a token is listed both for a till and for finance staff.
 - A retry gets the first reply, even if the card has changed since. A key that's used again for a
   different write gets 409 `key_reused`, but a refused write doesn't use up its key.
-- Each till has its own idempotency keys, and may use ten million a day.
+- Each till has its own idempotency keys.
 - If `from` isn't a `next` from that card's history, the first page is given.

@@ -35,7 +35,8 @@ tills, the company's own selling systems, change cards. It listens on `HOST` and
 | `GET /cards/ID/activity` | Both | Its history, newest first. `limit` is up to 200, and `from` takes the last page's `next` |
 | `GET /healthz` | Anyone | Whether the server is up |
 
-A write that's repeated within a day under the same `Idempotency-Key` is only done once.
+A write that's repeated within a day under the same `Idempotency-Key` is only done once. Each
+till may use ten million keys a day, and gets 429 after that.
 
 | Bucket | Days since last activity |
 |-|-|
@@ -94,6 +95,8 @@ that.
   its caller has a till's. Getting the role from the token is only tested.
 - Nothing is saved except in the name of the till that asked for it, and a till is only told of a
   success by the reply that its write returned.
+- The store is opened with a limit of ten million idempotency keys a day for each till. That it
+  honors the limit is only tested, as far as 100,100 keys, by `slow/busy_till.py tmp/main`.
 
 **Proved for every route, and also checked on every write:**
 - A card is never removed, and its id is unique.

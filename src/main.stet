@@ -17,6 +17,15 @@ import ./totals
 // One till's token may stand for every shop, and send more than the default of 100,000 keys a day.
 const store_options = saved_state.Options { max_idempotency_keys_per_caller: 10_000_000 }
 
+fn open_store() -> saved_state_disk.OpenStore<State> {
+  // Each till may use ten million idempotency keys a day.
+  claim before saved_state_disk.open<State>(_, options) {
+    options.max_idempotency_keys_per_caller == 10_000_000 and options.idempotency_key_ttl == 24h
+  }
+
+  saved_state_disk.open(database, store_options)
+}
+
 // Whatever the route, a total is only fetched or added up once its caller has passed as finance
 // staff, and a card is only added or changed once its caller has passed as a till.
 claim before totals.get inside http.run_route { Finance.admit returned _ }
@@ -56,7 +65,7 @@ fn main() {
 
   // Check the settings first, since opening the data may upgrade it, and that can't be undone.
   http_config.validate(host)
-  with saved_state.Store = saved_state_disk.open(database, store_options) {
+  with saved_state.Store = open_store() {
     cores.each(config.core_count(port), _ => {
       http.serve(
         host,

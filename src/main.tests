@@ -344,6 +344,12 @@ test "two tills that choose the same key each have their write done" {
   })
 }
 
+// slow/busy_till.py takes a till past the library's default, which is too slow to do here.
+test "a till may use ten million keys a day" {
+  expect store_options.max_idempotency_keys_per_caller == 10_000_000
+  expect store_options.idempotency_key_ttl == 24h
+}
+
 test "a refused write doesn't use up its key" {
   with_card_a(() => {
     expect redeem_once("a", 501, "key").status() == 409
