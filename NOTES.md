@@ -1,25 +1,7 @@
 # Notes
 
 ## Open questions about the spec
-- **How does a balance leave the totals once it's been paid to a state?** Only by a redemption,
-  which the history then shows as the card being used. The alternative is an entry of its own kind.
-- **Which buckets?** The spec names none. They are 365 days wide, up to an open-ended one at 1,825
-  days. The law counts dormancy in calendar years, and three of those can be 1,096 days, so a card
-  can reach a bucket a day or two before its legal anniversary.
-- **What is a whole day?** Here it's a date in UTC, so every card gets a day older at midnight UTC,
-  whatever the hour of its last activity. That can be up to a day sooner than counting 24 hours at a
-  time. It also dates a view tomorrow on an American evening, and refuses Guam's own date as in the
-  future until 10:00 there.
-- **What if the server's clock is wrong?** A redemption or a reload takes the clock's date, even if
-  that's before the card's last activity. So a card that's used while the clock is years slow looks
-  dormant until it's used again. The alternative is to keep the later of the two dates, but then a
-  date from a clock that was fast would hide a dormant card.
-- **Which cards are due to a state?** The spec gives no dormancy periods, so the service gives the
-  totals and leaves that to finance staff.
-- **What about an owner whose address is unknown, or abroad?** Such a card is refused. Each card
-  needs one of the 50 states, DC, or one of the five inhabited territories.
-- **Who may call?** The spec doesn't say. Finance staff only read, and tills change cards but can't
-  see totals.
+None.
 
 ## Rules that must always hold
 1. Each total is the sum of the balances of the cards in its state and bucket, in cents.
@@ -37,6 +19,12 @@
 10. Each till may use ten million idempotency keys a day.
 
 ## Other rules
+- Buckets are 365 days wide, up to an open-ended one at 1,825 days.
+- Days are counted by the date in UTC, whatever the hour of the last activity.
+- The server's clock is trusted. A redemption or a reload takes its date, even if that's before the
+  card's last activity.
+- There are two roles. Finance staff only read, and tills change cards but can't see totals.
+- A card needs the code of one of the 50 states, DC or the five inhabited territories.
 - A card holds at most $1,000,000, and a redemption or a reload is at least a cent.
 - A redemption of more than the balance is refused whole, with 409 `insufficient_balance`. A reload
   past the limit gets 409 `balance_too_large`. Neither resets the card's age.

@@ -47,6 +47,20 @@ till may use ten million keys a day, and gets 429 after that.
 | `from_4_to_5_years` | 1,460 to 1,824 |
 | `from_5_years` | 1,825 or more |
 
+## Limits
+- **A bucket's year is 365 days.** Calendar years have leap days, so a card can reach a bucket a day
+  or two before its anniversary.
+- **Days go by the date in UTC.** Every card gets a day older at midnight UTC, even one that was used
+  at 23:59. A view on an American evening is dated tomorrow, and Guam's own date is refused as in
+  the future until 10:00 there.
+- **The server's clock has to be right.** A card that's used while it's years slow looks dormant
+  until it's used again.
+- **A caller has one of two roles.** Finance staff can't change a card, and a till can't see totals.
+- **A card needs one of 56 codes:** a state's, or DC, AS, GU, MP, PR or VI. An owner whose address is
+  unknown, abroad or military (such as AE) gets 400.
+- **It doesn't know dormancy periods, or payments to a state.** Finance staff work out what's due,
+  and a balance that's been paid can only leave the totals as a redemption.
+
 ## The cache
 Each total has a revision, and is cached under that and the date. Changing a card raises the
 revisions of the totals that it leaves and joins, in the same transaction, and adds the cents to a
