@@ -122,8 +122,8 @@ that.
 The proofs about a request start from its inputs once they've been read, and stop before its reply
 is written.
 
-**Only tested:** reading requests, which includes refusing a misspelled filter, that a valid one gets through to the steps above, what the JSON
-and the CSV say, who may see a card, and that unchanged totals stay cached. So are views that
-overlap a redemption or midnight UTC, and a retry of each kind of write, with races, crashes, power
-losses and a full disk. The cards and totals are also compared with plain models, and with sums
-worked out apart from the built server.
+**Only tested:** reading requests, refusing a misspelled filter, that a valid request gets through
+to the steps above, what the JSON and the CSV say, who may see a card, and that unchanged totals
+stay cached. So are views that overlap any change or midnight UTC, and a retry of each kind of
+write, with races, crashes, power losses and a full disk. The cards and totals are also compared
+with plain models, and with sums worked out apart from the built server.
