@@ -7,23 +7,36 @@ None.
 1. Each total is the sum of the balances of the cards in its state and bucket, in cents.
 2. Every card is in exactly one bucket. A bucket includes its lower boundary, and not its upper one.
 3. No balance is ever negative.
-4. Once a redemption, a reload or a move has been saved, no view that's still waiting or adding up,
-   or that's asked for later, gives that card's totals from before it. All of a view's totals are
-   for one moment and one date.
+4. Once a redemption, a reload, a move or a filing has been saved, no view of the totals that's
+   still waiting or adding up, or that's asked for later, gives that card's totals from before it.
+   All of a view's totals are for one moment and one date.
 5. A redemption or a reload moves the balance by just its amount, and resets the card's age.
-   Nothing else resets it, and only an owner's move changes a card's state.
+   Nothing else resets it, not even a filing, and only an owner's move changes a card's state.
 6. A write that was acknowledged is never lost, and a retry under the same key doesn't repeat it.
-7. Only finance staff see totals, and only tills change cards.
+7. Only finance staff see totals, what's due and filings, and only they set periods and file. A
+   filing is their only way to change a card, and every other change to one is a till's.
 8. A view is answered however busy the tills are, and no till waits for its cards to be added up.
 9. An imported card's age starts from a date that was sent with it.
 10. Each till may use ten million idempotency keys a day.
+11. A card is due to a state for a cutoff exactly if its owner lives there, its balance is above 0,
+    and its last activity plus the state's period, in calendar years, is on or before the cutoff.
+    February 29 becomes March 1 in a year that lacks it. Cards count as they are now.
+12. Each answer about what's due is for one moment, shows every change that was saved before it was
+    asked for, and holds up no till.
+13. A filing takes the whole balance of all the cards that are due and no others, or takes nothing,
+    even in a crash. No cent is filed twice, or both filed and redeemed.
+14. A filing's `cents` is the sum that staff approved, the sum of its list, and just what left its
+    cards. Neither the filing nor its list changes afterward.
+15. A filing may have 200,000 cards, among three million. Tills may wait while it's saved, and are
+    then answered as usual.
 
 ## Other rules
 - Buckets are 365 days wide, up to an open-ended one at 1,825 days.
 - Days are counted by the date in UTC, whatever the hour of the last activity.
 - The server's clock is trusted. A redemption or a reload takes its date, even if that's before the
   card's last activity.
-- There are two roles. Finance staff only read, and tills change cards but can't see totals.
+- There are two roles, finance staff and tills. Both can see a card and its history, so a till can
+  see that it was filed, and by whom.
 - A card needs the code of one of the 50 states, DC or the five inhabited territories.
 - A card holds at most $1,000,000, and a redemption or a reload is at least a cent.
 - A redemption of more than the balance is refused whole, with 409 `insufficient_balance`. A reload
@@ -40,5 +53,11 @@ None.
 - The server won't start if a name or a token is listed both for a till and for finance staff.
 - A retry gets the first reply, even if the card has changed since. A key that's used again for a
   different write gets 409 `key_reused`, but a refused write doesn't use up its key.
-- Each till has its own idempotency keys.
+- Each till, and each member of the finance staff, has their own idempotency keys.
 - If `from` isn't a `next` from that card's history, the first page is given.
+- A change of period applies at once, to any cutoff. A filing keeps the period that it was made with.
+- A filing's `cents` may be 0, which gets one of the 409s. A negative one gets 400.
+- Only a filing's sum is compared with what staff approved. If the due cards have changed and still
+  add up to it, the filing takes those that are due now.
+- Only an entry of the kind `filing` has the field `filing`.
+- A list of cards gives each id exactly as it's stored, with no mark for a spreadsheet.
