@@ -1,5 +1,5 @@
-// Who may call. Finance staff read the totals, and tills, which are the company's own selling
-// systems, change cards. Each has a bearer token from a setting.
+// Who may call. Finance staff read the totals and report to the states, and tills, which are the
+// company's own selling systems, change cards. Each has a bearer token from a setting.
 import error
 import settings
 import server/auth
@@ -42,15 +42,14 @@ pub Till is verbs.Caller<Text> {
   }
 }
 
-pub check Finance {}
+pub check Finance { pub readonly caller: SignedIn<Text> }
 
 pub Finance is verbs.Caller<Text> {
   checks = ["finance"]
-  may_write = false
   fn admit(take by: SignedIn<Text>, _: (), edit _tx: NoDatabase) -> Finance {
     claim succeeds == (by.role == finance_role)
 
     if by.role != finance_role { fail error.forbidden() }
-    Finance {}
+    Finance { caller: by }
   }
 }

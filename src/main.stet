@@ -10,6 +10,7 @@ import server/saved_state
 import server/saved_state_disk
 import ./access { Finance, Till }
 import ./card_routes
+import ./due_routes
 import ./state { State, database }
 import ./total_routes
 import ./totals
@@ -33,14 +34,20 @@ claim before State.total inside http.run_route { Finance.admit returned _ }
 claim before State.shelve inside http.run_route { Till.admit returned _ }
 claim before State.unshelve inside http.run_route { Till.admit returned _ }
 
-// Nor is anything else saved. package.stet leaves `write` as the only way to save.
-claim before saved_state.Database.write inside http.run_route { Till.admit returned _ }
+// Only finance staff set a period.
+claim before State.set_period inside http.run_route { Finance.admit returned _ }
 
-// A change is made in the name of the till that asked for it, which its history then shows.
+// Nobody else saves anything. package.stet leaves `write` as the only way to save.
+claim before saved_state.Database.write inside http.run_route {
+  Till.admit returned _ or Finance.admit returned _
+}
+
+// A change is made in the name of the caller who asked for it, which a card's history then shows.
 claim before saved_state.Database<State>.write<SignedIn<Text>>(
   _, _, author, _,
 ) inside http.run_route {
-  last Till.admit returned till and identical(author, till.caller)
+  (last Till.admit returned till and identical(author, till.caller))
+    or (last Finance.admit returned staff and identical(author, staff.caller))
 }
 
 // A till that's told of a success hands over the goods, so its reply has to be that of the write.
@@ -53,6 +60,7 @@ claim before http.route_answers(_, _, answer) inside http.run_route {
 fn add_routes(edit router: http.Router<Text>) {
   card_routes.add_routes(edit router)
   total_routes.add_routes(edit router)
+  due_routes.add_routes(edit router)
   router.health("/healthz", () => true)
 }
 

@@ -216,7 +216,7 @@ test "whatever fails, an acknowledged redemption is kept and a retry doesn't rep
 
 // ## Retries
 
-// One request for each route that writes, and the totals once it's been done to card "a".
+// One request for each route that tills write by, and the totals once it's been done to card "a".
 table Write | method: Str | path: Str              | status: Int | leaves: Str {
   add       | "POST"      | "/cards"               | 201         | "CA from_5_years 500, TX under_1_year 7"
   batch     | "POST"      | "/imports"             | 201         | "CA from_5_years 500, TX under_1_year 7, TX from_5_years 80"
@@ -255,8 +255,9 @@ fn with_card_a(scene: fn()) {
 test "the retry tests cover every route that writes" {
   with_server(() => {
     writes = scenarios.served_routes().filter(((method, _)) => method != "GET")
-    expect writes.map(((_, path)) => path.replace(":id", "a")).sorted()
-      == Write.all.map(write => copy write.path).sorted()
+    tested = Write.all.map(write => copy write.path) + StaffWrite.all.map(write => copy write.path)
+    expect writes.map(((_, path)) => path.replace(":id", "a").replace(":state", "NY")).sorted()
+      == tested.sorted()
   })
 }
 
@@ -842,6 +843,75 @@ test "a view and its download have just the lines that were asked for" {
   })
 }
 
+// ## Dormancy periods
+
+fn set_period(state: Str, years: Int) -> Reply {
+  finance().put("/dormancy/{state}", json.object().put("years", years).finish())
+}
+
+test "a state's period is set, changed and removed" {
+  with_server(() => {
+    expect finance().delete("/dormancy/NY").body == `{"state":"NY","years":null}`
+    expect set_period("NY", 1).body == `{"state":"NY","years":1}`
+    expect set_period("NY", 15).body == `{"state":"NY","years":15}`
+    removed = finance().delete("/dormancy/NY")
+    expect removed.status() == 200 and removed.body == `{"state":"NY","years":null}`
+  })
+}
+
+fn is_bad_field(reply: Reply, name: Str) -> Bool {
+  reply.status() == 400 and reply.text_at("field") == name
+}
+
+test "a period that makes no sense is refused" {
+  with_server(() => {
+    for body in [`{"years":0}`, `{"years":16}`, `{"years":2.5}`, `{"years":null}`, `{}`] {
+      expect is_bad_field(finance().put("/dormancy/NY", body), "years")
+    }
+
+    expect is_unknown_name(finance().put("/dormancy/NY", `{"years":5,"months":6}`), "months")
+    expect is_unknown_name(finance().call("DELETE", "/dormancy/NY", `{"years":5}`), "years")
+    expect set_period("XX", 5).status() == 404 and finance().delete("/dormancy/XX").status() == 404
+    expect finance().put("/dormancy/XX", "").status() == 404
+  })
+}
+
+// ## Writes by finance staff
+
+// One request for each route that they write by.
+table StaffWrite | method: Str | path: Str      | body: Str     | status: Int {
+  set_period     | "PUT"       | "/dormancy/NY" | `{"years":3}` | 200
+  remove_period  | "DELETE"    | "/dormancy/NY" | ""            | 200
+}
+
+fn StaffWrite.send_with_key(self) -> Reply {
+  finance().with_header("idempotency-key", "key").call(@method, @path, @body)
+}
+
+test "finance staff get the first reply to a retry, and can't use its key for another write" {
+  write = each(StaffWrite.all)
+  with_server(() => {
+    first = write.send_with_key()
+    expect first.status() == write.status
+    power_loss()
+    start([])
+    again = write.send_with_key()
+    expect (again.status(), again.body) == (write.status, first.body)
+    for other in StaffWrite.all.filter(other => other != write) {
+      expect other.send_with_key().text_at("error") == "key_reused"
+    }
+  })
+}
+
+test "a write by finance staff is refused to anyone else, and with any name in its query" {
+  write = each(StaffWrite.all)
+  with_server(() => {
+    expect anonymous().call(write.method, write.path, write.body).status() == 401
+    expect till().call(write.method, write.path, write.body).status() == 403
+    expect is_unknown_name(finance().call(write.method, "{write.path}?dry=1", write.body), "dry")
+  })
+}
+
 // ## Who may call
 
 test "only finance staff can see totals" {
@@ -1041,14 +1111,19 @@ fn set_up_company(name: Str) -> Customer {
   _ = (add_card(id, "CA", 2, "2020-01-01"), redeem(id, 1), reload(id, 1))
   _ = till().put("/cards/{id}/state", `{"state":"NY"}`)
   _ = import_cards([new_card("{name}-imported", "TX", 2, "2026-03-01")])
+  _ = set_period("TX", 1)
   Customer {
     people: [till(), finance()],
-    refused: [(finance(), "POST PUT PATCH DELETE /*"), (till(), "GET /* except /cards/* /healthz")],
+    refused: [
+      (finance(), "POST PUT PATCH DELETE /* except /dormancy/*"),
+      (till(), "GET /* except /cards/* /healthz"),
+      (till(), "POST PUT PATCH DELETE /* except /cards/* /imports"),
+    ],
   }
 }
 
 // This finds the routes by itself, so it also covers one that's added later.
-test "finance staff are refused by every write, and tills by every other route but a card's" {
+test "finance staff are refused by every write but their own, and tills by every route but a card's" {
   set_time_limit(120s)
   access_test.run(with_server, set_up_company, [:shared("/*")])
 }

@@ -7,6 +7,7 @@ import server/store
 import ./activity { Entry }
 import ./buckets { bucket_of }
 import ./cards { Card, CardId, Change }
+import ./dormancy { Years }
 import ./groups { Group, shelf_of }
 import ./revisions { Revisions, Tally }
 import ./us_states { UsState }
@@ -27,6 +28,7 @@ pub type State {
   // By card id and entry number. It only grows, so it's kept out of memory.
   history: store.Table<(Text, Int), Entry, store.OnDisk> = store.Table(),
   revisions: store.Table<Text, Revisions> = store.Table(),  // by the state's postal code
+  periods: store.Table<Text, Years> = store.Table(),        // likewise
 }
 
 pub State is store.Tables { may edit }
@@ -112,6 +114,8 @@ fn State.tally(self, group: Group, today: Date) -> Tally {
 fn State.revisions_of(self, state: UsState) -> Revisions {
   @revisions.get(state.code) else Revisions()
 }
+
+pub fn State.period(self, state: UsState) -> Years? { @periods.get(state.code) }
 
 // ## Changing
 
@@ -217,6 +221,10 @@ pub fn State.change_card(edit self, tx: Tx, id: Str, change: Change) -> Card {
   @shelve(id, CardRow { card, last_entry }, today)
   @history.insert((id, last_entry), activity.of_change(change, card, tx.user_id, tx.now))
   card
+}
+
+pub fn State.set_period(edit self, state: UsState, years: Years?) {
+  if years is some(period) { @periods.put(state.code, period) } else { @periods.remove(state.code) }
 }
 
 // ## What the claims mean
@@ -374,7 +382,7 @@ proof fn shares_agree(
 pub State is saved_state.Stored {
   fn rules(before: State, after: State, edit tx: Tx) {
     // A new table won't compile until it's listed here.
-    State { cards, history, revisions: _ } = after
+    State { cards, history, revisions: _, periods: _ } = after
 
     none_removed =
       cards.all_changes(before.cards, ((_, id), _, _) => after.find_card(id) is not none)

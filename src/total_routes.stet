@@ -1,9 +1,7 @@
 // The routes that serve totals to finance staff.
 import csv
-import error
 import json { Json }
 import time { Date }
-import url
 import server/http { Later, Request, Response }
 import server/saved_state
 import server/sheets
@@ -11,6 +9,7 @@ import server/verbs { Verbs }
 import ./access { Finance }
 import ./buckets { Bucket }
 import ./groups { Group }
+import ./queries
 import ./state { State, database }
 import ./totals
 import ./us_states { UsState }
@@ -26,20 +25,10 @@ pub fn add_routes(edit router: http.Router<Text>) {
 // The states and buckets to show. An empty list stands for all of them.
 data View is http.Query { state: List<UsState> = [], bucket: List<Bucket> = [] }
 
-// `http.Query` ignores a name that it doesn't know, and a view that lost a filter would pass every
-// state's money off as one state's.
 fn read_view(request: Request, query: Later<View>) -> View {
   claim if succeeds { last Later<View>.read returned view and view == result }
 
-  for param in url.parse_query(request.target().cut('?').1 else "") {
-    if param.name is not "state" | "bucket" {
-      fail error.with_field(
-        error.bad_request("isn't a known field", code: "unknown_name"),
-        param.name,
-      )
-    }
-  }
-
+  queries.allow_only(request, ["state", "bucket"])
   query.read()
 }
 
