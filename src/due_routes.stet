@@ -1,17 +1,28 @@
-// The routes that set dormancy periods.
+// The routes that set dormancy periods, and show what's due to each state.
+import csv
 import json { Json }
+import time { Date }
 import server/http { Later, Request, Response }
+import server/sheets
 import server/verbs { Verbs }
 import ./access { Finance }
 import ./dormancy { Years }
 import ./queries
-import ./state { database }
+import ./state { State, database }
 import ./us_states { UsState }
 
 pub fn add_routes(edit router: http.Router<Text>) {
   router.write("PUT /dormancy/:state", set_period)
   router.write("DELETE /dormancy/:state", remove_period)
+
+  // Adding up millions of cards takes longer than a request is usually allowed.
+  router.with(http.Options { cpu: 30s }, group => {
+    group.read("GET /due", show)
+    group.read("GET /due.csv", download)
+  })
 }
+
+// ## Periods
 
 data NewPeriod is Json { years: Years }
 
@@ -40,4 +51,50 @@ fn save_period(staff: Finance, request: Request, state: UsState, years: Years?) 
     stored.set_period(state, years)
     http.json_of(200, PeriodView { state, years: stored.period(state) })
   })
+}
+
+// ## What's due
+
+// An empty list stands for every state.
+data View is http.Query { cutoff: Date, state: List<UsState> = [] }
+
+data Line { state: UsState, years: Int? = none, cards: Int? = none, cents: Int? = none }
+Line is Json { writes_null = true }
+
+data Report is Json { cutoff: Date, due: List<Line> }
+
+fn line_of(stored: State, state: UsState, cutoff: Date) -> Line {
+  terms = stored.terms(state, cutoff) else return Line { state }
+  due = stored.due(terms)
+  Line { state, years: terms.years, cards: due.cards, cents: due.cents }
+}
+
+fn View.report(self, stored: State) -> Report {
+  states = UsState.all.filter(state => @state.is_empty() or @state.has(state))
+  Report { cutoff: @cutoff, due: states.map(state => line_of(stored, state, @cutoff)) }
+}
+
+fn show(_: Finance, request: Request, query: Later<View>) -> Report {
+  queries.allow_only(request, ["cutoff", "state"])
+  view = query.read()
+  database.read(request, stored => view.report(stored))
+}
+
+fn cell(number: Int?) -> Text { number.map(it => "{it}") else "" }
+
+fn download(staff: Finance, request: Request, query: Later<View>) -> Response {
+  report = show(staff, request, query)
+  var sheet = csv.Writer.for_people(',')
+  sheet.write_row(["cutoff", "state", "years", "cards", "cents"])
+  for line in report.due {
+    sheet.write_row([
+      "{report.cutoff}",
+      "{line.state}",
+      cell(line.years),
+      cell(line.cards),
+      cell(line.cents),
+    ])
+  }
+
+  sheets.download("due-{report.cutoff}.csv", sheet)
 }

@@ -39,3 +39,10 @@ pub fn Group.shelves(self, today: Date) -> Shelves {
     end: if @bucket.from_days > 0 { tomorrow - @bucket.from_days } else { middle + reach },
   }
 }
+
+// The shelves of the state's cards that were last active on or before `latest`, if there's one.
+pub fn shelves_through(state: UsState, latest: Date?) -> Shelves {
+  middle = middle_shelf(state)
+  first = middle - reach
+  Shelves { first, end: if latest is some(date) { middle + date.day_number() + 1 } else { first } }
+}

@@ -876,6 +876,112 @@ test "a period that makes no sense is refused" {
   })
 }
 
+// ## What's due
+
+const june_30 = "2026-06-30"
+
+// Sets the clock to 2027-01-07, and adds the cards and periods that the tests below start from.
+fn prepare_for_reporting() {
+  move_clock(-24h * 53)
+  added = import_cards([
+    new_card("a", "NY", 4000, "2021-06-30"),
+    new_card("Z", "NY", 50, "2021-06-30"),
+    new_card("b", "NY", 700, "2021-07-01"),
+    new_card("c", "NY", 250, "2015-01-01"),
+    new_card("empty", "NY", 0, "2015-01-01"),
+    new_card("leap", "TX", 900, "2020-02-29"),
+    new_card("ca", "CA", 300, "2015-01-01"),
+  ])
+
+  expect added.status() == 201
+  expect set_period("NY", 5).status() == 200 and set_period("TX", 3).status() == 200
+}
+
+fn with_cards_due(scene: fn()) {
+  with_server(() => {
+    prepare_for_reporting()
+    scene()
+  })
+}
+
+// How many cards are due to the state, and their cents.
+fn due(state: Str, cutoff: Str = june_30) -> (Int, Int) {
+  view = finance().get("/due?cutoff={cutoff}&state={state}")
+  (view.int_at("due.0.cards"), view.int_at("due.0.cents"))
+}
+
+// A sheet's rows, after the heading that it has to have.
+fn rows_under(heading: Str, sheet: Reply) -> List<Text> {
+  expect sheet.status() == 200 and sheet.header("content-type") == "text/csv; charset=utf-8"
+  lines = sheet.body.trim_prefix("\u{feff}").lines()
+  expect lines[0] == heading
+  lines[1..].map(line => "{line}")
+}
+
+test "what's due is shown for each state that's asked for, and downloaded" {
+  with_cards_due(() => {
+    query = "cutoff=2026-06-30&state=TX&state=NY&state=CA"
+    expect finance().get("/due?{query}").body
+      == `{"cutoff":"2026-06-30","due":[{"state":"CA","years":null,"cards":null,"cents":null},`
+        + `{"state":"NY","years":5,"cards":3,"cents":4300},`
+        + `{"state":"TX","years":3,"cards":1,"cents":900}]}`
+    expect rows_under("cutoff,state,years,cards,cents", finance().get("/due.csv?{query}"))
+      == ["2026-06-30,CA,,,", "2026-06-30,NY,5,3,4300", "2026-06-30,TX,3,1,900"]
+    expect finance().get("/due?cutoff=2026-06-30").int_at("due.size") == 56
+    expect finance().get("/due?cutoff=2026-06-30&state=NY&state=NY").int_at("due.size") == 1
+  })
+}
+
+test "a card is due from its anniversary on, until it's used" {
+  with_cards_due(() => {
+    expect due("NY", "2026-06-29") == (1, 250)
+    expect due("NY", "2026-07-01") == (4, 5000) and due("NY", "2030-01-01") == (4, 5000)
+    expect due("NY", "0000-01-01") == (0, 0) and due("NY", "9999-12-31") == (4, 5000)
+    _ = reload("c", 1)
+    expect due("NY") == (2, 4050)
+  })
+}
+
+test "a leap day's anniversary is March 1 in a year that lacks it" {
+  with_cards_due(() => {
+    expect due("TX", "2023-02-28") == (0, 0) and due("TX", "2023-03-01") == (1, 900)
+    _ = set_period("TX", 4)
+    expect due("TX", "2024-02-28") == (0, 0) and due("TX", "2024-02-29") == (1, 900)
+    _ = finance().delete("/dormancy/TX")
+    expect finance().get("/due?cutoff=2026-06-30&state=TX").json_at("due.0")
+      == `{"state":"TX","years":null,"cards":null,"cents":null}`
+  })
+}
+
+test "a question about what's due needs finance staff, a cutoff and no unknown name" {
+  path = each("/due", "/due.csv")
+  with_cards_due(() => {
+    expect anonymous().get("{path}?cutoff=2026-06-30").status() == 401
+    expect till().get("{path}?cutoff=2026-06-30").status() == 403
+    for query in ["", "?cutoff=", "?cutoff=2026-02-30", "?cutoff=2026-06-30&cutoff=2026-07-01"] {
+      expect is_bad_field(finance().get("{path}{query}"), "cutoff")
+    }
+
+    expect is_unknown_name(finance().get("{path}?cutoff=2026-06-30&bucket=from_5_years"), "bucket")
+    expect is_unknown_name(finance().get("{path}?Cutoff=2026-06-30"), "Cutoff")
+    expect is_bad_field(finance().get("{path}?cutoff=2026-06-30&state=XX"), "state")
+  })
+}
+
+test "a view of what's due counts a moving card once, and shows the move once it's acknowledged" {
+  with_cards_due(() => {
+    simulate(only: [], () => tasks.map_index(3, i => {
+      if i == 0 {
+        expect till().put("/cards/c/state", `{"state":"TX"}`).status() == 200
+      }
+
+      view = finance().get("/due?cutoff=2026-06-30&state=NY&state=TX")
+      seen = (view.int_at("due.0.cents"), view.int_at("due.1.cents"))
+      expect seen == (4050, 1150) or (i > 0 and seen == (4300, 900))
+    }))
+  })
+}
+
 // ## Writes by finance staff
 
 // One request for each route that they write by.

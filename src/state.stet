@@ -7,7 +7,7 @@ import server/store
 import ./activity { Entry }
 import ./buckets { bucket_of }
 import ./cards { Card, CardId, Change }
-import ./dormancy { Years }
+import ./dormancy { Due, Terms, Years }
 import ./groups { Group, shelf_of }
 import ./revisions { Revisions, Tally }
 import ./us_states { UsState }
@@ -116,6 +116,24 @@ fn State.revisions_of(self, state: UsState) -> Revisions {
 }
 
 pub fn State.period(self, state: UsState) -> Years? { @periods.get(state.code) }
+
+// It's none if the state has no period.
+pub fn State.terms(self, state: UsState, cutoff: Date) -> Terms? {
+  Terms { state, years: try @period(state), cutoff }
+}
+
+pub fn State.due(self, terms: Terms) -> Due {
+  shelves = terms.shelves()
+  var due = Due { cards: 0, cents: 0 }
+  for row in @cards.all().from(shelves.first).before(shelves.end) {
+    balance = row.read(stored => stored.card.balance)
+    if balance > 0 {
+      due = Due { cards: due.cards + 1, cents: due.cents + balance }
+    }
+  }
+
+  due
+}
 
 // ## Changing
 
