@@ -6,7 +6,8 @@ import server/http { Later, Request, Response }
 import server/sheets
 import server/verbs { Verbs }
 import ./access { Finance }
-import ./dormancy { Years }
+import ./card_lists
+import ./dormancy { Terms, Years }
 import ./queries
 import ./state { State, database }
 import ./us_states { UsState }
@@ -19,6 +20,7 @@ pub fn add_routes(edit router: http.Router<Text>) {
   router.with(http.Options { cpu: 30s }, group => {
     group.read("GET /due", show)
     group.read("GET /due.csv", download)
+    group.read("GET /due/:state/cards.csv", list_cards)
   })
 }
 
@@ -64,9 +66,9 @@ Line is Json { writes_null = true }
 data Report is Json { cutoff: Date, due: List<Line> }
 
 fn line_of(stored: State, state: UsState, cutoff: Date) -> Line {
-  terms = stored.terms(state, cutoff) else return Line { state }
-  due = stored.due(terms)
-  Line { state, years: terms.years, cards: due.cards, cents: due.cents }
+  years = stored.period(state) else return Line { state }
+  due = stored.due(Terms { state, years, cutoff })
+  Line { state, years, cards: due.cards, cents: due.cents }
 }
 
 fn View.report(self, stored: State) -> Report {
@@ -97,4 +99,15 @@ fn download(staff: Finance, request: Request, query: Later<View>) -> Response {
   }
 
   sheets.download("due-{report.cutoff}.csv", sheet)
+}
+
+data ListWanted is http.Query { cutoff: Date }
+
+fn list_cards(_: Finance, request: Request, state: UsState, query: Later<ListWanted>) -> Response {
+  queries.allow_only(request, ["cutoff"])
+  cutoff = query.read().cutoff
+  database.read(request, stored => {
+    cards = stored.due_cards(stored.terms(state, cutoff))
+    sheets.download("due-{state}-{cutoff}.csv", card_lists.sheet_of(cards))
+  })
 }

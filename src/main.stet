@@ -37,6 +37,7 @@ claim before State.unshelve inside http.run_route { Till.admit returned _ }
 // Only finance staff set a period, or see what's due.
 claim before State.set_period inside http.run_route { Finance.admit returned _ }
 claim before State.due inside http.run_route { Finance.admit returned _ }
+claim before State.due_cards inside http.run_route { Finance.admit returned _ }
 
 // Nobody else saves anything. package.stet leaves `write` as the only way to save.
 claim before saved_state.Database.write inside http.run_route {

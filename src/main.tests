@@ -918,6 +918,18 @@ fn rows_under(heading: Str, sheet: Reply) -> List<Text> {
   lines[1..].map(line => "{line}")
 }
 
+fn cards_in(sheet: Reply) -> List<Text> { rows_under("id,last_activity,cents", sheet) }
+
+fn due_cards(state: Str, cutoff: Str = june_30) -> List<Text> {
+  cards_in(finance().get("/due/{state}/cards.csv?cutoff={cutoff}"))
+}
+
+fn is_conflict(reply: Reply, code: Str) -> Bool {
+  reply.status() == 409 and reply.text_at("error") == code
+}
+
+const new_york_cards: List<Text> = ["c,2015-01-01,250", "Z,2021-06-30,50", "a,2021-06-30,4000"]
+
 test "what's due is shown for each state that's asked for, and downloaded" {
   with_cards_due(() => {
     query = "cutoff=2026-06-30&state=TX&state=NY&state=CA"
@@ -953,8 +965,36 @@ test "a leap day's anniversary is March 1 in a year that lacks it" {
   })
 }
 
+test "the cards that are due are listed, if their state has a period" {
+  with_cards_due(() => {
+    expect due_cards("NY") == new_york_cards
+    expect due_cards("TX", "2023-02-28").is_empty()
+    expect due_cards("TX", "2023-03-01") == ["leap,2020-02-29,900"]
+    _ = finance().delete("/dormancy/TX")
+    expect is_conflict(finance().get("/due/TX/cards.csv?cutoff=2026-06-30"), "no_period")
+    expect finance().get("/due/XX/cards.csv?cutoff=2026-06-30").status() == 404
+  })
+}
+
+const odd_ids: List<Text> = ["-", "-x", "007", "10", "1E5", "9", "X", "_", "x", "x-", "x0", "xx"]
+
+// Adds cards with those ids to Texas, and returns its list.
+fn add_odd_cards() -> List<Text> {
+  _ = import_cards(odd_ids.reversed().map(id => new_card(id, "TX", 1, "1969-12-31")))
+  _ = import_cards([new_card("z", "TX", 2, "0000-01-01")])
+  rows = odd_ids.map(id => "{id},1969-12-31,1")
+  ["z,0000-01-01,2"] + rows + ["leap,2020-02-29,900"]
+}
+
+test "a list is oldest first and then in ASCII order, and has each id as it's stored" {
+  with_cards_due(() => {
+    listed = add_odd_cards()
+    expect due_cards("TX") == listed
+  })
+}
+
 test "a question about what's due needs finance staff, a cutoff and no unknown name" {
-  path = each("/due", "/due.csv")
+  path = each("/due", "/due.csv", "/due/NY/cards.csv")
   with_cards_due(() => {
     expect anonymous().get("{path}?cutoff=2026-06-30").status() == 401
     expect till().get("{path}?cutoff=2026-06-30").status() == 403

@@ -6,6 +6,7 @@ import server/saved_state { Tx }
 import server/store
 import ./activity { Entry }
 import ./buckets { bucket_of }
+import ./card_lists { ListedCard }
 import ./cards { Card, CardId, Change }
 import ./dormancy { Due, Terms, Years }
 import ./groups { Group, shelf_of }
@@ -117,9 +118,11 @@ fn State.revisions_of(self, state: UsState) -> Revisions {
 
 pub fn State.period(self, state: UsState) -> Years? { @periods.get(state.code) }
 
-// It's none if the state has no period.
-pub fn State.terms(self, state: UsState, cutoff: Date) -> Terms? {
-  Terms { state, years: try @period(state), cutoff }
+pub fn State.terms(self, state: UsState, cutoff: Date) -> Terms {
+  years =
+    @period(state) else fail error.conflict("That state has no dormancy period.", code: "no_period")
+
+  Terms { state, years, cutoff }
 }
 
 pub fn State.due(self, terms: Terms) -> Due {
@@ -133,6 +136,24 @@ pub fn State.due(self, terms: Terms) -> Due {
   }
 
   due
+}
+
+// The cards that are due, oldest first, and then by id.
+pub fn State.due_cards(self, terms: Terms) -> List<ListedCard> {
+  shelves = terms.shelves()
+  var listed = List<ListedCard>()
+  for row in @cards.all().from(shelves.first).before(shelves.end) {
+    card = row.read(stored => stored.card)
+    if card.balance > 0 {
+      listed.push(ListedCard {
+        id: row.key().1,
+        last_activity: card.last_activity,
+        cents: card.balance,
+      })
+    }
+  }
+
+  listed
 }
 
 // ## Changing
