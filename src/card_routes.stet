@@ -49,6 +49,7 @@ data EntryView {
   cents: Int,
   balance_cents: Int,
   state: UsState,
+  filing: Int?,
 }
 
 data ActivityPage { activity: List<EntryView>, next: Text? }
@@ -63,6 +64,7 @@ fn show_activity(_: SignedIn<Text>, request: Request, id: Str, wanted: PageWante
     cents: entry.cents,
     balance_cents: entry.card.balance,
     state: entry.card.owner_state,
+    filing: entry.filing,
   })
 
   ActivityPage { activity: entries, next: page.next }

@@ -19,3 +19,6 @@ pub fn Terms.shelves(self) -> Shelves {
 
 // How many cards are due, and the sum of their balances.
 pub data Due { cards: Int, cents: Int }
+
+// The record that every card that was due on these terms has had its balance handed over.
+pub data Filing { terms: Terms, cards: Int, cents: Int, at: Moment, by: Text }

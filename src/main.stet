@@ -11,6 +11,7 @@ import server/saved_state_disk
 import ./access { Finance, Till }
 import ./card_routes
 import ./due_routes
+import ./filing_routes
 import ./state { State, database }
 import ./total_routes
 import ./totals
@@ -28,16 +29,21 @@ fn open_store() -> saved_state_disk.OpenStore<State> {
 }
 
 // Whatever the route, a total is only fetched or added up once its caller has passed as finance
-// staff, and a card is only added or changed once its caller has passed as a till.
+// staff. A card is only added or changed once its caller has passed as a till, or by a filing.
 claim before totals.get inside http.run_route { Finance.admit returned _ }
 claim before State.total inside http.run_route { Finance.admit returned _ }
-claim before State.shelve inside http.run_route { Till.admit returned _ }
-claim before State.unshelve inside http.run_route { Till.admit returned _ }
+claim before State.add_card inside http.run_route { Till.admit returned _ }
+claim before State.change_card inside http.run_route { Till.admit returned _ }
+claim never uses State.shelve except [State.add_card, State.change_card, State.file]
+claim never uses State.unshelve except [State.change_card, State.file]
 
-// Only finance staff set a period, or see what's due.
+// Only finance staff set a period, see what's due, file it, or see the filings.
 claim before State.set_period inside http.run_route { Finance.admit returned _ }
 claim before State.due inside http.run_route { Finance.admit returned _ }
 claim before State.due_cards inside http.run_route { Finance.admit returned _ }
+claim before State.file inside http.run_route { Finance.admit returned _ }
+claim before State.all_filings inside http.run_route { Finance.admit returned _ }
+claim before State.filed_cards inside http.run_route { Finance.admit returned _ }
 
 // Nobody else saves anything. package.stet leaves `write` as the only way to save.
 claim before saved_state.Database.write inside http.run_route {
@@ -63,6 +69,7 @@ fn add_routes(edit router: http.Router<Text>) {
   card_routes.add_routes(edit router)
   total_routes.add_routes(edit router)
   due_routes.add_routes(edit router)
+  filing_routes.add_routes(edit router)
   router.health("/healthz", () => true)
 }
 

@@ -1022,12 +1022,133 @@ test "a view of what's due counts a moving card once, and shows the move once it
   })
 }
 
+// ## Filings
+
+fn filing_body(state: Str, cents: Int, cutoff: Str = june_30) -> Text {
+  json.object().put("state", state).put("cutoff", cutoff).put("cents", cents).finish()
+}
+
+fn file(state: Str, cents: Int, cutoff: Str = june_30) -> Reply {
+  finance().post("/filings", filing_body(state, cents, cutoff))
+}
+
+fn file_once(state: Str, cents: Int, key: Str) -> Reply {
+  finance().with_header("idempotency-key", key).post("/filings", filing_body(state, cents))
+}
+
+fn filed_cards(id: Int) -> List<Text> { cards_in(finance().get("/filings/{id}/cards.csv")) }
+
+fn activity_of(id: Str) -> Reply { finance().get("/cards/{id}/activity") }
+
+test "a filing empties the cards that are due, keeps their ages, and is in their histories" {
+  with_cards_due(() => {
+    expect totals("?state=NY") == ["NY from_5_years 5000"]
+    filed = file_once("NY", 4300, "k1")
+    at = filed.text_at("at")
+    expect filed.status() == 201 and at.starts_with("2027-01-07T09:")
+    expect filed.body
+      == `{"id":1,"state":"NY","cutoff":"2026-06-30","years":5,"cards":3,"cents":4300,"at":"`
+        + at
+        + `","by":"ann"}`
+    expect totals("?state=NY") == ["NY from_5_years 700"]
+    expect finance().get("/cards/a").body == new_card("a", "NY", 0, "2021-06-30")
+
+    history = activity_of("a")
+    expect entry_at(history, 0) == "filing of -4000 by ann leaves 0 in NY"
+    expect history.int_at("activity.0.filing") == 1
+    expect not history.json_at("activity.1").contains("filing")
+    for id in ["empty", "b", "leap", "ca"] { expect activity_of(id).int_at("activity.size") == 1 }
+    expect filed_cards(1) == new_york_cards and due("NY") == (0, 0)
+  })
+}
+
+test "a filing and its list stay as they were, whatever then happens to its cards" {
+  with_cards_due(() => {
+    first = file_once("NY", 4300, "k1")
+    expect file_once("NY", 4300, "k1").body == first.body
+    expect is_conflict(file_once("NY", 4300, "k2"), "nothing_due")
+    expect is_conflict(redeem("a", 1), "insufficient_balance")
+    expect reload("a", 500).status() == 200
+    expect till().put("/cards/Z/state", `{"state":"CA"}`).status() == 200
+    _ = set_period("NY", 3)
+    kill()
+    start([])
+    expect finance().get("/filings").json_at("filings") == "[{first.body}]"
+    expect filed_cards(1) == new_york_cards
+
+    second = file("NY", 700)
+    expect (second.int_at("id"), second.int_at("years"), second.int_at("cards")) == (2, 3, 1)
+    expect finance().get("/filings").json_at("filings") == "[{first.body},{second.body}]"
+    expect filed_cards(1) == new_york_cards and filed_cards(2) == ["b,2021-07-01,700"]
+    expect totals("?state=NY") == ["NY under_1_year 500"]
+  })
+}
+
+test "a filing is refused if what's due isn't what was approved" {
+  with_cards_due(() => {
+    _ = (redeem("a", 1), till().put("/cards/c/state", `{"state":"TX"}`))
+    before = totals()
+    for cents in [4300, 51, 49, 0] { expect is_conflict(file("NY", cents), "due_changed") }
+    expect totals() == before and finance().get("/filings").body == `{"filings":[]}`
+    expect due("NY") == (1, 50) and due("TX") == (2, 1150)
+    expect file("NY", 50).int_at("id") == 1 and balance_of("a") == 3999
+  })
+}
+
+test "a filing's refusals come in order, and today can be its cutoff" {
+  with_cards_due(() => {
+    early = file("CA", 300, "2027-01-08")
+    expect is_bad_field(early, "cutoff") and early.text_at("error") == "future_cutoff"
+    expect is_conflict(file("CA", 300), "no_period")
+    for cents in [0, 900] {
+      expect is_conflict(file("TX", cents, "2023-02-28"), "nothing_due")
+    }
+
+    expect file("NY", 5000, "2027-01-07").status() == 201
+  })
+}
+
+test "a filing that makes no sense is refused" {
+  with_cards_due(() => {
+    expect is_bad_field(file("XX", 1), "state") and is_bad_field(file("NY", -1), "cents")
+    expect is_bad_field(file("NY", 4300, "2026-02-30"), "cutoff")
+    expect is_bad_field(finance().post("/filings", `{"state":"NY","cutoff":"2026-06-30"}`), "cents")
+    with_years = filing_body("NY", 4300).replace("}", `,"years":5}`)
+    expect is_unknown_name(finance().post("/filings", with_years), "years")
+  })
+}
+
+test "a filing may pass a million dollars, and its list keeps the order and the ids" {
+  with_cards_due(() => {
+    listed = add_odd_cards() + ["full,2021-01-01,100000000"]
+    _ = add_card("full", "TX", 100_000_000, "2021-01-01")
+    expect file("TX", 100_000_914).status() == 201 and filed_cards(1) == listed
+  })
+}
+
+test "only finance staff see filings, and only those that have been made" {
+  with_cards_due(() => {
+    _ = file("NY", 4300)
+    for path in ["/filings", "/filings/1/cards.csv"] {
+      expect anonymous().get(path).status() == 401 and till().get(path).status() == 403
+      expect is_unknown_name(finance().get("{path}?state=NY"), "state")
+    }
+
+    for id in ["9", "2", "0", "-1", "one"] {
+      expect finance().get("/filings/{id}/cards.csv").status() == 404
+    }
+
+    expect finance().post("/cards/b/redemptions", cents_body(1)).status() == 403
+  })
+}
+
 // ## Writes by finance staff
 
 // One request for each route that they write by.
 table StaffWrite | method: Str | path: Str      | body: Str     | status: Int {
   set_period     | "PUT"       | "/dormancy/NY" | `{"years":3}` | 200
   remove_period  | "DELETE"    | "/dormancy/NY" | ""            | 200
+  file           | "POST"      | "/filings"     | `{"state":"NY","cutoff":"2026-06-30","cents":4300}` | 201
 }
 
 fn StaffWrite.send_with_key(self) -> Reply {
@@ -1036,7 +1157,7 @@ fn StaffWrite.send_with_key(self) -> Reply {
 
 test "finance staff get the first reply to a retry, and can't use its key for another write" {
   write = each(StaffWrite.all)
-  with_server(() => {
+  with_cards_due(() => {
     first = write.send_with_key()
     expect first.status() == write.status
     power_loss()
@@ -1257,11 +1378,14 @@ fn set_up_company(name: Str) -> Customer {
   _ = (add_card(id, "CA", 2, "2020-01-01"), redeem(id, 1), reload(id, 1))
   _ = till().put("/cards/{id}/state", `{"state":"NY"}`)
   _ = import_cards([new_card("{name}-imported", "TX", 2, "2026-03-01")])
-  _ = set_period("TX", 1)
+
+  // A filing takes every card that's due, so each company files in a state of its own.
+  home = if name == access_test.names[0] { "OR" } else { "UT" }
+  _ = (set_period(home, 1), add_card("{name}-due", home, 2, "2020-01-01"), file(home, 2))
   Customer {
     people: [till(), finance()],
     refused: [
-      (finance(), "POST PUT PATCH DELETE /* except /dormancy/*"),
+      (finance(), "POST PUT PATCH DELETE /* except /dormancy/* /filings"),
       (till(), "GET /* except /cards/* /healthz"),
       (till(), "POST PUT PATCH DELETE /* except /cards/* /imports"),
     ],

@@ -8,7 +8,7 @@ import ./activity { Entry }
 import ./buckets { bucket_of }
 import ./card_lists { ListedCard }
 import ./cards { Card, CardId, Change }
-import ./dormancy { Due, Terms, Years }
+import ./dormancy { Due, Filing, Terms, Years }
 import ./groups { Group, shelf_of }
 import ./revisions { Revisions, Tally }
 import ./us_states { UsState }
@@ -17,6 +17,9 @@ import ./us_states { UsState }
 data CardRow { card: Card, last_entry: Int }
 
 type CardKey = (Int, Text)  // the card's shelf and its id
+
+// A filing's id, and a card's last activity and id. So a filing's list is stored in order.
+type FiledKey = (Int, Date, Text)
 
 data CardIndexes { id: store.Index<Text> }
 
@@ -30,6 +33,9 @@ pub type State {
   history: store.Table<(Text, Int), Entry, store.OnDisk> = store.Table(),
   revisions: store.Table<Text, Revisions> = store.Table(),  // by the state's postal code
   periods: store.Table<Text, Years> = store.Table(),        // likewise
+  filings: store.Table<Int, Filing> = store.Table(),        // by id, which counts from 1
+  // The cents that each filing took from each card.
+  filed: store.Table<FiledKey, Int, store.OnDisk> = store.Table(),
 }
 
 pub State is store.Tables { may edit }
@@ -156,6 +162,18 @@ pub fn State.due_cards(self, terms: Terms) -> List<ListedCard> {
   listed
 }
 
+// Each filing with its id, oldest first.
+pub fn State.all_filings(self) -> List<(Int, Filing)> { @filings.all().to_list() }
+
+// What the filing took from each card, in the same order as `due_cards`.
+pub fn State.filed_cards(self, filing: Int) -> List<ListedCard> {
+  if not @filings.has(filing) { fail error.not_found() }
+  @filed.all().under(filing).map(row => {
+    (_, last_activity, id) = row.key()
+    ListedCard { id, last_activity, cents: row.value() }
+  })
+}
+
 // ## Changing
 
 // Cards only enter and leave the table through these two, which clear the totals that include them
@@ -264,6 +282,40 @@ pub fn State.change_card(edit self, tx: Tx, id: Str, change: Change) -> Card {
 
 pub fn State.set_period(edit self, state: UsState, years: Years?) {
   if years is some(period) { @periods.put(state.code, period) } else { @periods.remove(state.code) }
+}
+
+// Hands over the balance of every card that's due, if their sum is the one that staff `approved`.
+// Returns the filing with its id.
+pub fn State.file(edit self, tx: Tx, state: UsState, cutoff: Date, approved: Int) -> (Int, Filing) {
+  if cutoff > time.date(tx.now) {
+    refusal = error.bad_request("can't be in the future", code: "future_cutoff")
+    fail error.with_field(refusal, "cutoff")
+  }
+
+  terms = @terms(state, cutoff)
+  due = @due_cards(terms)
+  if due.is_empty() { fail error.conflict("No card is due.", code: "nothing_due") }
+  cents = due.sum(listed => listed.cents)
+  if cents != approved {
+    fail error.conflict("That isn't what's due now.", code: "due_changed")
+  }
+
+  id = @filings.size() + 1
+  for listed in due { @hand_over(tx, listed.id, id) }
+  filing = Filing { terms, cards: due.size, cents, at: tx.now, by: tx.user_id }
+  @filings.insert(id, filing)
+  (id, filing)
+}
+
+fn State.hand_over(edit self, tx: Tx, id: Str, filing: Int) {
+  today = time.date(tx.now)
+  (key, was) = @find_card(id) else panic("the card has just been listed")
+  entry = activity.of_filing(filing, was.card, tx.user_id, tx.now)
+  last_entry = was.last_entry + 1
+  @unshelve(key, today)
+  @shelve(id, CardRow { card: entry.card, last_entry }, today)
+  @history.insert((id, last_entry), entry)
+  @filed.insert((filing, was.card.last_activity, id), was.card.balance)
 }
 
 // ## What the claims mean
@@ -421,7 +473,7 @@ proof fn shares_agree(
 pub State is saved_state.Stored {
   fn rules(before: State, after: State, edit tx: Tx) {
     // A new table won't compile until it's listed here.
-    State { cards, history, revisions: _, periods: _ } = after
+    State { cards, history, revisions: _, periods: _, filings: _, filed: _ } = after
 
     none_removed =
       cards.all_changes(before.cards, ((_, id), _, _) => after.find_card(id) is not none)
@@ -465,6 +517,7 @@ pub State is saved_state.Stored {
         :redemption => number > 1 and entry.cents < 0
         :reload => number > 1 and entry.cents > 0
         :move => number > 1 and entry.cents == 0
+        :filing => number > 1 and entry.cents < 0 and entry.card.balance == 0
       }
     })
 
@@ -475,7 +528,8 @@ pub State is saved_state.Stored {
       match entry.kind {
         :opening => entry.card.last_activity <= time.date(entry.at)
         :redemption | :reload => entry.card.last_activity == time.date(entry.at)
-        :move => history.get((id, number - 1))?.card.last_activity == entry.card.last_activity
+        :move | :filing =>
+          history.get((id, number - 1))?.card.last_activity == entry.card.last_activity
       }
     })
 

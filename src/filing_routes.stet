@@ -1,0 +1,71 @@
+// The routes that record what's handed over to a state, and show those records.
+import json { Json }
+import time { Date }
+import server/http { Created, Reply, Request, Response }
+import server/sheets
+import server/verbs { Verbs }
+import ./access { Finance }
+import ./card_lists
+import ./dormancy { Filing }
+import ./queries
+import ./state { database }
+import ./us_states { UsState }
+
+pub fn add_routes(edit router: http.Router<Text>) {
+  router.write("POST /filings", file)
+  router.read("GET /filings", show_all)
+  router.read("GET /filings/:id/cards.csv", list_cards)
+}
+
+data FilingView is Json {
+  id: Int,
+  state: UsState,
+  cutoff: Date,
+  years: Int,
+  cards: Int,
+  cents: Int,
+  at: Moment,
+  by: Text,
+}
+
+fn view_of(id: Int, filing: Filing) -> FilingView {
+  Filing { terms, cards, cents, at, by } = filing
+  FilingView {
+    id,
+    state: terms.state,
+    cutoff: terms.cutoff,
+    years: terms.years,
+    cards,
+    cents,
+    at,
+    by,
+  }
+}
+
+type Sum = Int where it >= 0
+
+// `cents` is the sum that staff approved.
+data NewFiling is Json { state: UsState, cutoff: Date, cents: Sum }
+
+fn file(staff: Finance, request: Request, new: NewFiling) -> Response {
+  queries.allow_only(request, [])
+  database.write(request, staff.caller, (stored, tx) => {
+    (id, filing) = stored.file(tx, new.state, new.cutoff, new.cents)
+    Created(view_of(id, filing)).respond()
+  })
+}
+
+data AllFilings is Json { filings: List<FilingView> }
+
+fn show_all(_: Finance, request: Request) -> AllFilings {
+  queries.allow_only(request, [])
+  filings = database.read(request, stored => stored.all_filings())
+  AllFilings { filings: filings.map(((id, filing)) => view_of(id, filing)) }
+}
+
+fn list_cards(_: Finance, request: Request, id: Int) -> Response {
+  queries.allow_only(request, [])
+  database.read(request, stored => {
+    sheets.download("filing-{id}.csv", card_lists.sheet_of(stored.filed_cards(id)))
+  })
+}
