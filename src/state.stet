@@ -473,7 +473,7 @@ proof fn shares_agree(
 pub State is saved_state.Stored {
   fn rules(before: State, after: State, edit tx: Tx) {
     // A new table won't compile until it's listed here.
-    State { cards, history, revisions: _, periods: _, filings: _, filed: _ } = after
+    State { cards, history, revisions: _, periods: _, filings, filed } = after
 
     none_removed =
       cards.all_changes(before.cards, ((_, id), _, _) => after.find_card(id) is not none)
@@ -542,6 +542,27 @@ pub State is saved_state.Stored {
     })
 
     tx.guard_rule("a card's state is changed by a move alone", stays_in_state)
+
+    next_filing = before.filings.size() + 1
+    only_next =
+      filings.all_changes(before.filings, (id, was, _) => was is none and id == next_filing)
+    only_next_list =
+      filed.all_changes(before.filed, ((id, _, _), was, _) => was is none and id == next_filing)
+    tx.guard_rule("a filing and its list never change", only_next and only_next_list)
+
+    filed_cents = filings.total_change(before.filings, filing => filing.cents)
+    sums_list = filed.total_change(before.filed, cents => cents) == filed_cents
+    tx.guard_rule("a filing's cents are the sum of its list", sums_list)
+
+    is_listed = history.all_changes(before.history, ((id, _), _, new_entry) => {
+      entry = new_entry else return true
+      if entry.kind != :filing { return entry.filing is none }
+      entry.filing == next_filing
+        and filed.get((next_filing, entry.card.last_activity, id)) == -entry.cents
+    })
+
+    left_cards = history.total_change(before.history, entry => entry.cents_filed()) == filed_cents
+    tx.guard_rule("a filing's list is just what left its cards", is_listed and left_cards)
 
     if not tx.skips_proof {
       proved require if before.is_in_order() { after.is_in_order() }

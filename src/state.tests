@@ -12,8 +12,14 @@ const now = Moment.epoch() + 24h * 2_000
 
 // Makes a change to a State that holds `card` as "a". Returns the rule that it breaks, or "".
 fn broken_rule(change: fn(edit State, Tx)) -> Text {
+  broken_after((_, _) => {}, change)
+}
+
+// The same, for a change that follows an `earlier` one.
+fn broken_after(earlier: fn(edit State, Tx), change: fn(edit State, Tx)) -> Text {
   var before = State {}, tx = saved_state.fake_tx("shop", now)
   before.add_card(tx, "a", card)
+  earlier(edit before, tx)
   var after = copy before
   change(edit after, tx)
   saved_state.run_rules(before, after, edit tx)
@@ -96,6 +102,7 @@ test "an entry can't pass for another kind" {
     entry_of(:reload, each(0, -1), :ohio, today),
     entry_of(:move, each(1, -1), :utah, card.last_activity),
     entry_of(:opening, 0, :utah, today),
+    entry_of(:filing, each(0, -499, 1), :ohio, card.last_activity),
   )
 
   expect broken_by_entry(entry) == "an entry's place and amount fit its kind"
@@ -129,6 +136,66 @@ test "a new card can't have been active in the future" {
 test "a redemption or a reload can't take a card to another state" {
   entry = each(entry_of(:redemption, -1, :utah, today), entry_of(:reload, 1, :utah, today))
   expect broken_by_entry(entry) == "a card's state is changed by a move alone"
+}
+
+test "a filing can't reset a card's age, or take it to another state" {
+  expect broken_by_entry(entry_of(:filing, -500, :ohio, today)) == age_rule
+  expect broken_by_entry(entry_of(:filing, -500, :utah, card.last_activity))
+    == "a card's state is changed by a move alone"
+}
+
+fn file_card(edit state: State, tx: Tx) {
+  state.set_period(:ohio, 5)
+  _ = state.file(tx, :ohio, today, 500)
+}
+
+const line_of_a: FiledKey = (1, card.last_activity, "a")
+const line_of_b: FiledKey = (1, card.last_activity, "b")
+
+test "a filing or its list can't be edited, removed or added to" {
+  attempt = each(0..5)
+  expect broken_after(
+    (state, tx) => file_card(edit state, tx),
+    (state, _) => match attempt {
+      0 => {
+        _ = state.filings.update(1, filing => { filing.by = "eve" })
+      }
+      1 => state.filings.remove(1)
+      2 => state.filed.put(line_of_a, 499)
+      3 => state.filed.remove(line_of_a)
+      else => state.filed.insert(line_of_b, 0)
+    },
+  ) == "a filing and its list never change"
+}
+
+// The rule that's broken by filing card "a", and then making this edit in the same change.
+fn broken_by_filing(falsify: fn(edit State)) -> Text {
+  broken_rule((state, tx) => {
+    file_card(edit state, tx)
+    falsify(edit state)
+  })
+}
+
+test "a filing has to be the sum of its list" {
+  expect broken_by_filing(_ => {}) == ""
+  rule = "a filing's cents are the sum of its list"
+  expect broken_by_filing(state => state.filed.put(line_of_a, 499)) == rule
+  expect broken_by_filing(state => state.filings.remove(1)) == rule
+}
+
+test "a filing's list has each card that it emptied, and no other" {
+  rule = "a filing's list is just what left its cards"
+  expect broken_by_entry(entry_of(:filing, -500, :ohio, card.last_activity)) == rule
+  expect broken_by_entry(Entry { ..entry_of(:reload, 1, :ohio, today), filing: 1 }) == rule
+  expect broken_by_filing(state => {
+    state.filed.remove(line_of_a)
+    state.filed.insert(line_of_b, 500)
+  }) == rule
+
+  expect broken_by_filing(state => {
+    state.filed.insert(line_of_b, 1)
+    _ = state.filings.update(1, filing => { filing.cents += 1 })
+  }) == rule
 }
 
 // ## Totals, against a plain model
