@@ -1142,6 +1142,69 @@ test "only finance staff see filings, and only those that have been made" {
   })
 }
 
+// Checks that New York's 4,300 cents have been filed once, or else that nothing has changed.
+fn expect_filed(is_filed: Bool) {
+  expect finance().get("/filings").int_at("filings.size") == Int(is_filed)
+  balances = ["a", "Z", "c", "b"].map(id => balance_of(id))
+  if is_filed {
+    expect balances == [0, 0, 0, 700] and filed_cards(1) == new_york_cards
+  } else {
+    expect balances == [4000, 50, 250, 700] and due_cards("NY") == new_york_cards
+  }
+
+  expect totals("?state=NY") == ["NY from_5_years {balances.sum()}"]
+  expect activity_of("a").int_at("activity.size") == 1 + Int(is_filed)
+}
+
+test "when a filing races a redemption, just one of them gets the money" {
+  with_cards_due(() => {
+    (filed, redeemed) =
+      simulate(only: [], () => tasks.all(() => file("NY", 4300), () => redeem("a", 4000)))
+    if filed.status() == 201 {
+      expect is_conflict(redeemed, "insufficient_balance")
+      expect_filed(true)
+    } else {
+      expect redeemed.status() == 200 and is_conflict(filed, "due_changed")
+      expect due("NY") == (2, 300)
+    }
+  })
+}
+
+test "filings that race are made once, under one key or several" {
+  is_same_key = each(false, true)
+  with_cards_due(() => {
+    replies = simulate(only: [], () => tasks.map_index(3, i => {
+      file_once("NY", 4300, if is_same_key { "key" } else { "key-{i}" })
+    }))
+
+    expect replies.count(reply => reply.status() == 201) == if is_same_key { 3 } else { 1 }
+    expect replies.all(reply => reply.status() == 201 or is_conflict(reply, "nothing_due"))
+    expect_filed(true)
+  })
+}
+
+test "whatever fails, a filing is whole or absent, and a retry doesn't repeat it" {
+  set_time_limit(120s)
+  with_cards_due(() => {
+    expect_filed(false)
+    first = simulate(() => file_once("NY", 4300, "key"))
+    expect_filed(first.end is :status(201) or finance().get("/filings").int_at("filings.size") > 0)
+    expect file_once("NY", 4300, "key").int_at("id") == 1
+    expect_filed(true)
+  })
+}
+
+test "a view of the totals shows a filing that's made while it adds up" {
+  is_cached = each(false, true)
+  summed = each(0, 5, 11)
+  with_program(slow_main, () => {
+    prepare_for_reporting()
+    if is_cached { _ = totals("?state=NY") }
+    view = view_during(long_view, summed, () => { expect file("NY", 4300).status() == 201 })
+    expect totals_in(view) == ["CA from_5_years 300", "NY from_5_years 700"]
+  })
+}
+
 // ## Writes by finance staff
 
 // One request for each route that they write by.
@@ -1234,6 +1297,18 @@ table Age  | days: Int {
   just_1   | 365
   nearly_5 | 1824
   just_5   | 1825
+  due_at_5 | 1826
+}
+
+table Period | years: Int {
+  short      | 1
+  long       | 5
+}
+
+table Cutoff | days: Int {
+  yesterday  | -1
+  today      | 0
+  tomorrow   | 1
 }
 
 table Jump | days: Int {
@@ -1247,6 +1322,8 @@ type Action =
   | redeem(Name, Cents)
   | reload(Name, Cents)
   | move(Name, Home)
+  | set_period(Home, Period?)
+  | file(Home, Cutoff)
   | jump(Jump)
   | restart
 
@@ -1254,7 +1331,13 @@ type Actions = List<Action> where it.size <= 16
 
 // Days are counted from 2027-03-01.
 data ModelCard { home: Home, cents: Int, active_on: Int }
-type Model { cards: Map<Text, ModelCard> = Map(), day: Int = 0 }
+
+type Model {
+  cards: Map<Text, ModelCard> = Map(),
+  day: Int = 0,
+  periods: Map<Text, Int> = Map(),
+  filings: List<List<Text>> = [],  // the rows of each one's list
+}
 
 fn date_on(day: Int) -> Text {
   first = time.parse("2027-03-01T00:00:00Z") else panic("that's a time")
@@ -1277,6 +1360,15 @@ fn Model.act(edit self, action: Action) {
       expect reply.status() == if @cards.has(name.name) { 200 } else { 404 }
       if edit @cards.get(name.name) is some(card) { card.home = home }
     }
+    :set_period(home, some(period)) => {
+      expect set_period(home.code, period.years).status() == 200
+      @periods[home.code] = period.years
+    }
+    :set_period(home, none) => {
+      expect finance().delete("/dormancy/{home.code}").status() == 200
+      _ = @periods.swap_remove(home.code)
+    }
+    :file(home, cutoff) => @file(home, @day + cutoff.days)
     :jump(jump) => {
       move_clock(24h * jump.days)
       @day += jump.days
@@ -1294,6 +1386,42 @@ fn Model.use_card(edit self, name: Name, cents: Int) -> Int {
   if was.cents + cents < 0 { return 409 }
   @cards[name.name] = ModelCard { home: was.home, cents: was.cents + cents, active_on: @day }
   200
+}
+
+// The ids of the cards that are due, in the order of their list.
+fn Model.due(self, home: Home, cutoff: Int) -> List<Text> {
+  years = @periods.get(home.code) else return []
+  ids = @cards.filter_map((id, card) => {
+    (year, rest) = date_on(card.active_on).cut('-')
+    due_year = (year.to_int() else panic("that's a year")) + years
+    anniversary = "{due_year}-{rest else panic("that's a date")}"
+    due_on = if time.Date.read(anniversary) is none { "{due_year}-03-01" } else { anniversary }
+    if card.home == home and card.cents > 0 and due_on <= date_on(cutoff) {
+      some(copy id)
+    } else {
+      none
+    }
+  })
+
+  ids.sorted().sorted_by(id => @cards[id].active_on)
+}
+
+fn Model.rows(self, ids: [Text]) -> List<Text> {
+  ids.map(id => "{id},{date_on(@cards[id].active_on)},{@cards[id].cents}")
+}
+
+fn Model.file(edit self, home: Home, cutoff: Int) {
+  ids = @due(home, cutoff)
+  reply = file(home.code, ids.sum(id => @cards[id].cents), date_on(cutoff))
+  if cutoff > @day {
+    expect reply.text_at("error") == "future_cutoff"
+  } else if ids.is_empty() {
+    expect is_conflict(reply, if @periods.has(home.code) { "nothing_due" } else { "no_period" })
+  } else {
+    @filings.push(@rows(ids))
+    expect (reply.int_at("id"), reply.int_at("cards")) == (@filings.size, ids.size)
+    for id in ids { @cards[id].cents = 0 }
+  }
 }
 
 const bucket_names = [
@@ -1336,6 +1464,32 @@ test "cards and cached totals agree with a plain list" (actions: Actions) {
   })
 }
 
+test "what's due and what's been filed agree with a plain list" (actions: Actions) {
+  with_server(() => {
+    var model = Model {}
+    opening: List<Action> = [
+      :add(:a, :west, :just_1, 9),
+      :add(:b, :west, :due_at_5, 8),
+      :set_period(:west, :short),
+      :set_period(:east, :long),
+    ]
+
+    for action in opening + actions {
+      model.act(action)
+      expect totals("?state=CA&state=NY") == model.totals()
+      for home in Home.all.filter(home => model.periods.has(home.code)) {
+        ids = model.due(home, model.day)
+        today = date_on(model.day)
+        expect due(home.code, today) == (ids.size, ids.sum(id => model.cards[id].cents))
+        expect due_cards(home.code, today) == model.rows(ids)
+      }
+    }
+
+    expect finance().get("/filings").int_at("filings.size") == model.filings.size
+    for index, rows in model.filings { expect filed_cards(index + 1) == rows }
+  })
+}
+
 // How many totals are added up before an action is taken.
 type Pause = Int where 0 <= it <= 3
 type TimedActions = List<(Pause, Action)> where it.size <= 6
@@ -1351,6 +1505,7 @@ test "a view is for one moment, after every change that's saved while it adds up
     var model = Model {}
     model.act(:add(:a, :west, :nearly_1, 9))
     model.act(:add(:b, :east, :nearly_5, 9))
+    model.act(:set_period(:east, :short))
     if cached_home is some(home) { _ = totals("?state={home.code}") }
 
     // The days on which the cards have been as they are now. The view may be for any of them.
