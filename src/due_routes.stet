@@ -1,6 +1,7 @@
 // The routes that set dormancy periods, and show what's due to each state.
 import csv
 import json { Json }
+import system
 import time { Date }
 import server/http { Later, Request, Response }
 import server/sheets
@@ -16,8 +17,8 @@ pub fn add_routes(edit router: http.Router<Text>) {
   router.write("PUT /dormancy/:state", set_period)
   router.write("DELETE /dormancy/:state", remove_period)
 
-  // Adding up millions of cards takes longer than a request is usually allowed.
-  router.with(http.Options { cpu: 30s }, group => {
+  // Adding up or listing millions of cards takes more than a request is usually allowed.
+  router.with(http.Options { cpu: 30s, memory: system.no_limit }, group => {
     group.read("GET /due", show)
     group.read("GET /due.csv", download)
     group.read("GET /due/:state/cards.csv", list_cards)

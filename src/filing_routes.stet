@@ -1,5 +1,6 @@
 // The routes that record what's handed over to a state, and show those records.
 import json { Json }
+import system
 import time { Date }
 import server/http { Created, Reply, Request, Response }
 import server/sheets
@@ -12,9 +13,14 @@ import ./state { database }
 import ./us_states { UsState }
 
 pub fn add_routes(edit router: http.Router<Text>) {
-  router.write("POST /filings", file)
   router.read("GET /filings", show_all)
-  router.read("GET /filings/:id/cards.csv", list_cards)
+
+  // A filing is one change, however many cards it has. With a `time_limit`, it lets the other
+  // requests on its core go on meanwhile.
+  router.with(http.Options { cpu: 30s, time_limit: 60s, memory: system.no_limit }, group => {
+    group.write("POST /filings", file)
+    group.read("GET /filings/:id/cards.csv", list_cards)
+  })
 }
 
 data FilingView is Json {

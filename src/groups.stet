@@ -20,9 +20,11 @@ const reach = 5_000_000
 
 fn middle_shelf(state: UsState) -> Int { Int(state.fips) * 2 * reach }
 
-pub fn shelf_of(card: Card) -> Int {
-  middle_shelf(card.owner_state) + card.last_activity.day_number()
+pub fn shelf(state: UsState, last_activity: Date) -> Int {
+  middle_shelf(state) + last_activity.day_number()
 }
+
+pub fn shelf_of(card: Card) -> Int { shelf(card.owner_state, card.last_activity) }
 
 // It includes `first` and not `end`.
 pub data Shelves { first: Int, end: Int }
@@ -42,7 +44,6 @@ pub fn Group.shelves(self, today: Date) -> Shelves {
 
 // The shelves of the state's cards that were last active on or before `latest`, if there's one.
 pub fn shelves_through(state: UsState, latest: Date?) -> Shelves {
-  middle = middle_shelf(state)
-  first = middle - reach
-  Shelves { first, end: if latest is some(date) { middle + date.day_number() + 1 } else { first } }
+  first = middle_shelf(state) - reach
+  Shelves { first, end: if latest is some(date) { shelf(state, date) + 1 } else { first } }
 }

@@ -17,7 +17,11 @@ import ./total_routes
 import ./totals
 
 // One till's token may stand for every shop, and send more than the default of 100,000 keys a day.
-const store_options = saved_state.Options { max_idempotency_keys_per_caller: 10_000_000 }
+// A filing of 200,000 cards with long ids may write more than the default for one change.
+const store_options = saved_state.Options {
+  max_idempotency_keys_per_caller: 10_000_000,
+  max_change_bytes: system.no_limit,
+}
 
 fn open_store() -> saved_state_disk.OpenStore<State> {
   // Each till may use ten million idempotency keys a day.

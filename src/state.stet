@@ -18,9 +18,6 @@ data CardRow { card: Card, last_entry: Int }
 
 type CardKey = (Int, Text)  // the card's shelf and its id
 
-// A filing's id, and a card's last activity and id. So a filing's list is stored in order.
-type FiledKey = (Int, Date, Text)
-
 data CardIndexes { id: store.Index<Text> }
 
 CardIndexes is store.Indexes<CardKey, CardRow> {
@@ -34,8 +31,8 @@ pub type State {
   revisions: store.Table<Text, Revisions> = store.Table(),  // by the state's postal code
   periods: store.Table<Text, Years> = store.Table(),        // likewise
   filings: store.Table<Int, Filing> = store.Table(),        // by id, which counts from 1
-  // The cents that each filing took from each card.
-  filed: store.Table<FiledKey, Int, store.OnDisk> = store.Table(),
+  // What each filing took from each card. A list is one row, since that's much quicker to save.
+  lists: store.Table<Int, List<ListedCard>, store.OnDisk> = store.Table(),
 }
 
 pub State is store.Tables { may edit }
@@ -165,19 +162,12 @@ pub fn State.due_cards(self, terms: Terms) -> List<ListedCard> {
 // Each filing with its id, oldest first.
 pub fn State.all_filings(self) -> List<(Int, Filing)> { @filings.all().to_list() }
 
-// What the filing took from each card, in the same order as `due_cards`.
-pub fn State.filed_cards(self, filing: Int) -> List<ListedCard> {
-  if not @filings.has(filing) { fail error.not_found() }
-  @filed.all().under(filing).map(row => {
-    (_, last_activity, id) = row.key()
-    ListedCard { id, last_activity, cents: row.value() }
-  })
-}
+pub fn State.filed_cards(self, filing: Int) -> List<ListedCard> { error.found(@lists.get(filing)) }
 
 // ## Changing
 
-// Cards only enter and leave the table through these two, which clear the totals that include them
-// and add to their tallies.
+// Cards only enter and leave the table through these two, and only `hand_over` edits one in place.
+// Each clears the totals that include the card, and adds to their tallies.
 fn State.shelve(edit self, id: Str, row: CardRow, today: Date) {
   claim @clears_changed_totals(old self) and @tallies_changes(old self)
 
@@ -301,21 +291,26 @@ pub fn State.file(edit self, tx: Tx, state: UsState, cutoff: Date, approved: Int
   }
 
   id = @filings.size() + 1
-  for listed in due { @hand_over(tx, listed.id, id) }
+  for listed in due { @hand_over(tx, key_of(listed, state), id) }
   filing = Filing { terms, cards: due.size, cents, at: tx.now, by: tx.user_id }
   @filings.insert(id, filing)
+  @lists.insert(id, due)
   (id, filing)
 }
 
-fn State.hand_over(edit self, tx: Tx, id: Str, filing: Int) {
-  today = time.date(tx.now)
-  (key, was) = @find_card(id) else panic("the card has just been listed")
+fn key_of(listed: ListedCard, state: UsState) -> CardKey {
+  (groups.shelf(state, listed.last_activity), listed.id)
+}
+
+// The card stays on its shelf. Taking it off and putting it back would edit the index of ids, which
+// makes a large filing much slower.
+fn State.hand_over(edit self, tx: Tx, key: CardKey, filing: Int) {
+  was = @cards.get(key) else panic("the card has just been listed")
   entry = activity.of_filing(filing, was.card, tx.user_id, tx.now)
   last_entry = was.last_entry + 1
-  @unshelve(key, today)
-  @shelve(id, CardRow { card: entry.card, last_entry }, today)
-  @history.insert((id, last_entry), entry)
-  @filed.insert((filing, was.card.last_activity, id), was.card.balance)
+  @cards.put(key, CardRow { card: entry.card, last_entry })
+  @clear_totals_of(was.card, entry.cents, time.date(tx.now))
+  @history.insert((key.1, last_entry), entry)
 }
 
 // ## What the claims mean
@@ -469,19 +464,32 @@ proof fn shares_agree(
 }
 
 // ## Rules
+// The store gives up on a change that keeps other writers waiting for 10 s. So for a card that
+// stays on its shelf, as each of a filing's does, the rules avoid the index of ids and the disk.
+
+// The card as the entry before this one left it.
+fn card_before(before: State, after: State, id: Str, number: Int, entry: Entry) -> Card? {
+  if before.cards.get((shelf_of(entry.card), id)) is some(row) and row.last_entry == number - 1 {
+    return row.card
+  }
+
+  after.history.get((id, number - 1))?.card
+}
 
 pub State is saved_state.Stored {
   fn rules(before: State, after: State, edit tx: Tx) {
     // A new table won't compile until it's listed here.
-    State { cards, history, revisions: _, periods: _, filings, filed } = after
+    State { cards, history, revisions: _, periods: _, filings, lists } = after
 
-    none_removed =
-      cards.all_changes(before.cards, ((_, id), _, _) => after.find_card(id) is not none)
+    none_removed = cards.all_changes(before.cards, ((_, id), _, new_row) => {
+      new_row is not none or after.find_card(id) is not none
+    })
+
     tx.guard_rule("a card is never removed", none_removed)
 
-    is_recorded = cards.all_changes(before.cards, ((_, id), _, new_row) => {
+    is_recorded = cards.all_changes(before.cards, ((_, id), old_row, new_row) => {
       row = new_row else return true
-      row.last_entry > (before.find_card(id)?.1.last_entry else 0)
+      row.last_entry > (old_row?.last_entry else before.find_card(id)?.1.last_entry else 0)
         and history.get((id, row.last_entry))?.card == row.card
     })
 
@@ -491,14 +499,21 @@ pub State is saved_state.Stored {
 
     adds_up = history.all_changes(before.history, ((id, number), _, new_entry) => {
       entry = new_entry else return true
-      previous = if number == 1 { some(0) } else { history.get((id, number - 1))?.card.balance }
+      previous = if number == 1 {
+        some(0)
+      } else {
+        card_before(before, after, id, number, entry)?.balance
+      }
+
       previous == entry.card.balance - entry.cents
     })
 
     tx.guard_rule("a balance moves by just the amount in its history", adds_up)
 
-    is_applied = history.all_changes(before.history, ((id, number), _, _) => {
-      number <= (after.find_card(id)?.1.last_entry else 0)
+    is_applied = history.all_changes(before.history, ((id, number), _, new_entry) => {
+      entry = new_entry else return true
+      row = cards.get((shelf_of(entry.card), id)) else after.find_card(id)?.1
+      number <= (row?.last_entry else 0)
     })
 
     tx.guard_rule("each entry is applied to its card", is_applied)
@@ -529,7 +544,7 @@ pub State is saved_state.Stored {
         :opening => entry.card.last_activity <= time.date(entry.at)
         :redemption | :reload => entry.card.last_activity == time.date(entry.at)
         :move | :filing =>
-          history.get((id, number - 1))?.card.last_activity == entry.card.last_activity
+          card_before(before, after, id, number, entry)?.last_activity == entry.card.last_activity
       }
     })
 
@@ -538,31 +553,43 @@ pub State is saved_state.Stored {
     stays_in_state = history.all_changes(before.history, ((id, number), _, new_entry) => {
       entry = new_entry else return true
       entry.kind is :opening | :move
-        or history.get((id, number - 1))?.card.owner_state == entry.card.owner_state
+        or card_before(before, after, id, number, entry)?.owner_state == entry.card.owner_state
     })
 
     tx.guard_rule("a card's state is changed by a move alone", stays_in_state)
 
-    next_filing = before.filings.size() + 1
-    only_next =
-      filings.all_changes(before.filings, (id, was, _) => was is none and id == next_filing)
-    only_next_list =
-      filed.all_changes(before.filed, ((id, _, _), was, _) => was is none and id == next_filing)
-    tx.guard_rule("a filing and its list never change", only_next and only_next_list)
+    is_fixed = filings.all_old_rows(before.filings, _ => false)
+      and lists.all_old_rows(before.lists, _ => false)
+    tx.guard_rule("a filing and its list never change", is_fixed)
 
-    filed_cents = filings.total_change(before.filings, filing => filing.cents)
-    sums_list = filed.total_change(before.filed, cents => cents) == filed_cents
-    tx.guard_rule("a filing's cents are the sum of its list", sums_list)
-
-    is_listed = history.all_changes(before.history, ((id, _), _, new_entry) => {
-      entry = new_entry else return true
-      if entry.kind != :filing { return entry.filing is none }
-      entry.filing == next_filing
-        and filed.get((next_filing, entry.card.last_activity, id)) == -entry.cents
+    sums_list = filings.all_changes(before.filings, (id, _, new_filing) => {
+      filing = new_filing else return true
+      list = lists.get(id) else return false
+      filing.cards == list.size and filing.cents == list.sum(listed => listed.cents)
     })
 
-    left_cards = history.total_change(before.history, entry => entry.cents_filed()) == filed_cents
-    tx.guard_rule("a filing's list is just what left its cards", is_listed and left_cards)
+    tx.guard_rule("a filing's cents are the sum of its list", sums_list)
+
+    lists_emptied = lists.all_changes(before.lists, (id, _, new_list) => {
+      list = new_list else return true
+      filing = filings.get(id) else return false
+      list.all(listed => {
+        key = key_of(listed, filing.terms.state)
+        before.cards.get(key)?.card.balance == listed.cents and cards.get(key)?.card.balance == 0
+      })
+    })
+
+    is_named = history.all_changes(before.history, (_, _, new_entry) => {
+      entry = new_entry else return true
+      entry.filing == if entry.kind == :filing { some(before.filings.size() + 1) } else { none }
+    })
+
+    left_cards = history.total_change(before.history, entry => entry.cents_filed())
+      == filings.total_change(before.filings, filing => filing.cents)
+    tx.guard_rule(
+      "a filing's list is just what left its cards",
+      lists_emptied and is_named and left_cards,
+    )
 
     if not tx.skips_proof {
       proved require if before.is_in_order() { after.is_in_order() }

@@ -149,8 +149,9 @@ fn file_card(edit state: State, tx: Tx) {
   _ = state.file(tx, :ohio, today, 500)
 }
 
-const line_of_a: FiledKey = (1, card.last_activity, "a")
-const line_of_b: FiledKey = (1, card.last_activity, "b")
+fn line(id: Str, cents: Int) -> ListedCard {
+  ListedCard { id, last_activity: card.last_activity, cents }
+}
 
 test "a filing or its list can't be edited, removed or added to" {
   attempt = each(0..5)
@@ -161,9 +162,9 @@ test "a filing or its list can't be edited, removed or added to" {
         _ = state.filings.update(1, filing => { filing.by = "eve" })
       }
       1 => state.filings.remove(1)
-      2 => state.filed.put(line_of_a, 499)
-      3 => state.filed.remove(line_of_a)
-      else => state.filed.insert(line_of_b, 0)
+      2 => state.lists.put(1, [line("a", 499)])
+      3 => state.lists.remove(1)
+      else => state.lists.put(1, [line("a", 500), line("b", 0)])
     },
   ) == "a filing and its list never change"
 }
@@ -179,22 +180,19 @@ fn broken_by_filing(falsify: fn(edit State)) -> Text {
 test "a filing has to be the sum of its list" {
   expect broken_by_filing(_ => {}) == ""
   rule = "a filing's cents are the sum of its list"
-  expect broken_by_filing(state => state.filed.put(line_of_a, 499)) == rule
-  expect broken_by_filing(state => state.filings.remove(1)) == rule
+  expect broken_by_filing(state => state.lists.put(1, [line("a", 499)])) == rule
+  expect broken_by_filing(state => state.lists.remove(1)) == rule
 }
 
 test "a filing's list has each card that it emptied, and no other" {
   rule = "a filing's list is just what left its cards"
   expect broken_by_entry(entry_of(:filing, -500, :ohio, card.last_activity)) == rule
   expect broken_by_entry(Entry { ..entry_of(:reload, 1, :ohio, today), filing: 1 }) == rule
+  expect broken_by_filing(state => state.filings.remove(1)) == rule
+  expect broken_by_filing(state => state.lists.put(1, [line("b", 500)])) == rule
   expect broken_by_filing(state => {
-    state.filed.remove(line_of_a)
-    state.filed.insert(line_of_b, 500)
-  }) == rule
-
-  expect broken_by_filing(state => {
-    state.filed.insert(line_of_b, 1)
-    _ = state.filings.update(1, filing => { filing.cents += 1 })
+    state.lists.put(1, [line("a", 500), line("a", 500)])
+    _ = state.filings.update(1, filing => { filing = Filing { ..filing, cards: 2, cents: 1000 } })
   }) == rule
 }
 
