@@ -66,13 +66,29 @@ Line is Json { writes_null = true }
 
 data Report is Json { cutoff: Date, due: List<Line> }
 
+spec fn Line.is_true_of(self, stored: State, cutoff: Date) -> Bool {
+  if stored.period(@state) is some(years) {
+    terms = Terms { state: @state, years, cutoff }
+    @years == years
+      and if stored.is_in_order() {
+        @cards == stored.cards_owed(terms) and @cents == stored.cents_owed(terms)
+      }
+  } else {
+    @years is none and @cards is none and @cents is none
+  }
+}
+
 fn line_of(stored: State, state: UsState, cutoff: Date) -> Line {
+  claim result.state == state and result.is_true_of(stored, cutoff)
+
   years = stored.period(state) else return Line { state }
   due = stored.due(Terms { state, years, cutoff })
   Line { state, years, cards: due.cards, cents: due.cents }
 }
 
 fn View.report(self, stored: State) -> Report {
+  claim result.cutoff == @cutoff and every line in result.due { line.is_true_of(stored, @cutoff) }
+
   states = UsState.all.filter(state => @state.is_empty() or @state.has(state))
   Report { cutoff: @cutoff, due: states.map(state => line_of(stored, state, @cutoff)) }
 }

@@ -44,6 +44,13 @@ pub fn Group.shelves(self, today: Date) -> Shelves {
 
 // The shelves of the state's cards that were last active on or before `latest`, if there's one.
 pub fn shelves_through(state: UsState, latest: Date?) -> Shelves {
+  claim every card: Card {
+    (result.first <= shelf_of(card) < result.end)
+      == (card.owner_state == state
+        and latest is some(date)
+        and card.last_activity.day_number() <= date.day_number())
+  }
+
   first = middle_shelf(state) - reach
   Shelves { first, end: if latest is some(date) { shelf(state, date) + 1 } else { first } }
 }
