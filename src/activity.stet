@@ -7,8 +7,8 @@ pub type Kind = opening | redemption | reload | move | filing
 // the card as the change left it. Only a filing's entry has `filing`, which is that filing's id.
 pub data Entry { at: Moment, by: Text, kind: Kind, cents: Int, card: Card, filing: Int? = none }
 
-pub fn Entry.cents_filed(self) -> Int {
-  if @kind == :filing { -@cents } else { 0 }
+pub fn Entry.moved_by_filing(self) -> Int {
+  if @kind == :filing { @cents } else { 0 }
 }
 
 pub fn opening(card: Card, by: Str, at: Moment) -> Entry {

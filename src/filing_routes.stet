@@ -3,13 +3,14 @@ import json { Json }
 import system
 import time { Date }
 import server/http { Created, Reply, Request, Response }
+import server/saved_state
 import server/sheets
 import server/verbs { Verbs }
 import ./access { Finance }
 import ./card_lists
 import ./dormancy { Filing }
 import ./queries
-import ./state { database }
+import ./state { State, database }
 import ./us_states { UsState }
 
 pub fn add_routes(edit router: http.Router<Text>) {
@@ -54,8 +55,19 @@ type Sum = Int where it >= 0
 data NewFiling is Json { state: UsState, cutoff: Date, cents: Sum }
 
 fn file(staff: Finance, request: Request, new: NewFiling) -> Response {
+  // Staff who are told of a success pay the state, so their reply has to be that of the write.
+  claim if succeeds {
+    last saved_state.Database.write returned saved and identical(result, saved)
+  }
+
   queries.allow_only(request, [])
   database.write(request, staff.caller, (stored, tx) => {
+    // The filing is made once, for the state, the cutoff and the sum that were sent.
+    claim State.file.calls.size == 1 and succeeds == (State.file returned _)
+    claim before State.file(_, _, state, cutoff, approved) {
+      state == new.state and cutoff == new.cutoff and approved == new.cents
+    }
+
     (id, filing) = stored.file(tx, new.state, new.cutoff, new.cents)
     Created(view_of(id, filing)).respond()
   })
