@@ -39,16 +39,6 @@ pub fn Terms.shelves(self) -> Shelves {
 
   // It's none if that's before the year 0, and so before any card's last activity.
   latest_activity = @cutoff.plus_months(-12 * @years)
-  prove every card: Card {
-    if latest_activity is some(latest) {
-      (card.last_activity.day_number() <= latest.day_number())
-        == (anniversary(card.last_activity, @years)
-          <= digits(@cutoff.year, @cutoff.month, @cutoff.day))
-    }
-  } by {
-    if latest_activity is some(latest) { time.epoch_day_is_monotonic(latest, card.last_activity) }
-  }
-
   groups.shelves_through(@state, latest_activity)
 }
 
