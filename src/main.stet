@@ -38,8 +38,9 @@ claim before totals.get inside http.run_route { Finance.admit returned _ }
 claim before State.total inside http.run_route { Finance.admit returned _ }
 claim before State.add_card inside http.run_route { Till.admit returned _ }
 claim before State.change_card inside http.run_route { Till.admit returned _ }
-claim never uses State.shelve except [State.add_card, State.change_card, State.file]
-claim never uses State.unshelve except [State.change_card, State.file]
+claim never uses State.shelve except [State.add_card, State.change_card]
+claim never uses State.unshelve except [State.change_card]
+claim never uses State.hand_over except [State.file]
 
 // Only finance staff set a period, see what's due, file it, or see the filings.
 claim before State.set_period inside http.run_route { Finance.admit returned _ }
