@@ -55,9 +55,11 @@ None.
   different write gets 409 `key_reused`, but a refused write doesn't use up its key.
 - Each till, and each member of the finance staff, has their own idempotency keys.
 - If `from` isn't a `next` from that card's history, the first page is given.
-- A change of period applies at once, to any cutoff. A filing keeps the period that it was made with.
+- A change of period applies at once, to any cutoff. A filing keeps the period that it was made
+  with.
 - A filing's `cents` may be 0, which gets one of the 409s. A negative one gets 400.
 - Only a filing's sum is compared with what staff approved. If the due cards have changed and still
   add up to it, the filing takes those that are due now.
+- A filing that's too large to save in time takes nothing, so that no till is refused for it.
 - Only an entry of the kind `filing` has the field `filing`.
 - A list of cards gives each id exactly as it's stored, with no mark for a spreadsheet.

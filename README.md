@@ -1,7 +1,8 @@
 # Open Liability by State
 
 An HTTP service that stores gift cards, and serves the totals of their outstanding balances by the
-owner's state and by age since the last activity.
+owner's state and by age since the last activity. It also works out what's due to each state, and
+records each filing.
 
 ## Running it
 
@@ -9,10 +10,10 @@ owner's state and by age since the last activity.
     export FINANCE_TOKEN=$(openssl rand -hex 16) TILL_TOKEN=$(openssl rand -hex 16)
     FINANCE_TOKENS=ann:$FINANCE_TOKEN TILL_TOKENS=shop:$TILL_TOKEN tmp/main &
 
-Both settings are lists of `name:token`, separated by commas. Finance staff read the totals, and
-tills, the company's own selling systems, change cards. It listens on `HOST` and `PORT`
-(127.0.0.1:8080), and keeps its data in the folder `DATA` (data/). After the first start, set
-`DATA_THERE=1`, so that it won't start without its data and report totals of zero.
+Both settings are lists of `name:token`, separated by commas. Finance staff read the totals and
+report to the states, and tills, the company's own selling systems, change cards. It listens on
+`HOST` and `PORT` (127.0.0.1:8080), and keeps its data in the folder `DATA` (data/). After the first
+start, set `DATA_THERE=1`, so that it won't start without its data and report totals of zero.
 
     till() { curl -H "Authorization: Bearer $TILL_TOKEN" "$@"; }
     finance() { curl -H "Authorization: Bearer $FINANCE_TOKEN" "$@"; }
@@ -26,6 +27,14 @@ tills, the company's own selling systems, change cards. It listens on `HOST` and
 |-|-|-|
 | `GET /totals` | Finance | Today's total for each state and bucket, and their sum. `state` and `bucket` narrow the view, and may be repeated. Any other name, even `State`, gets 400 `unknown_name` with that name in `field` |
 | `GET /totals.csv` | Finance | The same view as a spreadsheet |
+| `PUT /dormancy/NY` | Finance | Sets the state's period to `{"years":5}`, from 1 to 15 |
+| `DELETE /dormancy/NY` | Finance | Leaves it with none, as all states begin |
+| `GET /due?cutoff=2026-06-30` | Finance | Each state's `years`, and the `cards` and `cents` that are due, or nulls if it has no period. `state` narrows the view, as for totals |
+| `GET /due.csv?cutoff=2026-06-30` | Finance | The same view as a spreadsheet |
+| `GET /due/NY/cards.csv?cutoff=2026-06-30` | Finance | The cards that are due, oldest first and then by id, or 409 `no_period` |
+| `POST /filings` | Finance | Records that they're handed over, given `{"state":"NY","cutoff":"2026-06-30","cents":4300}` |
+| `GET /filings` | Finance | Every filing, oldest first |
+| `GET /filings/1/cards.csv` | Finance | What that filing took from each card |
 | `POST /cards` | Till | Adds a card that's being sold. `last_activity` is today if it's left out or null |
 | `POST /imports` | Till | Adds `{"cards":[…]}`, up to 1,000 at a time, all or none. Each needs its `last_activity`, or else the 400 names the first that lacks it, as in `"field":"cards[1].last_activity"` |
 | `POST /cards/ID/redemptions` | Till | Takes `{"cents":N}` off the card |
@@ -36,7 +45,7 @@ tills, the company's own selling systems, change cards. It listens on `HOST` and
 | `GET /healthz` | Anyone | Whether the server is up |
 
 A write that's repeated within a day under the same `Idempotency-Key` is only done once. Each
-till may use ten million keys a day, and gets 429 after that.
+caller may use ten million keys a day, and gets 429 after that.
 
 | Bucket | Days since last activity |
 |-|-|
@@ -47,19 +56,48 @@ till may use ten million keys a day, and gets 429 after that.
 | `from_4_to_5_years` | 1,460 to 1,824 |
 | `from_5_years` | 1,825 or more |
 
+## Reporting to a state
+    till 127.0.0.1:8080/cards --json '{"id":"a2","state":"NY","balance_cents":4300,"last_activity":"2021-06-30"}'
+    finance -X PUT 127.0.0.1:8080/dormancy/NY --json '{"years":5}'
+    finance '127.0.0.1:8080/due/NY/cards.csv?cutoff=2026-06-30'
+    finance 127.0.0.1:8080/filings --json '{"state":"NY","cutoff":"2026-06-30","cents":4300}' -H 'Idempotency-Key: ny-2026'
+
+A card is due if its owner lives in the state, its balance is above 0, and its last activity plus
+the period, in calendar years, is on or before the cutoff. February 29 becomes March 1 in a year
+that lacks it. Cards count as they are now, and a view may look ahead to a future cutoff. What's due
+isn't cached. Each answer is for one moment, and shows every change that was saved before it was
+asked for.
+
+A filing's `cents` is the sum that staff approved. The first of these that applies refuses it: 400
+`future_cutoff`, 409 `no_period`, 409 `nothing_due`, and 409 `due_changed` if that sum isn't what's
+due now. Otherwise each due card drops to 0 and gains an entry of the kind `filing`. It keeps its
+state and its age, and can still be reloaded or moved. On all of these routes, a missing or bad
+value or an unknown name gets 400 with `field`.
+
+**Tills wait about 5 s for a filing of 200,000 cards,** and are then answered as usual. That was
+among three million cards on four cores, and it took up to 7 s while staff were reloading views too.
+Reads carry on meanwhile. The whole view of what's due took 0.2 s, and so did a list of 200,000
+cards, and no till waited for them. `slow/big_filing.sh tmp/main` measures that.
+
 ## Limits
 - **A bucket's year is 365 days.** Calendar years have leap days, so a card can reach a bucket a day
   or two before its anniversary.
-- **Days go by the date in UTC.** Every card gets a day older at midnight UTC, even one that was used
-  at 23:59. A view on an American evening is dated tomorrow, and Guam's own date is refused as in
-  the future until 10:00 there.
+- **Days go by the date in UTC.** Every card gets a day older at midnight UTC, even one that was
+  used at 23:59. A view on an American evening is dated tomorrow, and Guam's own date is refused as
+  in the future until 10:00 there.
 - **The server's clock has to be right.** A card that's used while it's years slow looks dormant
   until it's used again.
-- **A caller has one of two roles.** Finance staff can't change a card, and a till can't see totals.
-- **A card needs one of 56 codes:** a state's, or DC, AS, GU, MP, PR or VI. An owner whose address is
-  unknown, abroad or military (such as AE) gets 400.
-- **It doesn't know dormancy periods, or payments to a state.** Finance staff work out what's due,
-  and a balance that's been paid can only leave the totals as a redemption.
+- **A caller has one of two roles.** Finance staff can only change a card by a filing, and a till
+  can't see totals, what's due or the filings.
+- **A card needs one of 56 codes:** a state's, or DC, AS, GU, MP, PR or VI. An owner whose address
+  is unknown, abroad or military (such as AE) gets 400.
+- **A filing can't be undone,** and the service only records it. Staff pay the state themselves.
+- **A filing has 10 s while tills are waiting.** After that they go first, and it gets 503 and takes
+  nothing. So 200,000 cards need a machine that's over half as fast as the one above. Even with no
+  tills, a filing has a minute, and its list has to fit in 64 MiB, which is about 800,000 cards with
+  the longest ids. File a larger backlog in parts, starting with an earlier cutoff.
+- **A list gives ids exactly as they're stored.** A spreadsheet may take `007` for a number or `-a`
+  for a formula, so import that column as text.
 
 ## The cache
 Each total has a revision, and is cached under that and the date. Changing a card raises the
@@ -105,10 +143,22 @@ that.
   imported card's age starts from the date that was sent with it. That step refuses them exactly
   when an id is taken or repeated, or a last activity is in the future. That an import without a
   date gets 400, and that a refused import saves none of its cards, are only tested.
-- No route fetches a total unless its caller has the role of finance staff, or changes a card unless
-  its caller has a till's. Getting the role from the token is only tested.
-- Nothing is saved except in the name of the till that asked for it, and a till is only told of a
-  success by the reply that its write returned.
+- The cards and cents on a state's line of what's due are the count and the sum of just the cards
+  that are due, in calendar years, and a state with no period has nulls. Its list has each of those
+  cards once, with its balance, and no other. Which states and cutoff they're for, the order of a
+  list, and that a period is stored as it was sent, are only tested.
+- A filing is made once, with the request's state, cutoff and sum, and the state's period. That step
+  refuses it exactly when the cutoff is in the future, there's no period, nothing is due or the sum
+  differs, and then changes nothing. Which refusal it gets is only tested.
+- Otherwise it empties every card that's due, keeps its state and last activity, and adds one entry
+  to its history. No other card or history changes. It gets the next id, its list is the cards that
+  were due, and its `cents` is the sum of that list and just what the cards lost in all. Reading a
+  filing and its list back is only tested.
+- No route fetches a total, what's due or a filing, sets a period or files, unless its caller has
+  the role of finance staff. Apart from a filing, none changes a card unless its caller has a
+  till's. Getting the role from the token is only tested.
+- Nothing is saved except in the name of the caller who asked for it. A till, or someone who files,
+  is only told of a success by the reply that their write returned.
 - The store is opened with a limit of ten million idempotency keys a day for each till. That it
   honors the limit is only tested, as far as 100,100 keys, by `slow/busy_till.py tmp/main`.
 
@@ -118,6 +168,8 @@ that.
   to its card. The history accounts for the balance, and is never rewritten.
 - Only a redemption or a reload, of at least a cent, resets a card's age, and each one does. Only a
   move changes its state.
+- A filing and its list never change. Its `cents` is the sum of its list, and of the entries that
+  name it, and each card on its list has gone from that balance to 0.
 
 The proofs about a request start from its inputs once they've been read, and stop before its reply
 is written.
@@ -126,4 +178,7 @@ is written.
 to the steps above, what the JSON and the CSV say, who may see a card, and that unchanged totals
 stay cached. So are views that overlap any change or midnight UTC, and a retry of each kind of
 write, with races, crashes, power losses and a full disk. The cards and totals are also compared
-with plain models, and with sums worked out apart from the built server.
+with plain models, and with sums worked out apart from the built server, and so are what's due and
+the filings. That a filing is whole or absent after a crash, that it and a redemption that race
+don't both get the money, that what's due is for one moment and holds up no till, and how long a
+filing takes, are only tested too.
