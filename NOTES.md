@@ -1,17 +1,21 @@
 # Notes
 
 ## Open questions about the spec
-None.
+- **Should a void undo a later reload's reset of the card's age?** The ticket takes the last
+  activity back to before the redemption. But SPEC.md and rule 5 say that a reload resets the age,
+  and undoing that could hand a state money that was loaded yesterday. So if the card has been
+  reloaded since the redemption, a void puts the cents back and leaves the last activity as it is.
 
 ## Rules that must always hold
 1. Each total is the sum of the balances of the cards in its state and bucket, in cents.
 2. Every card is in exactly one bucket. A bucket includes its lower boundary, and not its upper one.
 3. No balance is ever negative.
-4. Once a redemption, a reload, a move or a filing has been saved, no view of the totals that's
-   still waiting or adding up, or that's asked for later, gives that card's totals from before it.
-   All of a view's totals are for one moment and one date.
+4. Once a redemption, a void, a reload, a move or a filing has been saved, no view of the totals
+   that's still waiting or adding up, or that's asked for later, gives that card's totals from
+   before it. All of a view's totals are for one moment and one date.
 5. A redemption or a reload moves the balance by just its amount, and resets the card's age.
-   Nothing else resets it, not even a filing, and only an owner's move changes a card's state.
+   Nothing else resets it, not even a filing, and only an owner's move changes a card's state. A
+   void undoes its own redemption's reset, and never a reload's.
 6. A write that was acknowledged is never lost, and a retry under the same key doesn't repeat it.
 7. Only finance staff see totals, what's due and filings, and only they set periods and file. A
    filing is their only way to change a card, and every other change to one is a till's.
@@ -29,6 +33,8 @@ None.
     cards. Neither the filing nor its list changes afterward.
 15. A filing may have 200,000 cards, among three million. Tills may wait while it's saved, and are
     then answered as usual.
+16. A void puts back just what the card's latest redemption took, however long ago that was. No
+    redemption is voided twice, and an earlier one can't be voided.
 
 ## Other rules
 - Buckets are 365 days wide, up to an open-ended one at 1,825 days.
@@ -41,6 +47,10 @@ None.
 - A card holds at most $1,000,000, and a redemption or a reload is at least a cent.
 - A redemption of more than the balance is refused whole, with 409 `insufficient_balance`. A reload
   past the limit gets 409 `balance_too_large`. Neither resets the card's age.
+- A void that would take a card past the limit is refused whole, with 409 `balance_too_large`. That
+  comes after `nothing_to_void` and `wrong_amount`.
+- A redemption can be voided after its card has been filed. The filing stays as it was, and the
+  cents that come back can be due in a later one.
 - An owner's move takes the whole balance to the new state, and doesn't reset the card's age.
 - A card's id is 1 to 64 letters, digits, `-` or `_`, and case matters. An id that's in use gets 409
   `card_exists`. Cards are never removed, even when they're empty.
