@@ -1,7 +1,7 @@
 // A card's history. It has an entry for each change, numbered from 1.
 import ./cards { Card, Change }
 
-pub type Kind = opening | redemption | reload | move | filing
+pub type Kind = opening | redemption | reload | move | filing | void
 
 // `cents` is how far the balance moved, so it's negative for a redemption or a filing. `card` is
 // the card as the change left it. Only a filing's entry has `filing`, which is that filing's id.
@@ -20,6 +20,7 @@ pub fn of_change(change: Change, card: Card, by: Str, at: Moment) -> Entry {
     :redemption(cents) => Entry { at, by, kind: :redemption, cents: -cents, card }
     :reload(cents) => Entry { at, by, kind: :reload, cents, card }
     :move(_) => Entry { at, by, kind: :move, cents: 0, card }
+    :void(cents) => Entry { at, by, kind: :void, cents, card }
   }
 }
 

@@ -7,7 +7,7 @@ import server/store
 import ./activity { Entry }
 import ./buckets { bucket_of }
 import ./card_lists { ListedCard }
-import ./cards { Card, CardId, Change }
+import ./cards { Card, CardId, Change, Voidable }
 import ./dormancy { Due, Filing, Terms, Years }
 import ./groups { Group, shelf_of }
 import ./revisions { Revisions, Tally }
@@ -63,6 +63,29 @@ pub fn State.card(self, id: Str) -> Card {
 pub fn State.history_of(self, id: Str, cursor: Str, limit: Int) -> store.Page<Entry> {
   if @find_card(id) is none { fail error.not_found() }
   @history.all().under(id).reversed().page(cursor, limit, (_, entry) => some(copy entry))
+}
+
+// What a void that followed the card's entry `last_entry` would undo.
+fn State.voidable(self, id: Str, last_entry: Int) -> Voidable? {
+  var is_reloaded_since = false
+  for number in reverse 1..last_entry + 1 {
+    entry = @entry(id, number)
+    match entry.kind {
+      :redemption => {
+        active_before = @entry(id, number - 1).card.last_activity
+        return Voidable { cents: -entry.cents, active_before, is_reloaded_since }
+      }
+      :void => return none
+      :reload => is_reloaded_since = true
+      :opening | :move | :filing => {}
+    }
+  }
+
+  none
+}
+
+fn State.entry(self, id: Str, number: Int) -> Entry {
+  @history.get((id, number)) else panic("a card's history has no gaps")
 }
 
 // Adds up the balances of the group's cards, in cents.
@@ -314,8 +337,8 @@ pub fn State.add_card(edit self, tx: Tx, id: CardId, card: Card) {
 pub fn State.change_card(edit self, tx: Tx, id: Str, change: Change) -> Card {
   claim if (old self).lacks(id) { fails }
   claim every card: Card {
-    if (old self).holds(id, card) {
-      if card.after(change, time.date(tx.now)) returns changed {
+    if (old self).holds(id, card) and change is not :void(_) {
+      if card.after(change, time.date(tx.now), none) returns changed {
         succeeds and result == changed and @holds(id, changed)
       } else {
         fails
@@ -327,7 +350,10 @@ pub fn State.change_card(edit self, tx: Tx, id: Str, change: Change) -> Card {
 
   today = time.date(tx.now)
   (key, was) = error.found(@find_card(id))
-  card = was.card.after(change, today) catch refusal { fail error.conflict(code: "{refusal}") }
+  latest = if change is :void(_) { @voidable(id, was.last_entry) } else { none }
+  card = was.card.after(change, today, latest) catch refusal {
+    fail error.conflict(code: "{refusal}")
+  }
 
   last_entry = was.last_entry + 1
   @unshelve(key, today)
@@ -795,7 +821,7 @@ pub State is saved_state.Stored {
       match entry.kind {
         :opening => number == 1
         :redemption => number > 1 and entry.cents < 0
-        :reload => number > 1 and entry.cents > 0
+        :reload | :void => number > 1 and entry.cents > 0
         :move => number > 1 and entry.cents == 0
         :filing => number > 1 and entry.cents < 0 and entry.card.balance == 0
       }
@@ -810,10 +836,26 @@ pub State is saved_state.Stored {
         :redemption | :reload => entry.card.last_activity == time.date(entry.at)
         :move | :filing =>
           card_before(before, after, id, number, entry)?.last_activity == entry.card.last_activity
+        :void => true  // It's held to its redemption below.
       }
     })
 
     tx.guard_rule("a card's age is reset by a redemption or a reload alone", ages_by_use)
+
+    undoes_redemption = history.all_changes(before.history, ((id, number), _, new_entry) => {
+      entry = new_entry else return true
+      if entry.kind != :void { return true }
+      redemption = after.voidable(id, number - 1) else return false
+      active_on = if redemption.is_reloaded_since {
+        card_before(before, after, id, number, entry)?.last_activity
+      } else {
+        some(redemption.active_before)
+      }
+
+      entry.cents == redemption.cents and active_on == entry.card.last_activity
+    })
+
+    tx.guard_rule("a void undoes just the latest redemption, once", undoes_redemption)
 
     stays_in_state = history.all_changes(before.history, ((id, number), _, new_entry) => {
       entry = new_entry else return true

@@ -1,5 +1,6 @@
 import maps
 import ./buckets { Bucket }
+import ./cards { Amount }
 import ./us_states { UsState }
 
 // ## Rules
@@ -100,6 +101,7 @@ test "an entry can't pass for another kind" {
   entry = each(
     entry_of(:redemption, each(0, 1), :ohio, today),
     entry_of(:reload, each(0, -1), :ohio, today),
+    entry_of(:void, each(0, -1), :ohio, card.last_activity),
     entry_of(:move, each(1, -1), :utah, card.last_activity),
     entry_of(:opening, 0, :utah, today),
     entry_of(:filing, each(0, -499, 1), :ohio, card.last_activity),
@@ -142,6 +144,66 @@ test "a filing can't reset a card's age, or take it to another state" {
   expect broken_by_entry(entry_of(:filing, -500, :ohio, today)) == age_rule
   expect broken_by_entry(entry_of(:filing, -500, :utah, card.last_activity))
     == "a card's state is changed by a move alone"
+}
+
+const void_rule = "a void undoes just the latest redemption, once"
+
+// The rule that's broken by voiding `cents` on card "a" unchecked, after the `earlier` changes.
+fn broken_by_void(
+  earlier: fn(edit State, Tx),
+  cents: Amount,
+  last_activity: Date,
+  owner_state: UsState = :ohio,
+) -> Text {
+  broken_after(earlier, (state, _) => {
+    (key, was) = error.found(state.find_card("a"))
+    voided = Card { owner_state, balance: was.card.balance + cents, last_activity }
+    last_entry = was.last_entry + 1
+    state.cards.remove(key)
+    state.cards.insert((shelf_of(voided), "a"), CardRow { card: voided, last_entry })
+    state.history.insert(("a", last_entry), activity.of_change(:void(cents), voided, "shop", now))
+  })
+}
+
+fn redeem(edit state: State, tx: Tx, cents: Amount) {
+  _ = state.change_card(tx, "a", :redemption(cents))
+}
+
+test "a void breaks no rule, even in the same change as its redemption" {
+  expect broken_after(
+    (state, tx) => redeem(edit state, tx, 200),
+    (state, tx) => { expect state.change_card(tx, "a", :void(200)) == card },
+  ) == ""
+  expect broken_rule((state, tx) => {
+    redeem(edit state, tx, 200)
+    expect state.change_card(tx, "a", :void(200)) == card
+  }) == ""
+}
+
+test "a void has to put back its redemption's cents and date, and leave the state" {
+  dormant = card.last_activity
+  expect broken_by_void((state, tx) => redeem(edit state, tx, 200), 200, dormant) == ""
+  (cents, date) = each((199, dormant), (201, dormant), (200, today), (200, time.date(now - 24h)))
+  expect broken_by_void((state, tx) => redeem(edit state, tx, 200), cents, date) == void_rule
+  expect broken_by_void((state, tx) => redeem(edit state, tx, 200), 200, dormant, :utah)
+    == "a card's state is changed by a move alone"
+}
+
+test "a void needs a redemption that's the latest, and hasn't been voided" {
+  amounts: List<Amount> = each([], [200], [200, 300])
+  date = each(card.last_activity, today)
+  expect broken_by_void((state, tx) => {
+    for cents in amounts { redeem(edit state, tx, cents) }
+    if amounts.last() is some(cents) { _ = state.change_card(tx, "a", :void(cents)) }
+  }, 200, date) == void_rule
+}
+
+test "a void can't undo a later reload's reset of the age" {
+  (date, rule) = each((today, ""), (card.last_activity, void_rule))
+  expect broken_by_void((state, tx) => {
+    redeem(edit state, tx, 200)
+    _ = state.change_card(tx, "a", :reload(1))
+  }, 200, date) == rule
 }
 
 fn file_card(edit state: State, tx: Tx) {
@@ -229,11 +291,13 @@ table Jump  | days: Int {
 type Step =
   | add(Name, Home, Age, Cents)
   | redeem(Name, Cents)
+  | void(Name)
   | reload(Name, Cents)
   | move(Name, Home)
   | jump(Jump)
 
-data ModelCard { state: UsState, cents: Int, active_on: Int }
+// `undo` has the cents that a void would put back, and the day that it would leave the card with.
+data ModelCard { state: UsState, cents: Int, active_on: Int, undo: (Int, Int)? = none }
 
 // The real State beside the model. Days are counted from 1970-01-01.
 type World { state: State = State {}, model: Map<Text, ModelCard> = Map(), day: Int = 20_000 }
@@ -257,6 +321,7 @@ fn World.take_step(edit self, step: Step) {
       @model[name.name] = ModelCard { state: home.state, cents, active_on }
     }
     :redeem(name, cents) => @change(tx, name.name, :redemption(cents), -cents)
+    :void(name) => @void(tx, name.name)
     :reload(name, cents) => @change(tx, name.name, :reload(cents), cents)
     :move(name, home) => {
       edit moved = @model.get(name.name) else return
@@ -275,7 +340,24 @@ fn World.change(edit self, tx: Tx, id: Str, change: Change, cents: Int) {
   }
 
   _ = @state.change_card(tx, id, change)
-  @model[id] = ModelCard { state: was.state, cents: was.cents + cents, active_on: @day }
+  undo = if cents < 0 {
+    some((-cents, was.active_on))
+  } else {
+    was.undo.map(old_undo => (old_undo.0, @day))
+  }
+
+  @model[id] = ModelCard { state: was.state, cents: was.cents + cents, active_on: @day, undo }
+}
+
+fn World.void(edit self, tx: Tx, id: Str) {
+  was = @model.get(id) else return
+  (cents, active_on) = was.undo else {
+    expect @state.change_card(tx, id, :void(1)) fails error.Error { code: "nothing_to_void", .. }
+    return
+  }
+
+  expect @state.change_card(tx, id, :void(cents)).last_activity == date_of(active_on)
+  @model[id] = ModelCard { state: was.state, cents: was.cents + cents, active_on }
 }
 
 fn World.model_total(self, group: Group, day: Int) -> i128 {
