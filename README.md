@@ -38,6 +38,7 @@ start, set `DATA_THERE=1`, so that it won't start without its data and report to
 | `POST /cards` | Till | Adds a card that's being sold. `last_activity` is today if it's left out or null |
 | `POST /imports` | Till | Adds `{"cards":[…]}`, up to 1,000 at a time, all or none. Each needs its `last_activity`, or else the 400 names the first that lacks it, as in `"field":"cards[1].last_activity"` |
 | `POST /cards/ID/redemptions` | Till | Takes `{"cents":N}` off the card |
+| `POST /cards/ID/voids` | Till | Undoes the card's latest redemption, given its `{"cents":N}` |
 | `POST /cards/ID/reloads` | Till | Puts `{"cents":N}` on the card |
 | `PUT /cards/ID/state` | Till | Records that the owner now lives in `{"state":"NY"}` |
 | `GET /cards/ID` | Both | The card |

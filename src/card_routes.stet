@@ -16,6 +16,7 @@ pub fn add_routes(edit router: http.Router<Text>) {
   router.read("GET /cards/:id/activity", show_activity)
   router.write("POST /cards", add)
   router.write("POST /cards/:id/redemptions", redeem)
+  router.write("POST /cards/:id/voids", void_redemption)
   router.write("POST /cards/:id/reloads", reload)
   router.write("PUT /cards/:id/state", move_owner)
   router.with(
@@ -221,6 +222,14 @@ fn reload(till: Till, request: Request, id: Str, payment: Payment) -> Response {
   }
 
   change_card(till, request, id, :reload(payment.cents))
+}
+
+fn void_redemption(till: Till, request: Request, id: Str, payment: Payment) -> Response {
+  claim before State.change_card(_, _, named, change) {
+    named == id and change == :void(payment.cents)
+  }
+
+  change_card(till, request, id, :void(payment.cents))
 }
 
 data NewState is Json { state: UsState }

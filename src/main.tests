@@ -221,6 +221,7 @@ table Write | method: Str | path: Str              | status: Int | leaves: Str {
   add       | "POST"      | "/cards"               | 201         | "CA from_5_years 500, TX under_1_year 7"
   batch     | "POST"      | "/imports"             | 201         | "CA from_5_years 500, TX under_1_year 7, TX from_5_years 80"
   redeem    | "POST"      | "/cards/a/redemptions" | 200         | "CA under_1_year 300"
+  void      | "POST"      | "/cards/a/voids"       | 200         | "CA from_5_years 500"
   reload    | "POST"      | "/cards/a/reloads"     | 200         | "CA under_1_year 700"
   move      | "PUT"       | "/cards/a/state"       | 200         | "NY from_5_years 500"
 }
@@ -230,7 +231,7 @@ fn Write.body(self) -> Text {
   match self {
     :add => b
     :batch => import_body([b, new_card("c", "TX", 80, "2020-01-01")])
-    :redeem | :reload => cents_body(200)
+    :redeem | :void | :reload => cents_body(200)
     :move => `{"state":"NY"}`
   }
 }
@@ -241,13 +242,26 @@ fn Write.send_with_key(self) -> Reply {
 
 fn Write.expect_done_once(self) {
   expect totals("?state=CA&state=NY&state=TX").join(", ") == @leaves
-  entries = if self is :add | :batch { 1 } else { 2 }
+  entries = match self {
+    :add | :batch => 1
+    :redeem | :reload | :move => 2
+    :void => 3
+  }
+
   expect till().get("/cards/a/activity").int_at("activity.size") == entries
 }
 
 fn with_card_a(scene: fn()) {
   with_server(() => {
     _ = add_card("a", "CA", 500, "2020-01-01")
+    scene()
+  })
+}
+
+// A void needs a redemption first.
+fn Write.with_card(self, scene: fn()) {
+  with_card_a(() => {
+    if self is :void { _ = redeem("a", 200) }
     scene()
   })
 }
@@ -263,7 +277,7 @@ test "the retry tests cover every route that writes" {
 
 test "a retry gets the first reply and does nothing more, after a power loss or most of a day" {
   write = each(Write.all)
-  with_card_a(() => {
+  write.with_card(() => {
     first = write.send_with_key()
     expect first.status() == write.status
     for is_later in [false, true] {
@@ -283,7 +297,7 @@ test "a retry gets the first reply and does nothing more, after a power loss or 
 
 test "a write that races its own retries is done once" {
   write = each(Write.all)
-  with_card_a(() => {
+  write.with_card(() => {
     replies = simulate(only: [], () => tasks.map_index(3, _ => write.send_with_key()))
     expect replies.all(reply => reply.status() == write.status and reply.body == replies[0].body)
     write.expect_done_once()
@@ -293,7 +307,7 @@ test "a write that races its own retries is done once" {
 test "whatever fails, an acknowledged write is kept and a retry doesn't repeat it" {
   set_time_limit(120s)
   write = each(Write.all)
-  with_card_a(() => {
+  write.with_card(() => {
     first = simulate(() => write.send_with_key())
     if first.end == :status(write.status) { write.expect_done_once() }
     expect write.send_with_key().status() == write.status
@@ -303,10 +317,10 @@ test "whatever fails, an acknowledged write is kept and a retry doesn't repeat i
 
 test "a write that can't be saved is refused, and can be sent again" {
   write = each(Write.all)
-  with_card_a(() => {
+  write.with_card(() => {
     set_disk_fault(:full)
     expect write.send_with_key().status() == 507
-    expect totals() == ["CA from_5_years 500"]
+    expect totals() == [if write is :void { "CA under_1_year 300" } else { "CA from_5_years 500" }]
 
     set_disk_fault(:ok)
     expect write.send_with_key().status() == write.status
@@ -383,7 +397,7 @@ test "a card's activity is listed newest first, in pages" {
 
 test "every write is recorded in the name of the till that sent it" {
   write = each(Write.all)
-  with_card_a(() => {
+  write.with_card(() => {
     expect kiosk().call(write.method, write.path, write.body()).status() == write.status
     id = if write is :add | :batch { "b" } else { "a" }
     expect finance().get("/cards/{id}/activity").text_at("activity.0.by") == "kiosk"
@@ -1205,6 +1219,110 @@ test "a view of the totals shows a filing that's made while it adds up" {
   })
 }
 
+// ## Voids
+
+fn void(id: Str, cents: Int) -> Reply { till().post("/cards/{id}/voids", cents_body(cents)) }
+
+const dormant_card = `{"id":"a","state":"NY","balance_cents":4000,"last_activity":"2021-06-30"}`
+
+// It begins on 2027-01-07.
+fn with_dormant_card(scene: fn()) {
+  with_server(() => {
+    move_clock(-24h * 53)
+    expect set_period("NY", 5).status() == 200
+    expect till().post("/cards", dormant_card).status() == 201
+    scene()
+  })
+}
+
+fn is_card(reply: Reply, card: Str) -> Bool { reply.status() == 200 and reply.body == card }
+
+test "a void puts the cents and the age back, so that the card is due again" {
+  with_dormant_card(() => {
+    _ = redeem("a", 1500)
+    expect totals("?state=NY") == ["NY under_1_year 2500"] and due("NY") == (0, 0)
+    before = activity_of("a")
+
+    expect is_card(void("a", 1500), dormant_card)
+    expect totals("?state=NY") == ["NY from_5_years 4000"] and due("NY") == (1, 4000)
+    history = activity_of("a")
+    expect history.int_at("activity.size") == 3
+    expect entry_at(history, 0) == "void of 1500 by shop leaves 4000 in NY"
+    for i in 0..2 {
+      expect history.json_at("activity.{i + 1}") == before.json_at("activity.{i}")
+    }
+
+    expect file("NY", 4000).status() == 201
+  })
+}
+
+fn void_at_kiosk(cents: Int, key: Str) -> Reply {
+  kiosk().with_header("idempotency-key", key).post("/cards/a/voids", cents_body(cents))
+}
+
+test "another till can void a redemption after a restart, but only once" {
+  with_dormant_card(() => {
+    _ = redeem("a", 4000)
+    kill()
+    start([])
+    for _ in 0..2 { expect is_card(void_at_kiosk(4000, "v1"), dormant_card) }
+    expect is_conflict(void_at_kiosk(4000, "v2"), "nothing_to_void")
+    expect balance_of("a") == 4000 and activity_of("a").int_at("activity.size") == 3
+    expect entry_at(activity_of("a"), 0) == "void of 4000 by kiosk leaves 4000 in NY"
+  })
+}
+
+test "only the latest redemption can be voided" {
+  with_dormant_card(() => {
+    _ = (redeem("a", 100), redeem("a", 200))
+    expect is_conflict(void("a", 100), "wrong_amount")
+    expect is_card(void("a", 200), new_card("a", "NY", 3900, "2027-01-07"))
+    expect is_conflict(void("a", 100), "nothing_to_void")
+  })
+}
+
+test "a redemption that follows a void can be voided too" {
+  with_dormant_card(() => {
+    for cents in [100, 300] {
+      expect redeem("a", cents).status() == 200 and is_card(void("a", cents), dormant_card)
+    }
+  })
+}
+
+test "a void leaves the card in the state that it has moved to" {
+  with_dormant_card(() => {
+    _ = (redeem("a", 1500), till().put("/cards/a/state", `{"state":"CA"}`))
+    expect totals() == ["CA under_1_year 2500"]
+    expect is_card(void("a", 1500), new_card("a", "CA", 4000, "2021-06-30"))
+    expect totals() == ["CA from_5_years 4000"]
+  })
+}
+
+test "a void that makes no sense is refused" {
+  with_dormant_card(() => {
+    expect is_conflict(redeem("a", 4001), "insufficient_balance")
+    expect is_conflict(void("a", 4001), "nothing_to_void")
+    for body in [`{"cents":0}`, `{}`, `{"cents":-1}`, `{"cents":100000001}`] {
+      expect is_bad_field(till().post("/cards/a/voids", body), "cents")
+    }
+
+    expect void("nobody", 1).status() == 404
+    expect finance().post("/cards/a/voids", cents_body(1)).status() == 403
+    expect activity_of("a").int_at("activity.size") == 1
+  })
+}
+
+test "when two tills void the same redemption, just one of them does" {
+  with_dormant_card(() => {
+    _ = redeem("a", 1500)
+    (first, second) =
+      simulate(only: [], () => tasks.all(() => void("a", 1500), () => void_at_kiosk(1500, "key")))
+    expect [first, second].count(reply => is_card(reply, dormant_card)) == 1
+    expect [first, second].count(reply => is_conflict(reply, "nothing_to_void")) == 1
+    expect balance_of("a") == 4000
+  })
+}
+
 // ## Writes by finance staff
 
 // One request for each route that they write by.
@@ -1264,6 +1382,7 @@ test "only a till can change a card" {
   with_server(() => {
     expect_tills_only("POST", "/cards", new_card("a", "CA", 1, "2027-03-01"), 201)
     expect_tills_only("POST", "/cards/a/redemptions", cents_body(1), 200)
+    expect_tills_only("POST", "/cards/a/voids", cents_body(1), 200)
     expect_tills_only("POST", "/cards/a/reloads", cents_body(1), 200)
     expect_tills_only("PUT", "/cards/a/state", `{"state":"NY"}`, 200)
     expect_tills_only("POST", "/imports", `{"cards":[]}`, 201)
@@ -1530,7 +1649,13 @@ test "a view is for one moment, after every change that's saved while it adds up
 
 fn set_up_company(name: Str) -> Customer {
   id = "{name}-card"
-  _ = (add_card(id, "CA", 2, "2020-01-01"), redeem(id, 1), reload(id, 1))
+  _ = (
+    add_card(id, "CA", 2, "2020-01-01"),
+    redeem(id, 1),
+    void(id, 1),
+    redeem(id, 1),
+    reload(id, 1),
+  )
   _ = till().put("/cards/{id}/state", `{"state":"NY"}`)
   _ = import_cards([new_card("{name}-imported", "TX", 2, "2026-03-01")])
 
