@@ -1323,6 +1323,71 @@ test "when two tills void the same redemption, just one of them does" {
   })
 }
 
+test "a void keeps the date of a later reload, whose money mustn't be filed" {
+  with_dormant_card(() => {
+    _ = redeem("a", 1500)
+    move_clock(24h)
+    _ = (reload("a", 500), till().put("/cards/a/state", `{"state":"NY"}`))
+    move_clock(24h)
+    expect is_card(void("a", 1500), new_card("a", "NY", 4500, "2027-01-08"))
+    expect totals() == ["NY under_1_year 4500"] and due("NY") == (0, 0)
+
+    // Another reload doesn't bring the redemption back.
+    _ = reload("a", 1500)
+    expect is_conflict(void("a", 1500), "nothing_to_void")
+  })
+}
+
+test "a void can't take a card past the limit, and its other refusals come first" {
+  with_dormant_card(() => {
+    _ = add_card("b", "NY", 4000, "2021-06-30")
+    _ = (redeem("a", 1500), reload("a", 99_996_001), redeem("b", 1500), reload("b", 99_996_000))
+    expect is_conflict(void("a", 1501), "wrong_amount")
+    expect is_conflict(void("a", 1500), "balance_too_large")
+    expect balance_of("a") == 99_998_501 and activity_of("a").int_at("activity.size") == 3
+    expect void("b", 1500).int_at("balance_cents") == 100_000_000
+    expect is_conflict(void("b", 1500), "nothing_to_void")
+  })
+}
+
+test "years later, a void on a filed card puts back just its cents, which can then be filed" {
+  with_dormant_card(() => {
+    _ = redeem("a", 1500)
+    move_clock(24h * 2_000)
+    filed = file("NY", 2500, "2032-01-07")
+    expect is_conflict(void("a", 2500), "wrong_amount")
+    expect is_card(void("a", 1500), new_card("a", "NY", 1500, "2021-06-30"))
+    expect finance().get("/filings").json_at("filings") == "[{filed.body}]"
+    expect file("NY", 1500).status() == 201
+    expect filed_cards(1) == ["a,2027-01-07,2500"] and filed_cards(2) == ["a,2021-06-30,1500"]
+    expect is_conflict(void("a", 1500), "nothing_to_void")
+  })
+}
+
+test "a void that races another redemption never undoes the wrong one" {
+  with_dormant_card(() => {
+    _ = redeem("a", 1500)
+    (voided, _) = simulate(only: [], () => tasks.all(() => void("a", 1500), () => redeem("a", 200)))
+    if voided.status() == 200 {
+      expect is_card(void("a", 200), dormant_card)
+    } else {
+      expect is_conflict(voided, "wrong_amount")
+      expect is_card(void("a", 200), new_card("a", "NY", 2500, "2027-01-07"))
+    }
+  })
+}
+
+test "a view of the totals shows a void that's made while it adds up" {
+  is_cached = each(false, true)
+  summed = each(0, 5, 11)
+  with_slow_sums(() => {
+    _ = redeem("ny", 1000)
+    if is_cached { _ = totals("?state=NY") }
+    view = view_during(long_view, summed, () => { expect void("ny", 1000).status() == 200 })
+    expect totals_in(view) == ["CA from_5_years 700", "NY from_5_years 4000"]
+  })
+}
+
 // ## Writes by finance staff
 
 // One request for each route that they write by.
@@ -1439,6 +1504,7 @@ table Jump | days: Int {
 type Action =
   | add(Name, Home, Age, Cents)
   | redeem(Name, Cents)
+  | void(Name, Cents?)  // With none, it has the right amount.
   | reload(Name, Cents)
   | move(Name, Home)
   | set_period(Home, Period?)
@@ -1451,8 +1517,12 @@ type Actions = List<Action> where it.size <= 16
 // Days are counted from 2027-03-01.
 data ModelCard { home: Home, cents: Int, active_on: Int }
 
+// How far a card's opening, a redemption or a reload moved its balance.
+data Use { cents: Int, day: Int, is_voided: Bool = false }
+
 type Model {
   cards: Map<Text, ModelCard> = Map(),
+  uses: Map<Text, List<Use>> = Map(),
   day: Int = 0,
   periods: Map<Text, Int> = Map(),
   filings: List<List<Text>> = [],  // the rows of each one's list
@@ -1471,8 +1541,10 @@ fn Model.act(edit self, action: Action) {
       status = add_card(name.name, home.code, cents, date_on(card.active_on)).status()
       expect status == if @cards.has(name.name) { 409 } else { 201 }
       _ = @cards.get_or_insert(name.name, card)
+      _ = @uses.get_or_insert(name.name, [Use { cents, day: card.active_on }])
     }
     :redeem(name, cents) => expect redeem(name.name, cents).status() == @use_card(name, -cents)
+    :void(name, cents) => @void(name.name, cents)
     :reload(name, cents) => expect reload(name.name, cents).status() == @use_card(name, cents)
     :move(name, home) => {
       reply = till().put("/cards/{name.name}/state", json.object().put("state", home.code).finish())
@@ -1504,7 +1576,36 @@ fn Model.use_card(edit self, name: Name, cents: Int) -> Int {
   was = @cards.get(name.name) else return 404
   if was.cents + cents < 0 { return 409 }
   @cards[name.name] = ModelCard { home: was.home, cents: was.cents + cents, active_on: @day }
+  @uses[name.name].push(Use { cents, day: @day })
   200
+}
+
+// A card is as old as its latest use that hasn't been voided.
+fn Model.void(edit self, id: Str, sent: Cents?) {
+  edit uses = @uses.get(id) else {
+    expect void(id, 1).status() == 404
+    return
+  }
+
+  latest = uses.find_last_where(use => use.cents < 0)
+  if latest is some(index) and not uses[index].is_voided {
+    cents = -uses[index].cents
+    if sent is some(other) and other != cents {
+      expect is_conflict(void(id, other), "wrong_amount")
+      return
+    }
+
+    uses[index].is_voided = true
+    edit card = @cards[id]
+    card.cents += cents
+    card.active_on = uses.last_where(use => not use.is_voided)?.day else panic("it was opened")
+    expect is_card(
+      void(id, cents),
+      new_card(id, card.home.code, card.cents, date_on(card.active_on)),
+    )
+  } else {
+    expect is_conflict(void(id, sent else 1), "nothing_to_void")
+  }
 }
 
 // The ids of the cards that are due, in the order of their list.
@@ -1606,6 +1707,36 @@ test "what's due and what's been filed agree with a plain list" (actions: Action
 
     expect finance().get("/filings").int_at("filings.size") == model.filings.size
     for index, rows in model.filings { expect filed_cards(index + 1) == rows }
+  })
+}
+
+// These all go to one card, so that a void often follows the others.
+table Turn | action: Action {
+  redeem   | :redeem(:a, 2)
+  void     | :void(:a, none)
+  void_3   | :void(:a, 3)
+  reload   | :reload(:a, 3)
+  move     | :move(:a, :east)
+  file     | :file(:west, :today)
+  year     | :jump(:year)
+  day_back | :jump(:day_back)
+}
+
+type Turns = List<Turn> where it.size <= 12
+
+test "a void agrees with a plain list, whatever came after its redemption" (turns: Turns) {
+  with_server(() => {
+    var model = Model {}
+    opening: List<Action> = [
+      :set_period(:west, :short),
+      :add(:a, :west, :due_at_5, 9),
+      :redeem(:a, 3),
+    ]
+    for action in opening + turns.map(turn => turn.action) + [Turn.void.action] {
+      model.act(action)
+      expect totals("?state=CA&state=NY") == model.totals()
+      expect due_cards("CA", date_on(model.day)) == model.rows(model.due(:west, model.day))
+    }
   })
 }
 
