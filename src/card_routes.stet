@@ -16,12 +16,17 @@ pub fn add_routes(edit router: http.Router<Text>) {
   router.read("GET /cards/:id/activity", show_activity)
   router.write("POST /cards", add)
   router.write("POST /cards/:id/redemptions", redeem)
-  router.write("POST /cards/:id/voids", void_redemption)
   router.write("POST /cards/:id/reloads", reload)
   router.write("PUT /cards/:id/state", move_owner)
   router.with(
     http.Options { max_body: 1_000_000 },
     group => group.write("POST /imports", import_cards),
+  )
+
+  // A void reads the card's history back to the redemption, however far that is.
+  router.with(
+    http.Options { cpu: 30s, time_limit: 60s },
+    group => group.write("POST /cards/:id/voids", void_redemption),
   )
 }
 

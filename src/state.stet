@@ -68,12 +68,15 @@ pub fn State.history_of(self, id: Str, cursor: Str, limit: Int) -> store.Page<En
 // What a void that followed the card's entry `last_entry` would undo.
 fn State.voidable(self, id: Str, last_entry: Int) -> Voidable? {
   var is_reloaded_since = false
-  for number in reverse 1..last_entry + 1 {
-    entry = @entry(id, number)
-    match entry.kind {
+  for row in @history.all().under(id).through((id, last_entry)).reversed() {
+    match row.read(entry => entry.kind) {
       :redemption => {
-        active_before = @entry(id, number - 1).card.last_activity
-        return Voidable { cents: -entry.cents, active_before, is_reloaded_since }
+        previous = @history.get((id, row.key().1 - 1)) else panic("a card's opening comes first")
+        return Voidable {
+          cents: -row.value().cents,
+          active_before: previous.card.last_activity,
+          is_reloaded_since,
+        }
       }
       :void => return none
       :reload => is_reloaded_since = true
@@ -82,10 +85,6 @@ fn State.voidable(self, id: Str, last_entry: Int) -> Voidable? {
   }
 
   none
-}
-
-fn State.entry(self, id: Str, number: Int) -> Entry {
-  @history.get((id, number)) else panic("a card's history has no gaps")
 }
 
 // Adds up the balances of the group's cards, in cents.
