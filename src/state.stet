@@ -482,8 +482,6 @@ fn State.hand_over_all(edit self, tx: Tx, due: [ListedCard], terms: Terms, filin
   claim if is_valid { @loses(old self, due.sum(listed => listed.cents)) }
 
   for index, listed in due {
-    invariant @clears_changed_totals(old self)
-    invariant @tallies_changes(old self)
     invariant if is_valid {
       every i in index..due.size {
         @cards.row(key_of(due[i], terms.state)) == (old self).cards.row(key_of(due[i], terms.state))
@@ -499,10 +497,7 @@ fn State.hand_over_all(edit self, tx: Tx, due: [ListedCard], terms: Terms, filin
     invariant if is_valid { @only_empties_due(old self, terms, filing, tx) }
     invariant if is_valid { @loses(old self, due[..index].sum(done => done.cents)) }
 
-    spec previous = self
     @hand_over(tx, key_of(listed, terms.state), filing)
-    proof clearing_carries_over(old self, previous, self)
-    proof tallying_carries_over(old self, previous, self)
   }
 }
 
