@@ -57,6 +57,18 @@ caller may use ten million keys a day, and gets 429 after that.
 | `from_4_to_5_years` | 1,460 to 1,824 |
 | `from_5_years` | 1,825 or more |
 
+## Voiding a redemption
+    till 127.0.0.1:8080/cards/a1/voids --json '{"cents":1250}' -H 'Idempotency-Key: void-1'
+
+Any till can void a card's latest redemption, however long ago it was. The cents go back on the
+card, and its history gains an entry of the kind `void`. Its state stays as it is. Its last activity
+goes back to what it was before the redemption, **unless the card has been reloaded since,** and
+then it keeps the reload's date.
+
+The first of these that applies refuses a void: 409 `nothing_to_void` if the card has had no
+redemption or its latest has been voided, 409 `wrong_amount` if `cents` isn't what that took, and
+409 `balance_too_large` if the card would pass $1,000,000.
+
 ## Reporting to a state
     till 127.0.0.1:8080/cards --json '{"id":"a2","state":"NY","balance_cents":4300,"last_activity":"2021-06-30"}'
     finance -X PUT 127.0.0.1:8080/dormancy/NY --json '{"years":5}'
@@ -92,6 +104,10 @@ cards, and no till waited for them. `slow/big_filing.sh tmp/main` measures that.
   can't see totals, what's due or the filings.
 - **A card needs one of 56 codes:** a state's, or DC, AS, GU, MP, PR or VI. An owner whose address
   is unknown, abroad or military (such as AE) gets 400.
+- **A void can't tell that a mistake was already put right by a reload.** It would pay the cents
+  back a second time, so look at the card's history before voiding an old redemption.
+- **Other writes wait while a void looks back through its card's history.** That takes about 1 s for
+  each million entries since the redemption, which `slow/long_history.sh tmp/main` measures.
 - **A filing can't be undone,** and the service only records it. Staff pay the state themselves.
 - **A filing has 10 s while tills are waiting.** After that they go first, and it gets 503 and takes
   nothing. So 200,000 cards need a machine that's over half as fast as the one above. Even with no
@@ -140,6 +156,13 @@ that.
 - That step refuses a redemption exactly when it's more than the balance, so no balance goes
   negative. It refuses a reload exactly when it would pass the limit, and any change to an unknown
   card.
+- A void is made once, with the request's amount, to the card that it names, and leaves every other
+  card alone. That step refuses it exactly when the card is unknown, has had no redemption, or its
+  latest has been voided, took another amount or would take it past the limit. Nothing then changes.
+  Which refusal it gets is only tested.
+- Otherwise the card gains just what that redemption took, keeps its state, and has nothing left to
+  void. Its last activity is the one from before the redemption, or stays as it is if the card has
+  been reloaded since.
 - A new card, or each card of an import, is stored as it was sent, and no other card changes. An
   imported card's age starts from the date that was sent with it. That step refuses them exactly
   when an id is taken or repeated, or a last activity is in the future. That an import without a
@@ -169,6 +192,8 @@ that.
   to its card. The history accounts for the balance, and is never rewritten.
 - Only a redemption or a reload, of at least a cent, resets a card's age, and each one does. Only a
   move changes its state.
+- A void puts back just what the card's latest redemption took, and no redemption is voided twice.
+  It undoes that redemption's reset of the age, unless the card has been reloaded since.
 - A filing and its list never change. Its `cents` is the sum of its list, and of the entries that
   name it, and each card on its list has gone from that balance to 0.
 
@@ -182,4 +207,4 @@ write, with races, crashes, power losses and a full disk. The cards and totals a
 with plain models, and with sums worked out apart from the built server, and so are what's due and
 the filings. That a filing is whole or absent after a crash, that it and a redemption that race
 don't both get the money, that what's due is for one moment and holds up no till, and how long a
-filing takes, are only tested too.
+filing takes, are only tested too. So is that only one of two voids that race gets through.
