@@ -134,59 +134,68 @@ about 5 ms behind when it arrived, and a redemption took 3 ms. `slow/millions.sh
 that.
 
 ## What's checked
-**Proved,** trusting the store's own tables, and for data that only this service has written:
+The proofs trust the store's own tables, and are for data that only this service has written. Each
+covers one request, from when its inputs have been read until its reply is written. So **that a
+retry isn't done twice is only tested.** The refusals below are the service's own, and the store can
+also refuse a write that's too large or too slow, or when the disk is full.
+
+### Proved
+**Totals**
 - Adding up a total gives the sum of the balances of just the cards in its state and bucket.
 - Every card is in exactly one bucket on any date, and reaches the next on the days listed above.
-- No route can change a total's sum, for any date, without raising its revision, and no revision
-  ever goes down. Where two of a total's tallies can be compared, they differ by just what its sum
-  does.
-- A view has one line for each state and bucket that was asked for, and no others, and its grand
-  total is their sum. A download fetches the same view, and copying its lines to the sheet is only
-  tested.
-- Each line's total is looked up under its state, its bucket, the view's date and its revision in
-  one snapshot of the data, and no two such keys are written alike. If it isn't cached, it's added
-  up from the same snapshot.
-- A view reads the data again after its last wait. Each line is the total that was looked up, plus
-  how far its tally had moved by that one reading. That the cache gives back what was put under a
-  key, that a reading has every acknowledged write, that the date is today's, and that a view is
-  answered in good time without holding up tills, are only tested.
-- A redemption, a reload or a move is made once, with the request's amount or state, to the card
-  that it names, and leaves every other card alone. The saved balance is the old one less the
-  redemption, or plus the reload, and the card is active on that day. A move changes only the state.
-- That step refuses a redemption exactly when it's more than the balance, so no balance goes
-  negative. It refuses a reload exactly when it would pass the limit, and any change to an unknown
-  card.
-- A void is made once, with the request's amount, to the card that it names, and leaves every other
-  card alone. That step refuses it exactly when the card is unknown, has had no redemption, or its
-  latest has been voided, took another amount or would take it past the limit. Nothing then changes.
-  Which refusal it gets is only tested.
-- Otherwise the card gains just what that redemption took, keeps its state, and has nothing left to
-  void. Its last activity is the one from before the redemption, or stays as it is if the card has
-  been reloaded since.
-- A new card, or each card of an import, is stored as it was sent, and no other card changes. An
-  imported card's age starts from the date that was sent with it. That step refuses them exactly
-  when an id is taken or repeated, or a last activity is in the future. That an import without a
-  date gets 400, and that a refused import saves none of its cards, are only tested.
-- The cards and cents on a state's line of what's due are the count and the sum of just the cards
-  that are due, in calendar years, and a state with no period has nulls. Its list has each of those
-  cards once, with its balance, and no other. Which states and cutoff they're for, the order of a
-  list, and that a period is stored as it was sent, are only tested.
-- A filing is made once, with the request's state, cutoff and sum, and the state's period. That step
-  refuses it exactly when the cutoff is in the future, there's no period, nothing is due or the sum
-  differs, and then changes nothing. Which refusal it gets is only tested.
-- Otherwise it empties every card that's due, keeps its state and last activity, and adds one entry
-  to its history. No other card or history changes. It gets the next id, its list is the cards that
-  were due, and its `cents` is the sum of that list and just what the cards lost in all. Reading a
-  filing and its list back is only tested.
-- No route fetches a total, what's due or a filing, sets a period or files, unless its caller has
-  the role of finance staff. Apart from a filing, none changes a card unless its caller has a
-  till's. Getting the role from the token is only tested.
-- Nothing is saved except in the name of the caller who asked for it. A till, or someone who files,
-  is only told of a success by the reply that their write returned.
-- The store is opened with a limit of ten million idempotency keys a day for each till. That it
-  honors the limit is only tested, as far as 100,100 keys, by `slow/busy_till.py tmp/main`.
+- Any change to a total's sum clears it from the cache, by raising its revision. A view only looks a
+  total up under its own state, bucket, date and revision, and a revision never goes down.
+- After its last wait, a view reads the data again, and corrects each total by just the cents that
+  have joined or left it meanwhile.
+- A view has one line for each state and bucket that was asked for, and no others. Its grand total
+  is their sum, and a download fetches the same view.
 
-**Proved for every route, and also checked on every write:**
+That a view is up to date also rests on three things that are only tested: the cache gives back what
+was put in it, reading the data shows every acknowledged write, and the view's date is today's.
+
+**Cards**
+- A redemption, a void, a reload or a move makes one change, with the amount or state that was sent,
+  to the card that it names and no other. It's refused if that card is unknown.
+- A redemption takes just its amount off the card, and is refused exactly when that's more than the
+  balance. So no balance goes negative.
+- A reload adds just its amount, and is refused exactly when the card would pass its limit.
+- Both make the card active on that day. A move changes only its state.
+- A void puts back just what the card's latest redemption took, and leaves nothing more to void. The
+  card keeps its state. Its last activity goes back to the one from before that redemption, or stays
+  as it is if the card has been reloaded since.
+- A void is refused, and changes nothing, exactly when the card has had no redemption, its latest
+  has been voided or took another amount, or the card would pass its limit.
+- A new card, or each card of an import, is stored as it was sent, and no other card changes. An
+  imported card's age starts from the date that was sent with it. They're refused exactly when an id
+  is taken or repeated, or a last activity is in the future.
+
+It's only tested that an import without a date gets 400, and that a refused one saves no cards.
+
+**What's due, and filings**
+- A state's line of what's due has the count and the sum of just the cards that are due, in calendar
+  years, or nulls if it has no period.
+- A list of what's due has each of those cards once, with its balance, and no other.
+- A request to file makes one filing, with the state, cutoff and sum that were sent, and the state's
+  period. It's refused, and changes nothing, exactly when the cutoff is in the future, there's no
+  period, nothing is due or the sum differs.
+- A filing empties every card that's due, and adds one entry to its history. The card keeps its
+  state and its last activity, and no other card or history changes.
+- A filing gets the next id, and its list is the cards that were due. Its `cents` is the sum of that
+  list, and just what the cards lost in all.
+
+It's only tested that a view or a list of what's due is for the states and cutoff that were asked
+for, that a list uses its state's period and is in order, that a period is stored as it was sent,
+and that a filing and its list are read back as they were saved.
+
+**Callers**
+- Only finance staff get totals, what's due or the filings, set a period or file. Apart from a
+  filing, only a till changes a card. Getting a caller's role from their token is only tested.
+- Every change is saved in the name of the caller who asked for it.
+- A till, or someone who files, is only told of a success if the store reported one.
+- The store is set to allow each till ten million idempotency keys a day. That it does is only
+  tested, as far as 100,100 keys, by `slow/busy_till.py tmp/main`.
+
+### Proved for every route, and also checked on every write
 - A card is never removed, and its id is unique.
 - Each change to a card is in its history, with its time and its caller, and each entry is applied
   to its card. The history accounts for the balance, and is never rewritten.
@@ -194,17 +203,19 @@ that.
   move changes its state.
 - A void puts back just what the card's latest redemption took, and no redemption is voided twice.
   It undoes that redemption's reset of the age, unless the card has been reloaded since.
-- A filing and its list never change. Its `cents` is the sum of its list, and of the entries that
-  name it, and each card on its list has gone from that balance to 0.
+- A filing and its list never change. Its `cents` is the sum of its list, and of the history entries
+  that name it. Each card on its list went from the listed amount to 0.
 
-The proofs about a request start from its inputs once they've been read, and stop before its reply
-is written.
+### Only tested
+- **Requests and replies:** reading a request, refusing a misspelled filter, that a valid request
+  reaches the right step above, which refusal it gets, what the JSON and the CSV say, and who may
+  see a card.
+- **Retries and failures:** a retry of each kind of write, with races, crashes, power losses and a
+  full disk, and that a filing is whole or absent after a crash.
+- **Races:** views that overlap a change or midnight UTC, that what's due is for one moment, that a
+  filing and a redemption don't both get the money, and that only one of two voids gets through.
+- **Speed:** that unchanged totals stay cached, that views are answered in good time and hold up no
+  till, and how long one filing takes.
 
-**Only tested:** reading requests, refusing a misspelled filter, that a valid request gets through
-to the steps above, what the JSON and the CSV say, who may see a card, and that unchanged totals
-stay cached. So are views that overlap any change or midnight UTC, and a retry of each kind of
-write, with races, crashes, power losses and a full disk. The cards and totals are also compared
-with plain models, and with sums worked out apart from the built server, and so are what's due and
-the filings. That a filing is whole or absent after a crash, that it and a redemption that race
-don't both get the money, that what's due is for one moment and holds up no till, and how long a
-filing takes, are only tested too. So is that only one of two voids that race gets through.
+The cards, the totals, what's due and the filings are also compared with plain models, and with sums
+worked out apart from the built server.
