@@ -50,3 +50,56 @@ Each of these was seen, and follows from a rule or a limit in README.md or NOTES
   filing, and a filing of 780,000 cards that was read back after a kill.
 - Voiding redemptions in data from the build before voids, a second server on the same data, a
   missing data folder, and one that's reached through a link.
+
+## 2027-01-07, a second look at the same code (893e265)
+One small bug was found, which needs heavy load. No total, balance or filing was ever wrong. The bug
+and the gaps above are still open.
+
+### Bug: staff who keep reloading what's due get a filing of 200,000 cards refused
+- **Input.** Import three million cards as test/big_filing.py does, with 200,000 in CA, and give CA
+  and the other states that have cards a period of 5 years. Eight tills keep redeeming other cards,
+  and twelve callers repeat `GET /due?cutoff=2020-06-30` without a pause. Send one `POST /filings`
+  with `{"state":"CA","cutoff":"2020-06-30","cents":500000000}`.
+- **Right answer.** 201, by rule 15 of NOTES.md. README.md gives "up to 7 s while staff were
+  reloading views too" on four cores, and only warns of a slower machine or a larger filing.
+- **What it did.** On four cores, the filing got 503 `unavailable` after 12 s and took nothing, and
+  the tills had waited 10 s. All four tries with 12 or 16 such callers ended that way. So did one of
+  two with a single till that made a sale each second.
+- **Nearby.** With eight callers it was saved in 9 to 10 s. But in a store with ten million
+  redemptions, four callers on `/due` and four on `/totals` got it refused. It took about 5 s with
+  12 callers on `/totals` alone, or with 30 on `/due` who paused for a second. With no tills it was
+  saved in 12 s.
+
+### For the owner to decide
+Each of these was seen, and follows from a rule or a limit in README.md or NOTES.md.
+1. **An import's wrong date can't be corrected, and a placeholder is taken as real.** Cards with
+   `0001-01-01` and `1970-01-01`, which other systems often write for "unknown", were accepted, were
+   due at once, and were filed for good. Importing a card again with the right date gets
+   `card_exists`, and no route can give a card an earlier date than it was imported with.
+2. **A mistaken reload hides a dormant card, as a mistaken redemption used to.** Reload 1,500 on a
+   card that's due. A void gets `nothing_to_void`, and redeeming the 1,500 restores the balance but
+   not the date, so the card drops out of what's due for a whole period.
+3. **A retry takes the money again after a day, or after its till is renamed.** On a card of 4,000,
+   redeeming 1,500 and retrying under the same key 25 hours later left 1,000. So did a retry at once
+   with the same token under a new name. README.md gives the day, but rule 6 has no limit. A retry
+   whose JSON differs by one space gets `key_reused`, though its sale was made.
+4. **An owner who moves abroad is still filed to their old state.** The move to `AE` got 400, and
+   the card was then emptied by NY's filing. Nothing can hold one card back from a filing.
+5. **A fast clock hides a card too.** A card that was redeemed while the clock was ten years fast
+   kept its date in 2037, so six years on it still wouldn't be due. README.md only warns of a slow
+   clock.
+
+### What else was tried, and held
+- Rule 10 in full: one till used exactly ten million keys, and then got 429 while another got 200.
+  After a restart, 999 retries from across that run each got 200 and took nothing. No redemption
+  took a second, though 256 were sent at a time, and the totals were right to the cent.
+- Among three million cards: six lists of 2.2 million at once, 200 views of what's due at once, and
+  a filing of 2.2 million with short ids, which took 49 s with no tills. With tills it got 503, but
+  only after 58 s. Of 400 views of the totals at once, one got 503. With `STET_MEMORY=2G`, lists
+  and a filing that didn't fit were refused, and the tills carried on.
+- Disk writes that failed on and off under racing tills, cached views and kills, or during a filing.
+  SIGTERM during a filing, and then its retry.
+- A history file that was missing or cut short, a journal that was missing, emptied or had a bit
+  flipped, and a data folder that was replaced while in use. Each was refused.
+- Empty, repeated and oddly escaped filters, repeated JSON fields, amounts with a point, paging
+  through a history as it grows, and a retry after a till's token or role was changed.
