@@ -1388,6 +1388,39 @@ test "a view of the totals shows a void that's made while it adds up" {
   })
 }
 
+// ## Placeholder dates
+
+fn is_too_old(reply: Reply) -> Bool {
+  reply.status() == 400 and reply.text_at("error") == "activity_too_old"
+}
+
+test "a new card can't have been last active before 1990" {
+  with_dormant_card(() => {
+    for date in ["0001-01-01", "1970-01-01", "1989-12-31"] {
+      expect is_too_old(add_card("b", "NY", 100, date))
+    }
+
+    expect till().get("/cards/b").status() == 404
+    expect is_too_old(add_card("a", "NY", 4000, "1970-01-01"))
+    expect add_card("b", "NY", 100, "1990-01-01").status() == 201
+    expect due("NY") == (2, 4100)
+  })
+}
+
+test "an import saves nothing, and names its first card that's too old or in the future" {
+  with_dormant_card(() => {
+    b = new_card("b", "NY", 100, "2020-01-01")
+    c = new_card("c", "NY", 100, "1900-01-01")
+    d = new_card("d", "NY", 100, "2999-01-01")
+    too_old = import_cards([b, c, d])
+    expect is_too_old(too_old) and is_bad_field(too_old, "cards[1]")
+    early = import_cards([b, d, c])
+    expect early.text_at("error") == "future_activity" and is_bad_field(early, "cards[1]")
+    expect till().get("/cards/b").status() == 404
+    expect finance().get("/totals").int_at("cents") == 4000
+  })
+}
+
 // ## Writes by finance staff
 
 // One request for each route that they write by.
