@@ -1,10 +1,7 @@
 # Notes
 
 ## Open questions about the spec
-- **Should a void undo a later reload's reset of the card's age?** The ticket takes the last
-  activity back to before the redemption. But SPEC.md and rule 5 say that a reload resets the age,
-  and undoing that could hand a state money that was loaded yesterday. So if the card has been
-  reloaded since the redemption, a void puts the cents back and leaves the last activity as it is.
+None.
 
 ## Rules that must always hold
 1. Each total is the sum of the balances of the cards in its state and bucket, in cents.
@@ -35,6 +32,7 @@
     then answered as usual.
 16. A void puts back just what the card's latest redemption took, however long ago that was. No
     redemption is voided twice, and an earlier one can't be voided.
+17. No card is added with a last activity before 1990.
 
 ## Other rules
 - Buckets are 365 days wide, up to an open-ended one at 1,825 days.

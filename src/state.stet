@@ -930,6 +930,13 @@ pub State is saved_state.Stored {
 
     tx.guard_rule("a card's age is reset by a redemption or a reload alone", ages_by_use)
 
+    opens_since_1990 = history.all_changes(before.history, (_, _, new_entry) => {
+      entry = new_entry else return true
+      entry.kind != :opening or entry.card.last_activity.year >= 1990
+    })
+
+    tx.guard_rule("no card is added with a last activity before 1990", opens_since_1990)
+
     undoes_redemption = history.all_changes(before.history, ((id, number), _, new_entry) => {
       entry = new_entry else return true
       if entry.kind != :void { return true }
@@ -1001,6 +1008,7 @@ pub State is saved_state.Stored {
       proved require if before.matches_history() { is_signed }
       proved require if before.matches_history() { fits_kind }
       proved require if before.matches_history() { ages_by_use }
+      proved require if before.matches_history() { opens_since_1990 }
       proved require if before.matches_history() { undoes_redemption }
       proved require if before.matches_history() { stays_in_state }
       proved require if before.matches_history() { is_fixed }

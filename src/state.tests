@@ -6,10 +6,11 @@ import ./us_states { UsState }
 // ## Rules
 // These tests break each of `State.rules` on purpose, so that it's noticed if one is weakened.
 
+// It's too old to be added now, as a card that's already stored may be.
 const card = Card { owner_state: :ohio, balance: 500, last_activity: time.date(Moment.epoch()) }
 
 // The time of each change below, when `card` has been dormant for years.
-const now = Moment.epoch() + 24h * 2_000
+const now = Moment.epoch() + 24h * 20_000
 
 // Makes a change to a State that holds `card` as "a". Returns the rule that it breaks, or "".
 fn broken_rule(change: fn(edit State, Tx)) -> Text {
@@ -28,7 +29,8 @@ fn broken_after(earlier: fn(edit State, Tx), change: fn(edit State, Tx)) -> Text
 }
 
 test "an ordinary change breaks no rule" {
-  expect broken_rule((state, tx) => state.add_card(tx, "b", card)) == ""
+  new = Card { ..card, last_activity: today }
+  expect broken_rule((state, tx) => state.add_card(tx, "b", new)) == ""
   change = each(Change.reload(1), :redemption(500), :move(:utah), :move(:ohio))
   expect broken_rule((state, tx) => { _ = state.change_card(tx, "a", change) }) == ""
 }
@@ -133,6 +135,14 @@ test "a redemption or a reload has to make the card active on its own date" {
 test "a new card can't have been active in the future" {
   early = Card { ..card, last_activity: time.date(now + 24h) }
   expect broken_rule((state, tx) => state.add_card(tx, "b", early)) == age_rule
+}
+
+test "a new card can't have been active before 1990" {
+  (year, month, day, rule) =
+    each((1989, 12, 31, "no card is added with a last activity before 1990"), (1990, 1, 1, ""))
+
+  new = Card { ..card, last_activity: Date { year, month, day } }
+  expect broken_rule((state, tx) => state.add_card(tx, "b", new)) == rule
 }
 
 test "a redemption or a reload can't take a card to another state" {
