@@ -104,6 +104,12 @@ cards, and no till waited for them. `slow/big_filing.sh tmp/main` measures that.
   can't see totals, what's due or the filings.
 - **A card needs one of 56 codes:** a state's, or DC, AS, GU, MP, PR or VI. An owner whose address
   is unknown, abroad or military (such as AE) gets 400.
+- **A new card's last activity is from 1990-01-01 to today.** An earlier one gets 400
+  `activity_too_old`, since other systems write dates such as 1970-01-01 for "unknown", and a later
+  one gets `future_activity`. An import names its first refused card, as in `"field":"cards[1]"`.
+  **A later placeholder, such as 2000-01-01, can't be told from a real date,** and its card can be
+  filed for good, so look for those before importing. Cards that are already stored keep their
+  dates, however early.
 - **A void can't tell that a mistake was already put right by a reload.** It would pay the cents
   back a second time, so look at the card's history before voiding an old redemption.
 - **Other writes wait while a void looks back through its card's history.** That takes about 1 s for
@@ -167,7 +173,7 @@ was put in it, reading the data shows every acknowledged write, and the view's d
   has been voided or took another amount, or the card would pass its limit.
 - A new card, or each card of an import, is stored as it was sent, and no other card changes. An
   imported card's age starts from the date that was sent with it. They're refused exactly when an id
-  is taken or repeated, or a last activity is in the future.
+  is taken or repeated, or a last activity is before 1990 or in the future.
 
 It's only tested that an import without a date gets 400, and that a refused one saves no cards.
 
@@ -197,6 +203,7 @@ and that a filing and its list are read back as they were saved.
 
 ### Proved for every route, and also checked on every write
 - A card is never removed, and its id is unique.
+- No card is added with a last activity before 1990.
 - Each change to a card is in its history, with its time and its caller, and each entry is applied
   to its card. The history accounts for the balance, and is never rewritten.
 - Only a redemption or a reload, of at least a cent, resets a card's age, and each one does. Only a

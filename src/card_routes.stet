@@ -84,11 +84,16 @@ fn NewCard.to_card(self, today: Date) -> Card {
     fail error.bad_request("The last activity can't be in the future.", code: "future_activity")
   }
 
+  // Other systems write dates such as 1970-01-01 for "unknown", and the card would be due at once.
+  if @last_activity.year < 1990 {
+    fail error.bad_request("The last activity can't be before 1990.", code: "activity_too_old")
+  }
+
   Card { owner_state: @state, balance: @balance_cents, last_activity: @last_activity }
 }
 
 spec fn NewCard.can_add(self, state: State, today: Date) -> Bool {
-  state.lacks(@id) and @last_activity <= today
+  state.lacks(@id) and @last_activity.year >= 1990 and @last_activity <= today
 }
 
 // Says that `state` has this card, with just the values that were sent.

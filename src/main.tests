@@ -134,7 +134,7 @@ fn SentDate.card(self, id: Str) -> Text {
   }
 }
 
-test "an import stores the dates that were sent, or names the first card without one" (
+test "an import stores the dates that were sent, or names the first that's missing or too old" (
   dates: SentDates,
 ) {
   with_server(() => {
@@ -142,6 +142,10 @@ test "an import stores the dates that were sent, or names the first card without
     reply = import_cards(cards)
     if dates.find_where(date => date is not :days_ago(_)) is some(first) {
       expect reply.status() == 400 and reply.text_at("field") == "cards[{first}].last_activity"
+      expect totals("?state=TX").is_empty()
+    } else if dates.find_where(date => date is :days_ago(days) and date_on(-Int(days)) < "1990")
+        is some(first) {
+      expect is_too_old(reply) and is_bad_field(reply, "cards[{first}]")
       expect totals("?state=TX").is_empty()
     } else {
       expect reply.status() == 201
@@ -994,10 +998,10 @@ const odd_ids: List<Text> = ["-", "-x", "007", "10", "1E5", "9", "X", "_", "x", 
 
 // Adds cards with those ids to Texas, and returns its list.
 fn add_odd_cards() -> List<Text> {
-  _ = import_cards(odd_ids.reversed().map(id => new_card(id, "TX", 1, "1969-12-31")))
-  _ = import_cards([new_card("z", "TX", 2, "0000-01-01")])
-  rows = odd_ids.map(id => "{id},1969-12-31,1")
-  ["z,0000-01-01,2"] + rows + ["leap,2020-02-29,900"]
+  _ = import_cards(odd_ids.reversed().map(id => new_card(id, "TX", 1, "1990-01-02")))
+  _ = import_cards([new_card("z", "TX", 2, "1990-01-01")])
+  rows = odd_ids.map(id => "{id},1990-01-02,1")
+  ["z,1990-01-01,2"] + rows + ["leap,2020-02-29,900"]
 }
 
 test "a list is oldest first and then in ASCII order, and has each id as it's stored" {
@@ -1418,6 +1422,23 @@ test "an import saves nothing, and names its first card that's too old or in the
     expect early.text_at("error") == "future_activity" and is_bad_field(early, "cards[1]")
     expect till().get("/cards/b").status() == 404
     expect finance().get("/totals").int_at("cents") == 4000
+  })
+}
+
+test "a stored card from before 1990 keeps its date, and can be used, voided and filed" {
+  with_dormant_card(() => {
+    // Such a card can't be added any more, so this one is reloaded while the clock says 1970.
+    _ = add_card("old", "NY", 499, "2020-01-01")
+    move_clock(-24h * 20_825)
+    _ = reload("old", 1)
+    move_clock(24h * 20_825)
+    kill()
+    start([])
+
+    expect due_cards("NY") == ["old,1970-01-01,500", "a,2021-06-30,4000"]
+    expect redeem("old", 100).status() == 200
+    expect is_card(void("old", 100), new_card("old", "NY", 500, "1970-01-01"))
+    expect file("NY", 4500).status() == 201
   })
 }
 

@@ -340,7 +340,12 @@ pub fn State.add_card(edit self, tx: Tx, id: CardId, card: Card) {
     @clears_changed_totals(old self) and @tallies_changes(old self)
   }
 
-  claim if succeeds and card.last_activity <= time.date(tx.now) { @only_opens_cards(old self, tx) }
+  claim if succeeds
+      and card.last_activity.year >= 1990
+      and card.last_activity <= time.date(tx.now) {
+    @only_opens_cards(old self, tx)
+  }
+
   claim if succeeds and (old self).matches_history() { @matches_history() }
 
   if @find_card(id) is not none {
@@ -720,7 +725,7 @@ pub spec fn State.matches_history(self) -> Bool {
   }
 }
 
-// Each new entry is the opening of a stored card, which wasn't active in the future.
+// Each new entry is the opening of a stored card, which was last active from 1990 to today.
 pub spec fn State.only_opens_cards(self, before: State, tx: Tx) -> Bool {
   @history.sum_change(before.history, entry => entry.moved_by_filing()) == 0
     and every key: (Text, Int) {
@@ -733,6 +738,7 @@ pub spec fn State.only_opens_cards(self, before: State, tx: Tx) -> Bool {
           and entry.cents == entry.card.balance
           and entry.at == tx.now
           and entry.by == tx.user_id
+          and entry.card.last_activity.year >= 1990
           and entry.card.last_activity <= time.date(tx.now)
           and @cards.row((shelf_of(entry.card), key.0))?.last_entry == 1)
     }

@@ -225,6 +225,24 @@ fn line(id: Str, cents: Int) -> ListedCard {
   ListedCard { id, last_activity: card.last_activity, cents }
 }
 
+test "stored cards from as far back as the year 0 are listed and filed, oldest first" {
+  var state = State {}, tx = saved_state.fake_tx("ann", now)
+  listed: List<ListedCard> = [
+    ListedCard { id: "z", last_activity: Date { year: 0, month: 1, day: 1 }, cents: 500 },
+    ListedCard { id: "y", last_activity: Date { year: 1969, month: 12, day: 31 }, cents: 500 },
+    line("x", 500),
+  ]
+
+  for it in listed.reversed() {
+    state.add_card(tx, it.id, Card { ..card, last_activity: it.last_activity })
+  }
+
+  state.set_period(:ohio, 5)
+  expect state.due_cards(state.terms(:ohio, today)) == listed
+  (id, _) = state.file(tx, :ohio, today, 1500)
+  expect state.filed_cards(id) == listed
+}
+
 test "a filing or its list can't be edited, removed or added to" {
   attempt = each(0..5)
   expect broken_after(
