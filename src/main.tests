@@ -1442,6 +1442,40 @@ test "a stored card from before 1990 keeps its date, and can be used, voided and
   })
 }
 
+// ## Retries of refused writes
+
+fn post_once(client: TestClient, path: Str, cents: Int, key: Str) -> Reply {
+  client.with_header("idempotency-key", key).post(path, cents_body(cents))
+}
+
+test "a refused void that's sent again doesn't undo a later sale, even after a restart" {
+  with_dormant_card(() => {
+    expect is_conflict(post_once(till(), "/cards/a/voids", 700, "v"), "nothing_to_void")
+    expect redeem("a", 700).status() == 200
+    expect is_conflict(post_once(till(), "/cards/a/voids", 700, "v"), "nothing_to_void")
+    kill()
+    start([])
+    expect is_conflict(post_once(till(), "/cards/a/voids", 700, "v"), "nothing_to_void")
+    expect balance_of("a") == 3300 and activity_of("a").int_at("activity.size") == 2
+    expect is_card(void_at_kiosk(700, "v"), dormant_card)
+  })
+}
+
+test "a refused write stays refused under its key, which a different write may use" {
+  with_dormant_card(() => {
+    expect is_conflict(redeem_once("a", 5000, "r"), "insufficient_balance")
+    expect reload("a", 2000).status() == 200
+    expect is_conflict(redeem_once("a", 5000, "r"), "insufficient_balance")
+    expect balance_of("a") == 6000
+    expect redeem_once("a", 1000, "r").int_at("balance_cents") == 5000
+    expect redeem_once("a", 5000, "r2").int_at("balance_cents") == 0
+
+    expect post_once(till(), "/cards/z/reloads", 100, "n").status() == 404
+    expect add_card("z", "NY", 0, "2027-01-07").status() == 201
+    expect post_once(till(), "/cards/z/reloads", 100, "n").status() == 404
+  })
+}
+
 // ## Writes by finance staff
 
 // One request for each route that they write by.
