@@ -33,6 +33,8 @@ None.
 16. A void puts back just what the card's latest redemption took, however long ago that was. No
     redemption is voided twice, and an earlier one can't be voided.
 17. No card is added with a last activity before 1990.
+18. Within the limits that README.md gives, a retry of a write that got 404 or 409 gets the same
+    refusal and changes nothing, even after a restart.
 
 ## Other rules
 - Buckets are 365 days wide, up to an open-ended one at 1,825 days.

@@ -1476,6 +1476,104 @@ test "a refused write stays refused under its key, which a different write may u
   })
 }
 
+// Each way that a write gets 404 or 409, starting from the dormant card.
+table Refused    | method: Str | path: Str              | body: Str                                        | code: Str {
+  add            | "POST"      | "/cards"               | dormant_card                                     | "card_exists"
+  batch          | "POST"      | "/imports"             | `{"cards":[{"id":"a","state":"NY","balance_cents":1,"last_activity":"2020-01-01"}]}` | "card_exists"
+  overdraw       | "POST"      | "/cards/a/redemptions" | `{"cents":4001}`                                 | "insufficient_balance"
+  overfill       | "POST"      | "/cards/a/reloads"     | `{"cents":99996001}`                             | "balance_too_large"
+  void           | "POST"      | "/cards/a/voids"       | `{"cents":1}`                                    | "nothing_to_void"
+  redeem_unknown | "POST"      | "/cards/z/redemptions" | `{"cents":1}`                                    | "not_found"
+  reload_unknown | "POST"      | "/cards/z/reloads"     | `{"cents":1}`                                    | "not_found"
+  void_unknown   | "POST"      | "/cards/z/voids"       | `{"cents":1}`                                    | "not_found"
+  move_unknown   | "PUT"       | "/cards/z/state"       | `{"state":"CA"}`                                 | "not_found"
+  no_period      | "POST"      | "/filings"             | `{"state":"CA","cutoff":"2026-06-30","cents":9}` | "no_period"
+  nothing_due    | "POST"      | "/filings"             | `{"state":"NY","cutoff":"2020-06-30","cents":9}` | "nothing_due"
+  due_changed    | "POST"      | "/filings"             | `{"state":"NY","cutoff":"2026-06-30","cents":4009}` | "due_changed"
+}
+
+fn Refused.send(self) -> Reply {
+  client = if @path == "/filings" { finance() } else { till() }
+  client.with_header("idempotency-key", @name).call(@method, @path, @body)
+}
+
+// What may happen before a retry. Most of these would let one of those writes through.
+type Meanwhile = redeem | reload | add_z | redeem_z | move_z | set_period | power_loss | hours_pass
+type Meanwhiles = List<Meanwhile> where it.size <= 6
+
+fn Meanwhile.happen(self) {
+  match self {
+    :redeem => _ = redeem("a", 1)
+    :reload => _ = reload("a", 1)
+    :add_z => _ = add_card("z", "NY", 9, "2010-01-01")
+    :redeem_z => _ = redeem("z", 1)
+    :move_z => _ = till().put("/cards/z/state", `{"state":"CA"}`)
+    :set_period => _ = set_period("CA", 5)
+    :power_loss => {
+      power_loss()
+      start([])
+    }
+    :hours_pass => move_clock(3h + 59m)
+  }
+}
+
+fn histories() -> List<Text> { ["a", "z"].map(id => activity_of(id).body) }
+
+test "whatever happens within a day, a refused write's retry is refused alike and changes nothing" (
+  events: Meanwhiles,
+) {
+  with_dormant_card(() => {
+    refusals = Refused.all.map(write => write.send())
+    for event in events { event.happen() }
+    before = histories()
+    for index, write in Refused.all {
+      again = write.send()
+      expect again.text_at("error") == write.code
+      expect (again.status(), again.body) == (refusals[index].status(), refusals[index].body)
+    }
+
+    expect histories() == before
+  })
+}
+
+test "a void that races a sale and its own retries gets the same answer each time" {
+  with_dormant_card(() => {
+    (_, replies) = simulate(
+      only: [],
+      () => tasks.all(() => redeem("a", 1), () => tasks.map_index(3, _ => Refused.void.send())),
+    )
+
+    last = Refused.void.send()
+    expect replies.all(reply => reply.body == last.body)
+    expect balance_of("a") == if last.status() == 200 { 4000 } else { 3999 }
+  })
+}
+
+// The store still sends a refusal that a full or failing disk can't save, as README.md says.
+test "a refusal that was sent is remembered, whenever the server crashes or the power fails" {
+  with_dormant_card(() => {
+    first = simulate(except: [:error], () => Refused.void.send())
+    expect redeem("a", 1).status() == 200
+    if first.end is :status(409) { expect is_conflict(Refused.void.send(), "nothing_to_void") }
+  })
+}
+
+test "a write that got 400 for a future date is tried afresh under its key" {
+  tomorrow = new_card("b", "NY", 1, "2027-01-08")
+  (client, path, body) = each(
+    (till(), "/cards", tomorrow),
+    (till(), "/imports", import_body([tomorrow])),
+    (finance(), "/filings", filing_body("NY", 4000, "2027-01-08")),
+  )
+
+  with_dormant_card(() => {
+    keyed = client.with_header("idempotency-key", "key")
+    expect keyed.post(path, body).status() == 400
+    move_clock(16h)
+    expect keyed.post(path, body).status() == 201
+  })
+}
+
 // ## Writes by finance staff
 
 // One request for each route that they write by.
