@@ -1,7 +1,10 @@
 # Notes
 
 ## Open questions about the spec
-None.
+- **Should a refusal be remembered after a different write has used its key?** The ticket lets
+  another write use the key, and the store keeps one write for each key. So if that one is refused
+  too, a retry of the first is tried afresh. README.md gives this as a limit. Lifting it would take
+  a table of refusals of our own.
 
 ## Rules that must always hold
 1. Each total is the sum of the balances of the cards in its state and bucket, in cents.
@@ -13,7 +16,8 @@ None.
 5. A redemption or a reload moves the balance by just its amount, and resets the card's age.
    Nothing else resets it, not even a filing, and only an owner's move changes a card's state. A
    void undoes its own redemption's reset, and never a reload's.
-6. A write that was acknowledged is never lost, and a retry under the same key doesn't repeat it.
+6. A write that was acknowledged is never lost, and a retry under the same key doesn't repeat it,
+   within the limits that README.md gives.
 7. Only finance staff see totals, what's due and filings, and only they set periods and file. A
    filing is their only way to change a card, and every other change to one is a till's.
 8. A view is answered however busy the tills are, and no till waits for its cards to be added up.
@@ -61,8 +65,7 @@ None.
 - Every total is added up afresh after midnight UTC or a restart. A state's first change of the day
   clears all six of its totals, and later ones clear only those that the card leaves and joins.
 - The server won't start if a name or a token is listed both for a till and for finance staff.
-- A retry gets the first reply, even if the card has changed since. A key that's used again for a
-  different write gets 409 `key_reused`, but a refused write doesn't use up its key.
+- A retry gets the first reply, even if the card has changed since.
 - Each till, and each member of the finance staff, has their own idempotency keys.
 - If `from` isn't a `next` from that card's history, the first page is given.
 - A change of period applies at once, to any cutoff. A filing keeps the period that it was made

@@ -45,9 +45,6 @@ start, set `DATA_THERE=1`, so that it won't start without its data and report to
 | `GET /cards/ID/activity` | Both | Its history, newest first. `limit` is up to 200, and `from` takes the last page's `next` |
 | `GET /healthz` | Anyone | Whether the server is up |
 
-A write that's repeated within a day under the same `Idempotency-Key` is only done once. Each
-caller may use ten million keys a day, and gets 429 after that.
-
 | Bucket | Days since last activity |
 |-|-|
 | `under_1_year` | 0 to 364 |
@@ -56,6 +53,23 @@ caller may use ten million keys a day, and gets 429 after that.
 | `from_3_to_4_years` | 1,095 to 1,459 |
 | `from_4_to_5_years` | 1,460 to 1,824 |
 | `from_5_years` | 1,825 or more |
+
+## Retries
+A write that's sent again under the same `Idempotency-Key` gets its first reply and changes nothing,
+even after a restart. That goes for one that was done, and for one that was refused with 404 or 409,
+so use a new key to try a refused write afresh. One that got 400, 503 or 507 is tried afresh under
+its own key.
+
+**A key is remembered for a day, under its caller's name, for just the same route and body.** A
+retry after that, or after its till has been renamed, is a new write. So is one whose body differs
+by a single space, though it gets 409 `key_reused` if the key's write was done. Each caller may use
+ten million keys a day, counting those of remembered refusals, and gets 429 after that.
+
+**A refusal might not be remembered,** and its retry is then tried afresh, if:
+- A different write has since used its key, which is allowed. If that one was done, the retry gets
+  409 `key_reused` and changes nothing. If it was refused too, only its own refusal is remembered.
+- The server's memory was half full, or its disk was low on space or failing.
+- The caller had already used five million keys within a day.
 
 ## Voiding a redemption
     till 127.0.0.1:8080/cards/a1/voids --json '{"cents":1250}' -H 'Idempotency-Key: void-1'
@@ -218,7 +232,7 @@ and that a filing and its list are read back as they were saved.
   reaches the right step above, which refusal it gets, what the JSON and the CSV say, and who may
   see a card.
 - **Retries and failures:** a retry of each kind of write, with races, crashes, power losses and a
-  full disk, and that a filing is whole or absent after a crash.
+  full disk, that a refused write stays refused, and that a filing is whole or absent after a crash.
 - **Races:** views that overlap a change or midnight UTC, that what's due is for one moment, that a
   filing and a redemption don't both get the money, and that only one of two voids gets through.
 - **Speed:** that unchanged totals stay cached, that views are answered in good time and hold up no

@@ -8,6 +8,7 @@ import server/verbs { Verbs }
 import ./access { Till }
 import ./activity
 import ./cards { Amount, Balance, Card, CardId, Change }
+import ./retries
 import ./state { State, clearing_carries_over, database, tallying_carries_over }
 import ./us_states { UsState }
 
@@ -144,7 +145,12 @@ fn add(till: Till, request: Request, sold: SoldCard) -> Response {
       last_activity: sold.last_activity else time.date(tx.now),
     }
 
-    Created(view_of(new.id, new.add_to(edit state, tx))).respond()
+    card = new.add_to(edit state, tx) catch refusal {
+      retries.forget_if_400(edit tx, refusal)
+      fail refusal
+    }
+
+    Created(view_of(new.id, card)).respond()
   })
 }
 
@@ -211,7 +217,11 @@ fn import_cards(till: Till, request: Request, batch: Import) -> Response {
       state.keeps_cards_but(batch.cards.map(new => new.id), old state)
     }
 
-    batch.add_to(edit state, tx)
+    batch.add_to(edit state, tx) catch refusal {
+      retries.forget_if_400(edit tx, refusal)
+      fail refusal
+    }
+
     Created(Imported { added: batch.cards.size }).respond()
   })
 }

@@ -10,6 +10,7 @@ import ./access { Finance }
 import ./card_lists
 import ./dormancy { Filing }
 import ./queries
+import ./retries
 import ./state { State, database }
 import ./us_states { UsState }
 
@@ -68,7 +69,11 @@ fn file(staff: Finance, request: Request, new: NewFiling) -> Response {
       state == new.state and cutoff == new.cutoff and approved == new.cents
     }
 
-    (id, filing) = stored.file(tx, new.state, new.cutoff, new.cents)
+    (id, filing) = stored.file(tx, new.state, new.cutoff, new.cents) catch refusal {
+      retries.forget_if_400(edit tx, refusal)
+      fail refusal
+    }
+
     Created(view_of(id, filing)).respond()
   })
 }

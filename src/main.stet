@@ -18,8 +18,10 @@ import ./totals
 
 // One till's token may stand for every shop, and send more than the default of 100,000 keys a day.
 // A filing of 200,000 cards with long ids may write more than the default for one change.
+// A refused write that ran again on a retry could, say, void a sale that was made meanwhile.
 const store_options = saved_state.Options {
   max_idempotency_keys_per_caller: 10_000_000,
+  keep_rejections_for: 24h,
   max_change_bytes: system.no_limit,
 }
 

@@ -373,7 +373,22 @@ test "a refused write doesn't use up its key" {
   with_card_a(() => {
     expect redeem_once("a", 501, "key").status() == 409
     _ = reload("a", 1)
-    expect redeem_once("a", 501, "key").int_at("balance_cents") == 0
+    expect redeem_once("a", 500, "key").int_at("balance_cents") == 1
+
+    // The key now stands for the write that was done, so the refused one still changes nothing.
+    _ = reload("a", 500)
+    expect is_conflict(redeem_once("a", 501, "key"), "key_reused") and balance_of("a") == 501
+  })
+}
+
+test "a write that takes a refused write's key is remembered for a whole day of its own" {
+  with_card_a(() => {
+    expect redeem_once("a", 501, "key").status() == 409
+    for _ in 0..2 {
+      move_clock(23h)
+      wait(10m)  // The store removes old keys in this time.
+      expect redeem_once("a", 200, "key").status() == 200 and balance_of("a") == 300
+    }
   })
 }
 
