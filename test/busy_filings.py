@@ -1,0 +1,121 @@
+#!/usr/bin/env python3
+"""Makes large filings on the built server while tills never pause, and times every answer.
+
+PROGRAM is the server and PORT is a free port. Run it in an empty folder. CARDS sets the size, and
+DUE sets how many are due to each state but TX, which has the rest.
+"""
+import hashlib
+import http.client
+import json
+import os
+import random
+import subprocess
+import threading
+import time
+from concurrent.futures import ThreadPoolExecutor
+
+CARDS, DUE = int(os.environ.get("CARDS", 180_000)), int(os.environ.get("DUE", 12_000))
+FINANCE, TILL = "finance-token-0123456789", "till-token-0123456789"
+STATES = ["CA", "NY", "FL", "OH", "PA", "IL", "GA", "NC", "WA", "TX"]
+CUTOFF, CENTS, TILLS = "2020-06-30", 2500, 8
+IN_TEXAS = range((len(STATES) - 1) * DUE, CARDS)
+
+
+def start():
+    settings = {**os.environ, "FINANCE_TOKENS": f"ann:{FINANCE}", "TILL_TOKENS": f"shop:{TILL}"}
+    with open("server.log", "a") as log:
+        server = subprocess.Popen([os.environ["PROGRAM"]], env=settings, stdout=subprocess.PIPE, stderr=log)
+    assert server.stdout.readline(), "the server didn't start"
+    return server
+
+
+def send(token, method, path, body=None):
+    connection = http.client.HTTPConnection("127.0.0.1", int(os.environ["PORT"]), timeout=120)
+    headers = {"authorization": f"Bearer {token}", "content-type": "application/json"}
+    connection.request(method, path, body and json.dumps(body), headers)
+    response = connection.getresponse()
+    text = response.read().decode()
+    connection.close()
+    return response.status, text
+
+
+def call(token, method, path, body=None):
+    status, text = send(token, method, path, body)
+    assert status < 300, (method, path, status, text)
+    return json.loads(text)
+
+
+def card_id(number):
+    return hashlib.sha256(str(number).encode()).hexdigest()
+
+
+def import_cards():
+    rng = random.Random(1)
+    for first in range(0, CARDS, 1000):
+        batch = []
+        for number in range(first, min(first + 1000, CARDS)):
+            state = STATES[min(number // DUE, len(STATES) - 1)]
+            date = f"{rng.randint(2005, 2014)}-{rng.randint(1, 12):02}-{rng.randint(1, 28):02}"
+            batch.append({"id": card_id(number), "state": state, "balance_cents": CENTS, "last_activity": date})
+        call(TILL, "POST", "/imports", {"cards": batch})
+    for state in STATES:
+        call(FINANCE, "PUT", f"/dormancy/{state}", {"years": 5})
+
+
+def redeem():
+    call(TILL, "POST", f"/cards/{card_id(random.choice(IN_TEXAS))}/redemptions", {"cents": 1})
+
+
+def while_repeating(callers, work):
+    """Each caller is a function that's repeated without a pause, and has to take under 15 s."""
+    done = threading.Event()
+
+    def repeat(caller):
+        longest = 0
+        while not done.is_set():
+            began = time.monotonic()
+            caller()
+            longest = max(longest, time.monotonic() - began)
+        return caller.__name__, longest
+
+    with ThreadPoolExecutor(len(callers)) as pool:
+        results = pool.map(repeat, callers)
+        try:
+            time.sleep(1)
+            result = work()
+        finally:
+            done.set()
+        for name, longest in dict(sorted(results)).items():
+            print(f"  the longest wait to {name}: {longest:.1f} s", flush=True)
+            assert longest < 15
+    return result
+
+
+def file(state):
+    """Returns whether it was saved. It may only be refused once its minute is up."""
+    began = time.monotonic()
+    status, text = send(FINANCE, "POST", "/filings", {"state": state, "cutoff": CUTOFF, "cents": DUE * CENTS})
+    took = time.monotonic() - began
+    print(f"filing {state}: {status} after {took:.1f} s", flush=True)
+    left = call(FINANCE, "GET", f"/totals?state={state}")["cents"]
+    if status == 201:
+        assert json.loads(text)["cards"] == DUE and left == 0
+    else:
+        assert status == 503 and took >= 60 and left == DUE * CENTS, (status, text, took, left)
+    return status == 201
+
+
+def file_together(states):
+    with ThreadPoolExecutor(len(states)) as pool:
+        were_saved = list(pool.map(file, states))
+    for state, was_saved in zip(states, were_saved):
+        assert was_saved or file(state)
+
+
+server = start()
+try:
+    import_cards()
+    tills = [redeem] * TILLS
+    while_repeating(tills, lambda: file_together(STATES[:8]))
+finally:
+    server.kill()
