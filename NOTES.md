@@ -39,6 +39,9 @@
 17. No card is added with a last activity before 1990.
 18. Within the limits that README.md gives, a retry of a write that got 404 or 409 gets the same
     refusal and changes nothing, even after a restart.
+19. No till is refused because of filings. However many are sent together, they take turns, and a
+    till is answered within 15 s. None is refused just because another is under way, but one that
+    can't be saved within its minute gets 503 and takes nothing.
 
 ## Other rules
 - Buckets are 365 days wide, up to an open-ended one at 1,825 days.

@@ -15,6 +15,7 @@ import ./filing_routes
 import ./state { State, database }
 import ./total_routes
 import ./totals
+import ./turns
 
 // One till's token may stand for every shop, and send more than the default of 100,000 keys a day.
 // A filing of 200,000 cards with long ids may write more than the default for one change.
@@ -51,6 +52,9 @@ claim before State.due_cards inside http.run_route { Finance.admit returned _ }
 claim before State.file inside http.run_route { Finance.admit returned _ }
 claim before State.all_filings inside http.run_route { Finance.admit returned _ }
 claim before State.filed_cards inside http.run_route { Finance.admit returned _ }
+
+// A filing is only made in its turn.
+claim before State.file inside turns.for_filing { true }
 
 // Nobody else saves anything. package.stet leaves `write` as the only way to save.
 claim before saved_state.Database.write inside http.run_route {
