@@ -12,13 +12,14 @@ import ./dormancy { Filing }
 import ./queries
 import ./retries
 import ./state { State, database }
+import ./turns
 import ./us_states { UsState }
 
 pub fn add_routes(edit router: http.Router<Text>) {
   router.read("GET /filings", show_all)
 
   // A filing is one change, however many cards it has. With a `time_limit`, it lets the other
-  // requests on its core go on meanwhile.
+  // requests on its core go on meanwhile. Its minute includes the wait for its turn.
   router.with(http.Options { cpu: 30s, time_limit: 60s, memory: system.no_limit }, group => {
     group.write("POST /filings", file)
     group.read("GET /filings/:id/cards.csv", list_cards)
@@ -62,7 +63,7 @@ fn file(staff: Finance, request: Request, new: NewFiling) -> Response {
   }
 
   queries.allow_only(request, [])
-  database.write(request, staff.caller, (stored, tx) => {
+  turns.for_filing(() => database.write(request, staff.caller, (stored, tx) => {
     // The filing is made once, for the state, the cutoff and the sum that were sent.
     claim State.file.calls.size == 1 and succeeds == (State.file returned _)
     claim before State.file(_, _, state, cutoff, approved) {
@@ -75,7 +76,7 @@ fn file(staff: Finance, request: Request, new: NewFiling) -> Response {
     }
 
     Created(view_of(id, filing)).respond()
-  })
+  }))
 }
 
 data AllFilings is Json { filings: List<FilingView> }

@@ -1589,6 +1589,65 @@ test "a write that got 400 for a future date is tried afresh under its key" {
   })
 }
 
+// ## Filings under load
+
+const twenty_states = [
+  "AL", "AK", "AZ", "AR", "CA", "CO", "CT", "DE", "FL", "GA", "HI", "ID", "IL", "IN", "IA", "KS",
+  "KY", "LA", "ME", "MD",
+]
+
+fn with_twenty_states_due(scene: fn()) {
+  with_dormant_card(() => {
+    for state in twenty_states {
+      _ = (set_period(state, 5), add_card(state, state, 100, "2020-01-01"))
+    }
+
+    scene()
+  })
+}
+
+test "twenty filings that are sent at once are all saved" {
+  with_twenty_states_due(() => {
+    replies = tasks.map(twenty_states, state => file(state, 100))
+    expect replies.all(reply => reply.status() == 201)
+    expect replies.map(reply => reply.int_at("id")).sorted() == List.filled_by(20, i => i + 1)
+    expect finance().get("/totals").int_at("cents") == 4000
+  })
+}
+
+fn timed(send: fn() -> Reply) -> (Int, Duration) {
+  began = Clock.monotonic()
+  (send().status(), Clock.monotonic() - began)
+}
+
+// In a scene a filing takes no time, so the disk is made slow.
+test "tills go between slow filings, and a filing that runs out of time can be sent again" {
+  with_twenty_states_due(() => {
+    staff = finance().with_timeout(2m)
+    set_disk_fault(:slow(4s))
+    (_, answers) = tasks.all(
+      () => for _ in 0..8 {
+        (status, took) = timed(() => redeem("a", 1))
+        expect status == 200 and took < 15s
+      },
+      () => tasks.map(twenty_states, state => timed(() => {
+        staff.with_header("idempotency-key", state).post("/filings", filing_body(state, 100))
+      })),
+    )
+
+    set_disk_fault(:ok)
+    expect answers.any(((status, _)) => status == 503)
+    for index, state in twenty_states {
+      (status, took) = answers[index]
+      expect status == 201 or (status == 503 and took >= 60s)
+      expect balance_of(state) == if status == 201 { 0 } else { 100 }
+      expect file_once(state, 100, state).status() == 201
+    }
+
+    expect finance().get("/filings").int_at("filings.size") == 20
+  })
+}
+
 // ## Writes by finance staff
 
 // One request for each route that they write by.
