@@ -9,18 +9,21 @@ import ./access { Till }
 import ./activity
 import ./cards { Amount, Balance, Card, CardId, Change }
 import ./retries
-import ./state { State, clearing_carries_over, database, tallying_carries_over }
+import ./state { State, clearing_carries_over, database, tallying_carries_over, write_cpu }
 import ./us_states { UsState }
 
 pub fn add_routes(edit router: http.Router<Text>) {
   router.read("GET /cards/:id", show)
   router.read("GET /cards/:id/activity", show_activity)
-  router.write("POST /cards", add)
-  router.write("POST /cards/:id/redemptions", redeem)
-  router.write("POST /cards/:id/reloads", reload)
-  router.write("PUT /cards/:id/state", move_owner)
+  router.with(http.Options { cpu: write_cpu }, group => {
+    group.write("POST /cards", add)
+    group.write("POST /cards/:id/redemptions", redeem)
+    group.write("POST /cards/:id/reloads", reload)
+    group.write("PUT /cards/:id/state", move_owner)
+  })
+
   router.with(
-    http.Options { max_body: 1_000_000 },
+    http.Options { cpu: write_cpu, max_body: 1_000_000 },
     group => group.write("POST /imports", import_cards),
   )
 

@@ -10,12 +10,14 @@ import ./access { Finance }
 import ./card_lists
 import ./dormancy { Terms, Years }
 import ./queries
-import ./state { State, database }
+import ./state { State, database, write_cpu }
 import ./us_states { UsState }
 
 pub fn add_routes(edit router: http.Router<Text>) {
-  router.write("PUT /dormancy/:state", set_period)
-  router.write("DELETE /dormancy/:state", remove_period)
+  router.with(http.Options { cpu: write_cpu }, group => {
+    group.write("PUT /dormancy/:state", set_period)
+    group.write("DELETE /dormancy/:state", remove_period)
+  })
 
   // Adding up or listing millions of cards takes more than a request is usually allowed.
   router.with(http.Options { cpu: 30s, memory: system.no_limit }, group => {
