@@ -1,5 +1,5 @@
 #!/usr/bin/env python3
-"""Makes large filings on the built server while tills never pause, and times every answer.
+"""Makes large filings on the built server while tills and views never pause, and times every answer.
 
 PROGRAM is the server and PORT is a free port. Run it in an empty folder. CARDS sets the size, and
 DUE sets how many are due to each state but TX, which has the rest.
@@ -16,8 +16,8 @@ from concurrent.futures import ThreadPoolExecutor
 
 CARDS, DUE = int(os.environ.get("CARDS", 180_000)), int(os.environ.get("DUE", 12_000))
 FINANCE, TILL = "finance-token-0123456789", "till-token-0123456789"
-STATES = ["CA", "NY", "FL", "OH", "PA", "IL", "GA", "NC", "WA", "TX"]
-CUTOFF, CENTS, TILLS = "2020-06-30", 2500, 8
+STATES = ["CA", "NY", "FL", "OH", "PA", "IL", "GA", "NC", "WA", "WY", "TX"]
+CUTOFF, CENTS, TILLS, STAFF = "2020-06-30", 2500, 8, 12
 IN_TEXAS = range((len(STATES) - 1) * DUE, CARDS)
 
 
@@ -64,6 +64,21 @@ def import_cards():
 
 def redeem():
     call(TILL, "POST", f"/cards/{card_id(random.choice(IN_TEXAS))}/redemptions", {"cents": 1})
+
+
+def view_due():
+    view = call(FINANCE, "GET", f"/due?cutoff={CUTOFF}")
+    assert all(line["cards"] in (0, DUE) for line in view["due"] if line["state"] in STATES[:-1])
+
+
+def view_totals():
+    view = call(FINANCE, "GET", "/totals")
+    assert all(line["cents"] in (0, DUE * CENTS) for line in view["totals"] if line["state"] != "TX")
+
+
+def list_cards():
+    status, text = send(FINANCE, "GET", f"/due/WY/cards.csv?cutoff={CUTOFF}")
+    assert status == 200 and text.count("\n") in (1, 1 + DUE), status
 
 
 def while_repeating(callers, work):
@@ -117,5 +132,7 @@ try:
     import_cards()
     tills = [redeem] * TILLS
     while_repeating(tills, lambda: file_together(STATES[:8]))
+    assert while_repeating(tills + [view_due] * STAFF, lambda: file("WA"))
+    assert while_repeating(tills + [view_due, view_totals, list_cards] * STAFF, lambda: file("WY"))
 finally:
     server.kill()
