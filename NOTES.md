@@ -42,6 +42,8 @@
 19. No till is refused because of filings. However many are sent together, they take turns, and a
     till is answered within 15 s. None is refused just because another is under way, but one that
     can't be saved within its minute gets 503 and takes nothing.
+20. Staff who keep reloading views don't get a filing of 200,000 cards refused. Views and lists may
+    wait while it's saved, and are then answered as usual, within 15 s. They don't wait otherwise.
 
 ## Other rules
 - Buckets are 365 days wide, up to an open-ended one at 1,825 days.

@@ -63,20 +63,23 @@ fn file(staff: Finance, request: Request, new: NewFiling) -> Response {
   }
 
   queries.allow_only(request, [])
-  turns.for_filing(() => database.write(request, staff.caller, (stored, tx) => {
-    // The filing is made once, for the state, the cutoff and the sum that were sent.
-    claim State.file.calls.size == 1 and succeeds == (State.file returned _)
-    claim before State.file(_, _, state, cutoff, approved) {
-      state == new.state and cutoff == new.cutoff and approved == new.cents
-    }
+  turns.for_filing(
+    () => false,
+    () => database.write(request, staff.caller, (stored, tx) => {
+      // The filing is made once, for the state, the cutoff and the sum that were sent.
+      claim State.file.calls.size == 1 and succeeds == (State.file returned _)
+      claim before State.file(_, _, state, cutoff, approved) {
+        state == new.state and cutoff == new.cutoff and approved == new.cents
+      }
 
-    (id, filing) = stored.file(tx, new.state, new.cutoff, new.cents) catch refusal {
-      retries.forget_if_400(edit tx, refusal)
-      fail refusal
-    }
+      (id, filing) = stored.file(tx, new.state, new.cutoff, new.cents) catch refusal {
+        retries.forget_if_400(edit tx, refusal)
+        fail refusal
+      }
 
-    Created(view_of(id, filing)).respond()
-  }))
+      Created(view_of(id, filing)).respond()
+    }),
+  )
 }
 
 data AllFilings is Json { filings: List<FilingView> }

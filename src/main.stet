@@ -53,8 +53,12 @@ claim before State.file inside http.run_route { Finance.admit returned _ }
 claim before State.all_filings inside http.run_route { Finance.admit returned _ }
 claim before State.filed_cards inside http.run_route { Finance.admit returned _ }
 
-// A filing is only made in its turn.
+// A filing is only made in its turn, and so is any view that adds up or lists cards.
 claim before State.file inside turns.for_filing { true }
+claim before State.total inside turns.for_view { true }
+claim before State.due inside turns.for_view { true }
+claim before State.due_cards inside turns.for_view, turns.for_filing { true }
+claim before State.filed_cards inside turns.for_view { true }
 
 // Nobody else saves anything. package.stet leaves `write` as the only way to save.
 claim before saved_state.Database.write inside http.run_route {

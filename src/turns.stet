@@ -1,20 +1,54 @@
-// Filings take turns. The store makes one change at a time, so a till that joined its line behind
-// several large filings would wait for them all. This keeps all but one of them out of that line.
+// Filings take turns with each other, with tills and with views.
+//
+// The store makes one change at a time, so a till that joined its line behind several large filings
+// would wait for them all. It also gives up on a change that keeps tills waiting for 10 s, which a
+// large filing does if it has to share the cores with views.
 import error
 import semaphore
-import tasks
+import tasks { Notify }
 
 pub locked port Turns = Line
 
-pub port type Line { filings: semaphore.Semaphore, next_filing_at: MonotonicTime }
+// Each view has an id, and is either `running` or `held`.
+pub port type Line {
+  filings: semaphore.Semaphore,
+  next_filing_at: MonotonicTime,
+  holds_views: Bool = false,
+  running: Set<Notify> = Set(),
+  held: Set<Notify> = Set(),
+}
 
 pub fn Line.new() -> Line {
   Line { filings: semaphore.Semaphore.new(1), next_filing_at: Clock.monotonic() }
 }
 
+// This is woken when the last running view ends for a filing, and when that filing ends.
+const changed = Notify.new()
+
+// ## Filings
+
+// Calls `save` once the earlier filings have ended, or fails with 503 at the request's deadline. A
+// large filing also holds new views back, and waits for those that are running.
+pub inline fn for_filing<R: Any>(is_large: fn() -> Bool, save: fn() -> R fails error.Error) -> R {
+  semaphore.with_permit_from(
+    request => Turns.handle_permit(request),
+    () => {
+      _ = tasks.sleep(Turns.pause_left())
+      _hold = if is_large() { some(hold_views()) } else { none }
+      if tasks.cancel_reason() is some(reason) { fail reason }
+      _saving = Saving { began: Clock.monotonic() }
+      save()
+    },
+  ) catch tasks.CancelReason(_) {
+    fail error.unavailable("it ran out of time while it waited for its turn")
+  }
+}
+
 internal fn Line.handle_permit(edit self, request: semaphore.Request) -> semaphore.Response {
   @filings.handle(request)
 }
+
+unique type Saving { began: MonotonicTime } cleanup Turns.end_filing(began)
 
 // The tills that a filing held up get a tenth as long to be answered. If the next filing began at
 // once, some of them would wait for that one too.
@@ -25,18 +59,57 @@ internal fn Line.end_filing(edit self, began: MonotonicTime) {
 
 internal fn Line.pause_left(self) -> Duration { @next_filing_at - Clock.monotonic() }
 
-unique type Saving { began: MonotonicTime } cleanup Turns.end_filing(began)
+unique type Hold {} cleanup Turns.release_views()
 
-// Calls `save` once the earlier filings have ended, or fails with 503 at the request's deadline.
-pub inline fn for_filing<R: Any>(save: fn() -> R fails error.Error) -> R {
-  semaphore.with_permit_from(
-    request => Turns.handle_permit(request),
-    () => {
-      _ = tasks.sleep(Turns.pause_left())
-      _saving = Saving { began: Clock.monotonic() }
-      save()
-    },
-  ) catch tasks.CancelReason(_) {
-    fail error.unavailable("it ran out of time behind other filings")
-  }
+fn hold_views() -> Hold {
+  hold = Hold {}
+  Turns.hold_views()
+  _ = changed.wait_until(() => Turns.has_no_running_view())
+  hold
 }
+
+internal fn Line.hold_views(edit self) { @holds_views = true }
+
+// The views that were held count as running from now on, so they go before the next filing.
+internal fn Line.release_views(edit self) {
+  @holds_views = false
+  @running.add_all(@held)
+  @held.clear()
+  changed.wake_all()
+}
+
+// ## Views
+
+// With no tills waiting, a filing may take a minute to save, and that's too long to hold a view.
+const longest_hold = 10s
+
+// Calls `read`, after any large filing that's under way has been saved or has had `longest_hold`.
+pub inline fn for_view<R: Any>(read: fn() -> R fails error.Error) -> R {
+  _view = wait_to_view()
+  read()
+}
+
+unique type View { id: Notify } cleanup Turns.end_view(id)
+
+fn wait_to_view() -> View {
+  view = View { id: Notify.new() }
+  Turns.add_view(view.id)
+
+  // A filing's time only starts once the running views have ended.
+  _ = changed.wait_until(() => not Turns.is_held(view.id) or Turns.has_no_running_view())
+  _ = changed.wait_until(longest_hold, () => not Turns.is_held(view.id))
+  view
+}
+
+internal fn Line.add_view(edit self, id: Notify) {
+  if @holds_views { @held.add(id) } else { @running.add(id) }
+}
+
+internal fn Line.end_view(edit self, id: Notify) {
+  _ = (@running.swap_remove(id), @held.swap_remove(id))
+  if @holds_views and @running.is_empty() { changed.wake_all() }
+}
+
+internal fn Line.is_held(self, id: Notify) -> Bool { @held.has(id) }
+
+internal fn Line.has_no_running_view(self) -> Bool { @running.is_empty() }
