@@ -11,6 +11,7 @@ import ./card_lists
 import ./dormancy { Terms, Years }
 import ./queries
 import ./state { State, database, write_cpu }
+import ./turns
 import ./us_states { UsState }
 
 pub fn add_routes(edit router: http.Router<Text>) {
@@ -98,7 +99,7 @@ fn View.report(self, stored: State) -> Report {
 fn show(_: Finance, request: Request, query: Later<View>) -> Report {
   queries.allow_only(request, ["cutoff", "state"])
   view = query.read()
-  database.read(request, stored => view.report(stored))
+  turns.for_view(() => database.read(request, stored => view.report(stored)))
 }
 
 fn cell(number: Int?) -> Text { number.map(it => "{it}") else "" }
@@ -125,8 +126,8 @@ data ListWanted is http.Query { cutoff: Date }
 fn list_cards(_: Finance, request: Request, state: UsState, query: Later<ListWanted>) -> Response {
   queries.allow_only(request, ["cutoff"])
   cutoff = query.read().cutoff
-  database.read(request, stored => {
+  turns.for_view(() => database.read(request, stored => {
     cards = stored.due_cards(stored.terms(state, cutoff))
     sheets.download("due-{state}-{cutoff}.csv", card_lists.sheet_of(cards))
-  })
+  }))
 }

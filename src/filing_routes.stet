@@ -64,7 +64,7 @@ fn file(staff: Finance, request: Request, new: NewFiling) -> Response {
 
   queries.allow_only(request, [])
   turns.for_filing(
-    () => false,
+    () => database.state().is_large_filing(new.state, new.cutoff),
     () => database.write(request, staff.caller, (stored, tx) => {
       // The filing is made once, for the state, the cutoff and the sum that were sent.
       claim State.file.calls.size == 1 and succeeds == (State.file returned _)
@@ -92,7 +92,7 @@ fn show_all(_: Finance, request: Request) -> AllFilings {
 
 fn list_cards(_: Finance, request: Request, id: Int) -> Response {
   queries.allow_only(request, [])
-  database.read(request, stored => {
+  turns.for_view(() => database.read(request, stored => {
     sheets.download("filing-{id}.csv", card_lists.sheet_of(stored.filed_cards(id)))
-  })
+  }))
 }

@@ -1648,6 +1648,27 @@ test "tills go between slow filings, and a filing that runs out of time can be s
   })
 }
 
+test "views and lists wait for a large filing, and other reads don't" {
+  with_dormant_card(() => {
+    for batch in 0..10 {
+      _ = import_cards(List.filled_by(1_000, i => new_card("{batch}-{i}", "NY", 1, "2020-01-01")))
+    }
+
+    set_disk_fault(:slow(4s))
+    (filed, _) = tasks.all(
+      () => file("NY", 14_000),
+      () => {
+        wait(1s)
+        expect balance_of("a") == 4000
+        expect tasks.all(() => due("NY"), () => due_cards("NY"), () => totals("?state=NY"))
+          == ((0, 0), [], [])
+      },
+    )
+
+    expect filed.int_at("cards") == 10_001
+  })
+}
+
 // ## Writes by finance staff
 
 // One request for each route that they write by.

@@ -270,6 +270,13 @@ pub fn State.due_cards(self, terms: Terms) -> List<ListedCard> {
   due
 }
 
+// Whether a filing would go through more cards than the store expects of one change.
+pub fn State.is_large_filing(self, state: UsState, cutoff: Date) -> Bool {
+  years = @period(state) else return false
+  shelves = Terms { state, years, cutoff }.shelves()
+  @cards.all().from(shelves.first).before(shelves.end).limit(10_001).count() > 10_000
+}
+
 // Each filing with its id, oldest first.
 pub fn State.all_filings(self) -> List<(Int, Filing)> { @filings.all().to_list() }
 

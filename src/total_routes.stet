@@ -12,6 +12,7 @@ import ./groups { Group }
 import ./queries
 import ./state { State, database }
 import ./totals
+import ./turns
 import ./us_states { UsState }
 
 pub fn add_routes(edit router: http.Router<Text>) {
@@ -172,19 +173,34 @@ fn show(_: Finance, request: Request, query: Later<View>) -> Report {
   claim before report_of(_, shown) { last read_view returned view and shown == view }
   claim if succeeds { last report_of returned report and report == result }
 
-  // It waits for nothing but totals, so `try_report` has read the data after its last wait.
-  claim never uses tasks except [totals.get, saved_state.Store.state]
+  // After its turn has come, it waits for nothing but totals. So `try_report` has read the data
+  // after its last wait.
+  claim before turns.wait_to_view { report_of never called }
+  claim never uses tasks except [
+    turns.wait_to_view,
+    turns.Turns.end_view,
+    totals.get,
+    saved_state.Store.state,
+  ]
 
-  report_of(request, read_view(request, query))
+  view = read_view(request, query)
+  turns.for_view(() => report_of(request, view))
 }
 
 // The sheet has no row for the grand total, so that summing its last column gives just that.
 fn download(_: Finance, request: Request, query: Later<View>) -> Response {
   claim before report_of(_, shown) { last read_view returned view and shown == view }
   claim report_of.calls.size == if read_view returned _ { 1 } else { 0 }
-  claim never uses tasks except [totals.get, saved_state.Store.state]
+  claim before turns.wait_to_view { report_of never called }
+  claim never uses tasks except [
+    turns.wait_to_view,
+    turns.Turns.end_view,
+    totals.get,
+    saved_state.Store.state,
+  ]
 
-  report = report_of(request, read_view(request, query))
+  view = read_view(request, query)
+  report = turns.for_view(() => report_of(request, view))
   var sheet = csv.Writer.for_people(',')
   sheet.write_row(["as_of", "state", "bucket", "from_days", "to_days", "cents"])
   for line in report.totals {
