@@ -62,6 +62,12 @@ fn file(staff: Finance, request: Request, new: NewFiling) -> Response {
     last saved_state.Database.write returned saved and identical(result, saved)
   }
 
+  // It's only tried again if no try has been saved.
+  claim before saved_state.Database.write {
+    every saved_state.Database.write failed refusal { refusal.had_no_effect() }
+      and not (saved_state.Database.write returned _)
+  }
+
   queries.allow_only(request, [])
   turns.for_filing(
     () => database.state().is_large_filing(new.state, new.cutoff),

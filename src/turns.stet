@@ -27,9 +27,30 @@ const changed = Notify.new()
 
 // ## Filings
 
+// While the store is still writing out earlier filings, it sometimes drops a change with 503. One
+// that's too large gets the same every time, and holds up the tills for 10 s, so tries are few.
+const most_tries = 3
+
+// Calls `save` in a turn of its own, and in a later one if that got 503 and saved nothing.
+pub inline fn for_filing<R: Any>(is_large: fn() -> Bool, save: fn() -> R fails error.Error) -> R {
+  for _ in 1..most_tries {
+    {
+      return in_turn(is_large, save)
+    } catch refusal {
+      if refusal.status != 503 or not refusal.had_no_effect() or tasks.is_canceled() {
+        fail refusal
+      }
+
+      Log.line("a filing wasn't saved, so it's being tried again: {refusal}")
+    }
+  }
+
+  in_turn(is_large, save)
+}
+
 // Calls `save` once the earlier filings have ended, or fails with 503 at the request's deadline. A
 // large filing also holds new views back, and waits for those that are running.
-pub inline fn for_filing<R: Any>(is_large: fn() -> Bool, save: fn() -> R fails error.Error) -> R {
+inline fn in_turn<R: Any>(is_large: fn() -> Bool, save: fn() -> R fails error.Error) -> R {
   semaphore.with_permit_from(
     request => Turns.handle_permit(request),
     () => {

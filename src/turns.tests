@@ -86,6 +86,36 @@ test "a filing that runs out of time behind a view isn't saved, and holds no vie
   )
 }
 
+shared port Tries = Counter { next }
+
+type Counter { count: Int = 0 }
+
+fn Counter.next(edit self) -> Int {
+  @count += 1
+  @count
+}
+
+// Fails with `refusal` at first, and then returns the number of its try.
+fn file_after(refusal: error.Error, failures: Int) -> Int {
+  with Tries = Counter {} {
+    for_filing(
+      () => true,
+      () => {
+        number = Tries.next()
+        if number <= failures { fail refusal }
+        number
+      },
+    )
+  }
+}
+
+test "a filing has three tries, if it gets 503 and nothing was saved" {
+  dropped = error.unavailable()
+  for failures in 0..3 { expect file_after(dropped, failures) == failures + 1 }
+  expect file_after(dropped, 3) fails error.Error { status: 503, .. }
+  expect file_after(each(error.conflict(), dropped.as_partly_done()), 1) fails error.Error { .. }
+}
+
 fn break_down() -> Int { panic("it broke down") }
 
 test "a view or a filing that panics gives up its turn" {
