@@ -79,5 +79,6 @@
 - Only a filing's sum is compared with what staff approved. If the due cards have changed and still
   add up to it, the filing takes those that are due now.
 - A filing that's too large to save in time takes nothing, so that no till is refused for it.
+- A filing's retry waits for its turn too, even if it then gets the first reply.
 - Only an entry of the kind `filing` has the field `filing`.
 - A list of cards gives each id exactly as it's stored, with no mark for a spreadsheet.

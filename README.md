@@ -102,9 +102,15 @@ state and its age, and can still be reloaded or moved. On all of these routes, a
 value or an unknown name gets 400 with `field`.
 
 **Tills wait about 5 s for a filing of 200,000 cards,** and are then answered as usual. That was
-among three million cards on four cores, and it took up to 7 s while staff were reloading views too.
-Reads carry on meanwhile. The whole view of what's due took 0.2 s, and so did a list of 200,000
-cards, and no till waited for them. `slow/big_filing.sh tmp/main` measures that.
+among three million cards on four cores. The whole view of what's due took 0.2 s, and so did a list
+of 200,000 cards, and no till waited for them. `slow/big_filing.sh tmp/main` measures that.
+
+**Filings take turns,** and tills go between them, so a till only waits for one. A filing that goes
+through more than 10,000 cards, counting empty ones, also waits for the views and lists that are
+running, and new ones wait while it's saved, for up to 10 s of that. A card, its history and
+`GET /filings` can be read meanwhile. Eight filings of 200,000 cards that were sent at once were all
+saved in 40 s, and no till waited over 6 s. With 36 callers reloading views and lists, one took 5 s,
+and no view took over 6 s. `slow/busy_filings.sh tmp/main` measures that.
 
 ## Limits
 - **A bucket's year is 365 days.** Calendar years have leap days, so a card can reach a bucket a day
@@ -129,10 +135,15 @@ cards, and no till waited for them. `slow/big_filing.sh tmp/main` measures that.
 - **Other writes wait while a void looks back through its card's history.** That takes about 1 s for
   each million entries since the redemption, which `slow/long_history.sh tmp/main` measures.
 - **A filing can't be undone,** and the service only records it. Staff pay the state themselves.
-- **A filing has 10 s while tills are waiting.** After that they go first, and it gets 503 and takes
-  nothing. So 200,000 cards need a machine that's over half as fast as the one above. Even with no
-  tills, a filing has a minute, and its list has to fit in 64 MiB, which is about 800,000 cards with
-  the longest ids. File a larger backlog in parts, starting with an earlier cutoff.
+- **A filing has a minute, which includes the wait for its turn.** After that it gets 503, takes
+  nothing, and can be sent again.
+- **A filing has 10 s while tills are waiting.** After that they go first and it's tried again, but
+  after three tries it gets 503 and takes nothing. So 200,000 cards need a machine that's over half
+  as fast as the one above. Even with no tills, its list has to fit in 64 MiB, which is about
+  800,000 cards with the longest ids. File a larger backlog in parts, starting with an earlier
+  cutoff.
+- **Very many views at once can take over 15 s around a large filing,** since a view may wait for
+  those ahead of it as well. With 150 callers who never paused, the longest took 13 s.
 - **A list gives ids exactly as they're stored.** A spreadsheet may take `007` for a number or `-a`
   for a formula, so import that column as text.
 
@@ -202,6 +213,9 @@ It's only tested that an import without a date gets 400, and that a refused one 
   state and its last activity, and no other card or history changes.
 - A filing gets the next id, and its list is the cards that were due. Its `cents` is the sum of that
   list, and just what the cards lost in all.
+- A filing is only tried again if the store said that the earlier try saved nothing.
+- Every filing, and every view that adds up or lists cards, asks for its turn first. That the turns
+  keep them apart is only tested.
 
 It's only tested that a view or a list of what's due is for the states and cutoff that were asked
 for, that a list uses its state's period and is in order, that a period is stored as it was sent,
@@ -236,7 +250,7 @@ and that a filing and its list are read back as they were saved.
 - **Races:** views that overlap a change or midnight UTC, that what's due is for one moment, that a
   filing and a redemption don't both get the money, and that only one of two voids gets through.
 - **Speed:** that unchanged totals stay cached, that views are answered in good time and hold up no
-  till, and how long one filing takes.
+  till, how long a filing takes, and that tills and views are answered in time during filings.
 
 The cards, the totals, what's due and the filings are also compared with plain models, and with sums
 worked out apart from the built server.
