@@ -136,3 +136,4 @@ try:
     assert while_repeating(tills + [view_due, view_totals, list_cards] * STAFF, lambda: file("WY"))
 finally:
     server.kill()
+    server.wait()
