@@ -119,33 +119,41 @@ and no view took over 6 s. `slow/busy_filings.sh tmp/main` measures that.
   used at 23:59. A view on an American evening is dated tomorrow, and Guam's own date is refused as
   in the future until 10:00 there.
 - **The server's clock has to be right.** A card that's used while it's years slow looks dormant
-  until it's used again.
+  until it's used again. One that's used while it's fast falls due late.
 - **A caller has one of two roles.** Finance staff can only change a card by a filing, and a till
   can't see totals, what's due or the filings.
 - **A card needs one of 56 codes:** a state's, or DC, AS, GU, MP, PR or VI. An owner whose address
-  is unknown, abroad or military (such as AE) gets 400.
+  is unknown, abroad or military (such as AE) gets 400. So an owner who moves abroad stays in their
+  old state, and their card can be filed there.
 - **A new card's last activity is from 1990-01-01 to today.** An earlier one gets 400
   `activity_too_old`, since other systems write dates such as 1970-01-01 for "unknown", and a later
   one gets `future_activity`. An import names its first refused card, as in `"field":"cards[1]"`.
   **A later placeholder, such as 2000-01-01, can't be told from a real date,** and its card can be
   filed for good, so look for those before importing. Cards that are already stored keep their
   dates, however early.
+- **A mistaken reload can't be voided, and a new card's wrong date can't be corrected.** Redeeming
+  the reload's cents puts the balance right, but not the card's age.
 - **A void can't tell that a mistake was already put right by a reload.** It would pay the cents
   back a second time, so look at the card's history before voiding an old redemption.
 - **Other writes wait while a void looks back through its card's history.** That takes about 1 s for
   each million entries since the redemption, which `slow/long_history.sh tmp/main` measures.
 - **A filing can't be undone,** and the service only records it. Staff pay the state themselves.
+- **Only a filing's sum is compared with what was approved.** If the due cards have changed and
+  still add up to it, the filing takes those that are due now. So send the state the filing's own
+  list, and not one that was downloaded beforehand.
 - **A filing has a minute, which includes the wait for its turn.** After that it gets 503, takes
   nothing, and can be sent again.
 - **A filing has 10 s while tills are waiting.** After that they go first and it's tried again, but
   after three tries it gets 503 and takes nothing. So 200,000 cards need a machine that's over half
   as fast as the one above. Even with no tills, its list has to fit in 64 MiB, which is about
   800,000 cards with the longest ids. File a larger backlog in parts, starting with an earlier
-  cutoff.
+  cutoff. A backlog whose cards share one date can't be filed in parts.
 - **Very many views at once can take over 15 s around a large filing,** since a view may wait for
   those ahead of it as well. With 150 callers who never paused, the longest took 13 s.
 - **A list gives ids exactly as they're stored.** A spreadsheet may take `007` for a number or `-a`
   for a formula, so import that column as text.
+- **After a crash, a data file that's been cut short still opens,** without what was cut off, and
+  only the log says so. Read the log when the server starts after a crash.
 
 ## The cache
 Each total has a revision, and is cached under that and the date. Changing a card raises the
