@@ -341,6 +341,29 @@ test "a late retry of a move doesn't undo a later one" {
   })
 }
 
+test "a retry of a redemption that's been voided gets its first reply, and takes nothing" {
+  with_dormant_card(() => {
+    redeemed = new_card("a", "NY", 2500, "2027-01-07")
+    expect is_card(redeem_once("a", 1500, "s"), redeemed)
+    expect is_card(void("a", 1500), dormant_card)
+    expect is_card(redeem_once("a", 1500, "s"), redeemed)
+    expect balance_of("a") == 4000 and activity_of("a").int_at("activity.size") == 3
+  })
+}
+
+test "a key stands for just the same body, under just the same caller's name" {
+  with_dormant_card(() => {
+    keyed = till().with_header("idempotency-key", "s")
+    path = "/cards/a/redemptions"
+    expect is_card(keyed.post(path, `{"cents":1500}`), new_card("a", "NY", 2500, "2027-01-07"))
+    expect is_conflict(keyed.post(path, `{"cents": 1500}`), "key_reused")
+    expect balance_of("a") == 2500
+
+    start(["TILL_TOKENS=store:{till_token}"])
+    expect is_card(keyed.post(path, `{"cents":1500}`), new_card("a", "NY", 1000, "2027-01-07"))
+  })
+}
+
 test "a key that's used again for a different write is refused" {
   with_card_a(() => {
     _ = Write.redeem.send_with_key()
@@ -411,6 +434,29 @@ test "a card's activity is listed newest first, in pages" {
     expect rest.int_at("activity.size") == 1 and rest.json_at("next") == "null"
     expect entry_at(rest, 0) == "opening of 500 by shop leaves 500 in CA"
     expect finance().get("/cards/b/activity").status() == 404
+  })
+}
+
+fn balances_in(page: Reply) -> List<Int> {
+  List.filled_by(page.int_at("activity.size"), i => page.int_at("activity.{i}.balance_cents"))
+}
+
+test "a page has 50 entries or up to 200, and is the first if `from` makes no sense" {
+  with_dormant_card(() => {
+    for _ in 0..50 { expect redeem("a", 1).status() == 200 }
+    first = activity_of("a")
+    expect balances_in(first) == List.filled_by(50, i => 3950 + i)
+    rest = finance().get("/cards/a/activity?from={first.text_at("next")}")
+    expect rest.int_at("activity.size") == 1 and rest.json_at("next") == "null"
+    expect entry_at(rest, 0) == "opening of 4000 by shop leaves 4000 in NY"
+
+    whole = finance().get("/cards/a/activity?limit=200")
+    expect balances_in(whole) == List.filled_by(51, i => 3950 + i)
+    for limit in [0, 201] {
+      expect is_bad_field(finance().get("/cards/a/activity?limit={limit}"), "limit")
+    }
+
+    expect finance().get("/cards/a/activity?from=zzz").body == first.body
   })
 }
 
@@ -876,6 +922,22 @@ test "a view and its download have just the lines that were asked for" {
   })
 }
 
+test "each download has its own name, and only a view's begins with a byte order mark" {
+  (path, name, has_mark) = each(
+    ("/totals.csv", "liability-2027-01-07.csv", true),
+    ("/due.csv?cutoff=2026-06-30", "due-2026-06-30.csv", true),
+    ("/due/NY/cards.csv?cutoff=2026-06-30", "due-NY-2026-06-30.csv", false),
+    ("/filings/1/cards.csv", "filing-1.csv", false),
+  )
+
+  with_dormant_card(() => {
+    expect file("NY", 4000).status() == 201
+    sheet = finance().get(path)
+    expect sheet.header("content-disposition").contains("filename=\"{name}\"")
+    expect sheet.body.starts_with("\u{feff}") == has_mark
+  })
+}
+
 // ## Dormancy periods
 
 fn set_period(state: Str, years: Int) -> Reply {
@@ -1125,6 +1187,21 @@ test "a filing is refused if what's due isn't what was approved" {
     expect totals() == before and finance().get("/filings").body == `{"filings":[]}`
     expect due("NY") == (1, 50) and due("TX") == (2, 1150)
     expect file("NY", 50).int_at("id") == 1 and balance_of("a") == 3999
+  })
+}
+
+test "a filing takes the cards that are due now, if they add up to what was approved" {
+  with_dormant_card(() => {
+    _ = add_card("b", "CA", 4000, "2020-01-01")
+    _ = (redeem("a", 1), till().put("/cards/b/state", `{"state":"NY"}`))
+    filed = file("NY", 4000)
+    expect filed.status() == 201 and filed.int_at("cards") == 1
+    expect filed_cards(1) == ["b,2020-01-01,4000"]
+    expect (balance_of("a"), balance_of("b")) == (3999, 0)
+
+    history = till().get("/cards/b/activity")
+    expect entry_at(history, 0) == "filing of -4000 by ann leaves 0 in NY"
+    expect history.int_at("activity.0.filing") == 1
   })
 }
 
@@ -1488,6 +1565,18 @@ test "a refused write stays refused under its key, which a different write may u
     expect post_once(till(), "/cards/z/reloads", 100, "n").status() == 404
     expect add_card("z", "NY", 0, "2027-01-07").status() == 201
     expect post_once(till(), "/cards/z/reloads", 100, "n").status() == 404
+  })
+}
+
+test "a key remembers only its latest refusal" {
+  with_dormant_card(() => {
+    for cents in [5000, 7000] {
+      expect is_conflict(redeem_once("a", cents, "r"), "insufficient_balance")
+    }
+
+    expect is_card(reload("a", 4000), new_card("a", "NY", 8000, "2027-01-07"))
+    expect is_conflict(redeem_once("a", 7000, "r"), "insufficient_balance")
+    expect is_card(redeem_once("a", 5000, "r"), new_card("a", "NY", 3000, "2027-01-07"))
   })
 }
 
