@@ -30,15 +30,17 @@ fn with_program(program: concurrent fn() -> u8, scene: fn()) {
   )
 }
 
-fn with_token(name: Str, token: Str) -> TestClient {
-  as_user(name).with_header("authorization", "Bearer {token}")
+// With a `key`, the client sends that as the idempotency key of each call.
+fn client_of(name: Str, token: Str, key: Str? = none) -> TestClient {
+  client = as_user(name).with_header("authorization", "Bearer {token}")
+  client.with_header("idempotency-key", key else return client)
 }
 
-fn finance() -> TestClient { with_token("ann", finance_token) }
+fn finance(key: Str? = none) -> TestClient { client_of("ann", finance_token, key) }
 
-fn till() -> TestClient { with_token("shop", till_token) }
+fn till(key: Str? = none) -> TestClient { client_of("shop", till_token, key) }
 
-fn kiosk() -> TestClient { with_token("kiosk", kiosk_token) }
+fn kiosk(key: Str? = none) -> TestClient { client_of("kiosk", kiosk_token, key) }
 
 fn new_card(id: Str, state: Str, cents: Int, last_activity: Str) -> Text {
   json.object()
@@ -55,11 +57,22 @@ fn add_card(id: Str, state: Str, cents: Int, last_activity: Str) -> Reply {
 
 fn cents_body(cents: Int) -> Text { json.object().put("cents", cents).finish() }
 
-fn redeem(id: Str, cents: Int) -> Reply {
-  till().post("/cards/{id}/redemptions", cents_body(cents))
+fn redeem(id: Str, cents: Int, by: TestClient = till()) -> Reply {
+  by.post("/cards/{id}/redemptions", cents_body(cents))
 }
 
-fn reload(id: Str, cents: Int) -> Reply { till().post("/cards/{id}/reloads", cents_body(cents)) }
+fn void(id: Str, cents: Int, by: TestClient = till()) -> Reply {
+  by.post("/cards/{id}/voids", cents_body(cents))
+}
+
+fn reload(id: Str, cents: Int, by: TestClient = till()) -> Reply {
+  by.post("/cards/{id}/reloads", cents_body(cents))
+}
+
+fn state_body(state: Str) -> Text { json.object().put("state", state).finish() }
+
+fn move_owner(id: Str, state: Str) -> Reply { till().put("/cards/{id}/state", state_body(state)) }
+
 fn balance_of(id: Str) -> Int { finance().get("/cards/{id}").int_at("balance_cents") }
 
 // ## Adding cards
@@ -203,17 +216,13 @@ test "when three tills want more than a card holds, only two get it" {
   })
 }
 
-fn redeem_once(id: Str, cents: Int, key: Str) -> Reply {
-  till().with_header("idempotency-key", key).post("/cards/{id}/redemptions", cents_body(cents))
-}
-
 // Each run has a different fault: a crash, a power loss, a full disk or a failed sync.
 test "whatever fails, an acknowledged redemption is kept and a retry doesn't repeat it" {
   with_server(() => {
     _ = add_card("a", "CA", 500, "2020-01-01")
-    first = simulate(() => redeem_once("a", 200, "key"))
+    first = simulate(() => redeem("a", 200, by: till(key: "key")))
     if first.end is :status(200) { expect balance_of("a") == 300 }
-    expect redeem_once("a", 200, "key").status() == 200
+    expect redeem("a", 200, by: till(key: "key")).status() == 200
     expect balance_of("a") == 300
   })
 }
@@ -335,7 +344,7 @@ test "a write that can't be saved is refused, and can be sent again" {
 test "a late retry of a move doesn't undo a later one" {
   with_card_a(() => {
     _ = Write.move.send_with_key()
-    _ = till().put("/cards/a/state", `{"state":"OR"}`)
+    _ = move_owner("a", "OR")
     expect Write.move.send_with_key().status() == 200
     expect totals() == ["OR from_5_years 500"]
   })
@@ -344,16 +353,16 @@ test "a late retry of a move doesn't undo a later one" {
 test "a retry of a redemption that's been voided gets its first reply, and takes nothing" {
   with_dormant_card(() => {
     redeemed = new_card("a", "NY", 2500, "2027-01-07")
-    expect is_card(redeem_once("a", 1500, "s"), redeemed)
+    expect is_card(redeem("a", 1500, by: till(key: "s")), redeemed)
     expect is_card(void("a", 1500), dormant_card)
-    expect is_card(redeem_once("a", 1500, "s"), redeemed)
+    expect is_card(redeem("a", 1500, by: till(key: "s")), redeemed)
     expect balance_of("a") == 4000 and activity_of("a").int_at("activity.size") == 3
   })
 }
 
 test "a key stands for just the same body, under just the same caller's name" {
   with_dormant_card(() => {
-    keyed = till().with_header("idempotency-key", "s")
+    keyed = till(key: "s")
     path = "/cards/a/redemptions"
     expect is_card(keyed.post(path, `{"cents":1500}`), new_card("a", "NY", 2500, "2027-01-07"))
     expect is_conflict(keyed.post(path, `{"cents": 1500}`), "key_reused")
@@ -367,7 +376,7 @@ test "a key stands for just the same body, under just the same caller's name" {
 test "a key that's used again for a different write is refused" {
   with_card_a(() => {
     _ = Write.redeem.send_with_key()
-    for reused in [Write.reload.send_with_key(), redeem_once("a", 1, "key")] {
+    for reused in [Write.reload.send_with_key(), redeem("a", 1, by: till(key: "key"))] {
       expect reused.status() == 409 and reused.contains("key_reused")
     }
 
@@ -377,9 +386,8 @@ test "a key that's used again for a different write is refused" {
 
 test "two tills that choose the same key each have their write done" {
   with_card_a(() => {
-    for client in [till(), kiosk()] {
-      keyed = client.with_header("idempotency-key", "key")
-      expect keyed.post("/cards/a/redemptions", cents_body(200)).status() == 200
+    for client in [till(key: "key"), kiosk(key: "key")] {
+      expect redeem("a", 200, by: client).status() == 200
     }
 
     expect balance_of("a") == 100
@@ -394,23 +402,24 @@ test "a till may use ten million keys a day" {
 
 test "a refused write doesn't use up its key" {
   with_card_a(() => {
-    expect redeem_once("a", 501, "key").status() == 409
+    expect redeem("a", 501, by: till(key: "key")).status() == 409
     _ = reload("a", 1)
-    expect redeem_once("a", 500, "key").int_at("balance_cents") == 1
+    expect redeem("a", 500, by: till(key: "key")).int_at("balance_cents") == 1
 
     // The key now stands for the write that was done, so the refused one still changes nothing.
     _ = reload("a", 500)
-    expect is_conflict(redeem_once("a", 501, "key"), "key_reused") and balance_of("a") == 501
+    expect is_conflict(redeem("a", 501, by: till(key: "key")), "key_reused")
+      and balance_of("a") == 501
   })
 }
 
 test "a write that takes a refused write's key is remembered for a whole day of its own" {
   with_card_a(() => {
-    expect redeem_once("a", 501, "key").status() == 409
+    expect redeem("a", 501, by: till(key: "key")).status() == 409
     for _ in 0..2 {
       move_clock(23h)
       wait(10m)  // The store removes old keys in this time.
-      expect redeem_once("a", 200, "key").status() == 200 and balance_of("a") == 300
+      expect redeem("a", 200, by: till(key: "key")).status() == 200 and balance_of("a") == 300
     }
   })
 }
@@ -639,7 +648,7 @@ test "when an owner moves, the balance goes to the new state and keeps its age" 
   with_server(() => {
     add_sample_cards()
     expect totals("?bucket=from_5_years") == ["NY from_5_years 4000"]
-    expect till().put("/cards/ny-old/state", `{"state":"OR"}`).status() == 200
+    expect move_owner("ny-old", "OR").status() == 200
     expect totals("?bucket=from_5_years") == ["OR from_5_years 4000"]
     expect entry_at(till().get("/cards/ny-old/activity"), 0)
       == "move of 0 by shop leaves 4000 in OR"
@@ -819,9 +828,7 @@ test "a download shows a reload that's made while it adds up" {
 test "a view shows a move to a state that it has already added up" {
   summed = each(6..12)
   with_slow_sums(() => {
-    view = view_during(both_states, summed, () => {
-      expect till().put("/cards/ny/state", `{"state":"CA"}`).status() == 200
-    })
+    view = view_during(both_states, summed, () => { expect move_owner("ny", "CA").status() == 200 })
 
     expect totals_in(view) == ["CA from_5_years 4700"]
   })
@@ -1106,9 +1113,7 @@ test "a question about what's due needs finance staff, a cutoff and no unknown n
 test "a view of what's due counts a moving card once, and shows the move once it's acknowledged" {
   with_cards_due(() => {
     simulate(only: [], () => tasks.map_index(3, i => {
-      if i == 0 {
-        expect till().put("/cards/c/state", `{"state":"TX"}`).status() == 200
-      }
+      if i == 0 { expect move_owner("c", "TX").status() == 200 }
 
       view = finance().get("/due?cutoff=2026-06-30&state=NY&state=TX")
       seen = (view.int_at("due.0.cents"), view.int_at("due.1.cents"))
@@ -1123,12 +1128,8 @@ fn filing_body(state: Str, cents: Int, cutoff: Str = june_30) -> Text {
   json.object().put("state", state).put("cutoff", cutoff).put("cents", cents).finish()
 }
 
-fn file(state: Str, cents: Int, cutoff: Str = june_30) -> Reply {
-  finance().post("/filings", filing_body(state, cents, cutoff))
-}
-
-fn file_once(state: Str, cents: Int, key: Str) -> Reply {
-  finance().with_header("idempotency-key", key).post("/filings", filing_body(state, cents))
+fn file(state: Str, cents: Int, cutoff: Str = june_30, by: TestClient = finance()) -> Reply {
+  by.post("/filings", filing_body(state, cents, cutoff))
 }
 
 fn filed_cards(id: Int) -> List<Text> { cards_in(finance().get("/filings/{id}/cards.csv")) }
@@ -1138,7 +1139,7 @@ fn activity_of(id: Str) -> Reply { finance().get("/cards/{id}/activity") }
 test "a filing empties the cards that are due, keeps their ages, and is in their histories" {
   with_cards_due(() => {
     expect totals("?state=NY") == ["NY from_5_years 5000"]
-    filed = file_once("NY", 4300, "k1")
+    filed = file("NY", 4300, by: finance(key: "k1"))
     at = filed.text_at("at")
     expect filed.status() == 201 and at.starts_with("2027-01-07T09:")
     expect filed.body
@@ -1159,12 +1160,12 @@ test "a filing empties the cards that are due, keeps their ages, and is in their
 
 test "a filing and its list stay as they were, whatever then happens to its cards" {
   with_cards_due(() => {
-    first = file_once("NY", 4300, "k1")
-    expect file_once("NY", 4300, "k1").body == first.body
-    expect is_conflict(file_once("NY", 4300, "k2"), "nothing_due")
+    first = file("NY", 4300, by: finance(key: "k1"))
+    expect file("NY", 4300, by: finance(key: "k1")).body == first.body
+    expect is_conflict(file("NY", 4300, by: finance(key: "k2")), "nothing_due")
     expect is_conflict(redeem("a", 1), "insufficient_balance")
     expect reload("a", 500).status() == 200
-    expect till().put("/cards/Z/state", `{"state":"CA"}`).status() == 200
+    expect move_owner("Z", "CA").status() == 200
     _ = set_period("NY", 3)
     kill()
     start([])
@@ -1181,7 +1182,7 @@ test "a filing and its list stay as they were, whatever then happens to its card
 
 test "a filing is refused if what's due isn't what was approved" {
   with_cards_due(() => {
-    _ = (redeem("a", 1), till().put("/cards/c/state", `{"state":"TX"}`))
+    _ = (redeem("a", 1), move_owner("c", "TX"))
     before = totals()
     for cents in [4300, 51, 49, 0] { expect is_conflict(file("NY", cents), "due_changed") }
     expect totals() == before and finance().get("/filings").body == `{"filings":[]}`
@@ -1193,7 +1194,7 @@ test "a filing is refused if what's due isn't what was approved" {
 test "a filing takes the cards that are due now, if they add up to what was approved" {
   with_dormant_card(() => {
     _ = add_card("b", "CA", 4000, "2020-01-01")
-    _ = (redeem("a", 1), till().put("/cards/b/state", `{"state":"NY"}`))
+    _ = (redeem("a", 1), move_owner("b", "NY"))
     filed = file("NY", 4000)
     expect filed.status() == 201 and filed.int_at("cards") == 1
     expect filed_cards(1) == ["b,2020-01-01,4000"]
@@ -1248,7 +1249,7 @@ test "only finance staff see filings, and only those that have been made" {
       expect finance().get("/filings/{id}/cards.csv").status() == 404
     }
 
-    expect finance().post("/cards/b/redemptions", cents_body(1)).status() == 403
+    expect redeem("b", 1, by: finance()).status() == 403
   })
 }
 
@@ -1284,7 +1285,7 @@ test "filings that race are made once, under one key or several" {
   is_same_key = each(false, true)
   with_cards_due(() => {
     replies = simulate(only: [], () => tasks.map_index(3, i => {
-      file_once("NY", 4300, if is_same_key { "key" } else { "key-{i}" })
+      file("NY", 4300, by: finance(key: if is_same_key { "key" } else { "key-{i}" }))
     }))
 
     expect replies.count(reply => reply.status() == 201) == if is_same_key { 3 } else { 1 }
@@ -1297,9 +1298,9 @@ test "whatever fails, a filing is whole or absent, and a retry doesn't repeat it
   set_time_limit(120s)
   with_cards_due(() => {
     expect_filed(false)
-    first = simulate(() => file_once("NY", 4300, "key"))
+    first = simulate(() => file("NY", 4300, by: finance(key: "key")))
     expect_filed(first.end is :status(201) or finance().get("/filings").int_at("filings.size") > 0)
-    expect file_once("NY", 4300, "key").int_at("id") == 1
+    expect file("NY", 4300, by: finance(key: "key")).int_at("id") == 1
     expect_filed(true)
   })
 }
@@ -1316,8 +1317,6 @@ test "a view of the totals shows a filing that's made while it adds up" {
 }
 
 // ## Voids
-
-fn void(id: Str, cents: Int) -> Reply { till().post("/cards/{id}/voids", cents_body(cents)) }
 
 const dormant_card = `{"id":"a","state":"NY","balance_cents":4000,"last_activity":"2021-06-30"}`
 
@@ -1352,17 +1351,16 @@ test "a void puts the cents and the age back, so that the card is due again" {
   })
 }
 
-fn void_at_kiosk(cents: Int, key: Str) -> Reply {
-  kiosk().with_header("idempotency-key", key).post("/cards/a/voids", cents_body(cents))
-}
-
 test "another till can void a redemption after a restart, but only once" {
   with_dormant_card(() => {
     _ = redeem("a", 4000)
     kill()
     start([])
-    for _ in 0..2 { expect is_card(void_at_kiosk(4000, "v1"), dormant_card) }
-    expect is_conflict(void_at_kiosk(4000, "v2"), "nothing_to_void")
+    for _ in 0..2 {
+      expect is_card(void("a", 4000, by: kiosk(key: "v1")), dormant_card)
+    }
+
+    expect is_conflict(void("a", 4000, by: kiosk(key: "v2")), "nothing_to_void")
     expect balance_of("a") == 4000 and activity_of("a").int_at("activity.size") == 3
     expect entry_at(activity_of("a"), 0) == "void of 4000 by kiosk leaves 4000 in NY"
   })
@@ -1387,7 +1385,7 @@ test "a redemption that follows a void can be voided too" {
 
 test "a void leaves the card in the state that it has moved to" {
   with_dormant_card(() => {
-    _ = (redeem("a", 1500), till().put("/cards/a/state", `{"state":"CA"}`))
+    _ = (redeem("a", 1500), move_owner("a", "CA"))
     expect totals() == ["CA under_1_year 2500"]
     expect is_card(void("a", 1500), new_card("a", "CA", 4000, "2021-06-30"))
     expect totals() == ["CA from_5_years 4000"]
@@ -1403,7 +1401,7 @@ test "a void that makes no sense is refused" {
     }
 
     expect void("nobody", 1).status() == 404
-    expect finance().post("/cards/a/voids", cents_body(1)).status() == 403
+    expect void("a", 1, by: finance()).status() == 403
     expect activity_of("a").int_at("activity.size") == 1
   })
 }
@@ -1411,8 +1409,10 @@ test "a void that makes no sense is refused" {
 test "when two tills void the same redemption, just one of them does" {
   with_dormant_card(() => {
     _ = redeem("a", 1500)
-    (first, second) =
-      simulate(only: [], () => tasks.all(() => void("a", 1500), () => void_at_kiosk(1500, "key")))
+    (first, second) = simulate(
+      only: [],
+      () => tasks.all(() => void("a", 1500), () => void("a", 1500, by: kiosk(key: "key"))),
+    )
     expect [first, second].count(reply => is_card(reply, dormant_card)) == 1
     expect [first, second].count(reply => is_conflict(reply, "nothing_to_void")) == 1
     expect balance_of("a") == 4000
@@ -1423,7 +1423,7 @@ test "a void keeps the date of a later reload, whose money mustn't be filed" {
   with_dormant_card(() => {
     _ = redeem("a", 1500)
     move_clock(24h)
-    _ = (reload("a", 500), till().put("/cards/a/state", `{"state":"NY"}`))
+    _ = (reload("a", 500), move_owner("a", "NY"))
     move_clock(24h)
     expect is_card(void("a", 1500), new_card("a", "NY", 4500, "2027-01-08"))
     expect totals() == ["NY under_1_year 4500"] and due("NY") == (0, 0)
@@ -1536,47 +1536,43 @@ test "a stored card from before 1990 keeps its date, and can be used, voided and
 
 // ## Retries of refused writes
 
-fn post_once(client: TestClient, path: Str, cents: Int, key: Str) -> Reply {
-  client.with_header("idempotency-key", key).post(path, cents_body(cents))
-}
-
 test "a refused void that's sent again doesn't undo a later sale, even after a restart" {
   with_dormant_card(() => {
-    expect is_conflict(post_once(till(), "/cards/a/voids", 700, "v"), "nothing_to_void")
+    expect is_conflict(void("a", 700, by: till(key: "v")), "nothing_to_void")
     expect redeem("a", 700).status() == 200
-    expect is_conflict(post_once(till(), "/cards/a/voids", 700, "v"), "nothing_to_void")
+    expect is_conflict(void("a", 700, by: till(key: "v")), "nothing_to_void")
     kill()
     start([])
-    expect is_conflict(post_once(till(), "/cards/a/voids", 700, "v"), "nothing_to_void")
+    expect is_conflict(void("a", 700, by: till(key: "v")), "nothing_to_void")
     expect balance_of("a") == 3300 and activity_of("a").int_at("activity.size") == 2
-    expect is_card(void_at_kiosk(700, "v"), dormant_card)
+    expect is_card(void("a", 700, by: kiosk(key: "v")), dormant_card)
   })
 }
 
 test "a refused write stays refused under its key, which a different write may use" {
   with_dormant_card(() => {
-    expect is_conflict(redeem_once("a", 5000, "r"), "insufficient_balance")
+    expect is_conflict(redeem("a", 5000, by: till(key: "r")), "insufficient_balance")
     expect reload("a", 2000).status() == 200
-    expect is_conflict(redeem_once("a", 5000, "r"), "insufficient_balance")
+    expect is_conflict(redeem("a", 5000, by: till(key: "r")), "insufficient_balance")
     expect balance_of("a") == 6000
-    expect redeem_once("a", 1000, "r").int_at("balance_cents") == 5000
-    expect redeem_once("a", 5000, "r2").int_at("balance_cents") == 0
+    expect redeem("a", 1000, by: till(key: "r")).int_at("balance_cents") == 5000
+    expect redeem("a", 5000, by: till(key: "r2")).int_at("balance_cents") == 0
 
-    expect post_once(till(), "/cards/z/reloads", 100, "n").status() == 404
+    expect reload("z", 100, by: till(key: "n")).status() == 404
     expect add_card("z", "NY", 0, "2027-01-07").status() == 201
-    expect post_once(till(), "/cards/z/reloads", 100, "n").status() == 404
+    expect reload("z", 100, by: till(key: "n")).status() == 404
   })
 }
 
 test "a key remembers only its latest refusal" {
   with_dormant_card(() => {
     for cents in [5000, 7000] {
-      expect is_conflict(redeem_once("a", cents, "r"), "insufficient_balance")
+      expect is_conflict(redeem("a", cents, by: till(key: "r")), "insufficient_balance")
     }
 
     expect is_card(reload("a", 4000), new_card("a", "NY", 8000, "2027-01-07"))
-    expect is_conflict(redeem_once("a", 7000, "r"), "insufficient_balance")
-    expect is_card(redeem_once("a", 5000, "r"), new_card("a", "NY", 3000, "2027-01-07"))
+    expect is_conflict(redeem("a", 7000, by: till(key: "r")), "insufficient_balance")
+    expect is_card(redeem("a", 5000, by: till(key: "r")), new_card("a", "NY", 3000, "2027-01-07"))
   })
 }
 
@@ -1611,7 +1607,7 @@ fn Meanwhile.happen(self) {
     :reload => _ = reload("a", 1)
     :add_z => _ = add_card("z", "NY", 9, "2010-01-01")
     :redeem_z => _ = redeem("z", 1)
-    :move_z => _ = till().put("/cards/z/state", `{"state":"CA"}`)
+    :move_z => _ = move_owner("z", "CA")
     :set_period => _ = set_period("CA", 5)
     :power_loss => {
       power_loss()
@@ -1665,16 +1661,15 @@ test "a refusal that was sent is remembered, whenever the server crashes or the 
 test "a write that got 400 for a future date is tried afresh under its key" {
   tomorrow = new_card("b", "NY", 1, "2027-01-08")
   (client, path, body) = each(
-    (till(), "/cards", tomorrow),
-    (till(), "/imports", import_body([tomorrow])),
-    (finance(), "/filings", filing_body("NY", 4000, "2027-01-08")),
+    (till(key: "key"), "/cards", tomorrow),
+    (till(key: "key"), "/imports", import_body([tomorrow])),
+    (finance(key: "key"), "/filings", filing_body("NY", 4000, "2027-01-08")),
   )
 
   with_dormant_card(() => {
-    keyed = client.with_header("idempotency-key", "key")
-    expect keyed.post(path, body).status() == 400
+    expect client.post(path, body).status() == 400
     move_clock(16h)
-    expect keyed.post(path, body).status() == 201
+    expect client.post(path, body).status() == 201
   })
 }
 
@@ -1712,7 +1707,6 @@ fn timed(send: fn() -> Reply) -> (Int, Duration) {
 // In a scene a filing takes no time, so the disk is made slow.
 test "tills go between slow filings, and a filing that runs out of time can be sent again" {
   with_twenty_states_due(() => {
-    staff = finance().with_timeout(2m)
     set_disk_fault(:slow(4s))
     (_, answers) = tasks.all(
       () => for _ in 0..8 {
@@ -1720,7 +1714,7 @@ test "tills go between slow filings, and a filing that runs out of time can be s
         expect status == 200 and took < 15s
       },
       () => tasks.map(twenty_states, state => timed(() => {
-        staff.with_header("idempotency-key", state).post("/filings", filing_body(state, 100))
+        file(state, 100, by: finance(key: state).with_timeout(2m))
       })),
     )
 
@@ -1730,7 +1724,7 @@ test "tills go between slow filings, and a filing that runs out of time can be s
       (status, took) = answers[index]
       expect status == 201 or (status == 503 and took >= 60s)
       expect balance_of(state) == if status == 201 { 0 } else { 100 }
-      expect file_once(state, 100, state).status() == 201
+      expect file(state, 100, by: finance(key: state)).status() == 201
     }
 
     expect finance().get("/filings").int_at("filings.size") == 20
@@ -1808,7 +1802,7 @@ test "only finance staff can see totals" {
 
 fn expect_tills_only(method: Str, path: Str, body: Str, success: Int) {
   expect anonymous().call(method, path, body).status() == 401
-  expect with_token("eve", "made-up-token-0123456789").call(method, path, body).status() == 401
+  expect client_of("eve", "made-up-token-0123456789").call(method, path, body).status() == 401
   expect finance().call(method, path, body).status() == 403
   expect till().call(method, path, body).status() == success
 }
@@ -1917,7 +1911,7 @@ fn Model.act(edit self, action: Action) {
     :void(name, cents) => @void(name.name, cents)
     :reload(name, cents) => expect reload(name.name, cents).status() == @use_card(name, cents)
     :move(name, home) => {
-      reply = till().put("/cards/{name.name}/state", json.object().put("state", home.code).finish())
+      reply = move_owner(name.name, home.code)
       expect reply.status() == if @cards.has(name.name) { 200 } else { 404 }
       if edit @cards.get(name.name) is some(card) { card.home = home }
     }
@@ -2157,7 +2151,7 @@ fn set_up_company(name: Str) -> Customer {
     redeem(id, 1),
     reload(id, 1),
   )
-  _ = till().put("/cards/{id}/state", `{"state":"NY"}`)
+  _ = move_owner(id, "NY")
   _ = import_cards([new_card("{name}-imported", "TX", 2, "2026-03-01")])
 
   // A filing takes every card that's due, so each company files in a state of its own.
