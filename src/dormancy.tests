@@ -6,7 +6,8 @@ fn is_old_enough(last_activity: Date, years: Years, cutoff: Date) -> Bool {
   shelves.first <= shelf < shelves.end
 }
 
-// The ticket's own rule, which counts forward from the last activity.
+// The rule as NOTES.md words it, which counts forward from the last activity. The code counts back
+// from the cutoff.
 fn falls_due_on(last_activity: Date, years: Years) -> Date {
   year = last_activity.year + years
   Date.of(year, last_activity.month, last_activity.day) else Date { year, month: 3, day: 1 }

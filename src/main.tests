@@ -1,5 +1,6 @@
-// These tests run the real server on a simulated network, disk and clock. Each begins on
-// 2027-03-01, just after 09:00 UTC.
+// These tests run the real server on a simulated network, disk and clock. The clock starts
+// just after 09:00 UTC on 2027-03-01. Tests of what's due, of filings and of voids mostly begin by
+// setting it to 2027-01-07.
 import csv
 import json
 import tasks
@@ -75,6 +76,18 @@ fn move_owner(id: Str, state: Str) -> Reply { till().put("/cards/{id}/state", st
 
 fn balance_of(id: Str) -> Int { finance().get("/cards/{id}").int_at("balance_cents") }
 
+fn server_time() -> Moment { Moment.from_ms(scenarios.checkpoint().at) }
+
+fn start_of(date: Str) -> Moment { time.parse("{date}T00:00:00Z") else panic("that's a date") }
+
+// It keeps the time of day.
+fn set_date(date: Str) {
+  move_clock(start_of(date) - time.date(server_time()).start_of_day())
+}
+
+// Days are counted from 2027-03-01.
+fn date_on(day: Int) -> Text { "{time.date(start_of("2027-03-01") + 24h * day)}" }
+
 // ## Adding cards
 
 test "a new card is active today, and its id stays taken after a crash" {
@@ -125,7 +138,7 @@ test "an import adds all of its cards or none, and says which was refused" {
 test "an import is refused whole if a card's last activity is missing or null" {
   ending = each("}", `,"last_activity":null}`)
   with_server(() => {
-    add_dormant_cards()
+    add_ny_and_ca_from_2015()
     undated = `{"id":"b","state":"TX","balance_cents":200` + ending
     refused = import_cards([new_card("a", "TX", 100, "2016-03-01"), undated])
     expect refused.status() == 400 and refused.text_at("field") == "cards[1].last_activity"
@@ -169,7 +182,7 @@ test "an import stores the dates that were sent, or names the first that's missi
 
 test "a card that's being sold is active today if its last activity is missing or null" {
   with_server(() => {
-    add_dormant_cards()
+    add_ny_and_ca_from_2015()
     expect till().post("/cards", `{"id":"b","state":"TX","balance_cents":200}`).status() == 201
     with_null = `{"id":"c","state":"TX","balance_cents":30,"last_activity":null}`
     expect till().post("/cards", with_null).status() == 201
@@ -264,7 +277,8 @@ fn Write.expect_done_once(self) {
   expect till().get("/cards/a/activity").int_at("activity.size") == entries
 }
 
-fn with_card_a(scene: fn()) {
+// The only card is "a", which was last active in 2020.
+fn with_500_cents_in_ca(scene: fn()) {
   with_server(() => {
     _ = add_card("a", "CA", 500, "2020-01-01")
     scene()
@@ -273,7 +287,7 @@ fn with_card_a(scene: fn()) {
 
 // A void needs a redemption first.
 fn Write.with_card(self, scene: fn()) {
-  with_card_a(() => {
+  with_500_cents_in_ca(() => {
     if self is :void { _ = redeem("a", 200) }
     scene()
   })
@@ -342,7 +356,7 @@ test "a write that can't be saved is refused, and can be sent again" {
 }
 
 test "a late retry of a move doesn't undo a later one" {
-  with_card_a(() => {
+  with_500_cents_in_ca(() => {
     _ = Write.move.send_with_key()
     _ = move_owner("a", "OR")
     expect Write.move.send_with_key().status() == 200
@@ -351,17 +365,17 @@ test "a late retry of a move doesn't undo a later one" {
 }
 
 test "a retry of a redemption that's been voided gets its first reply, and takes nothing" {
-  with_dormant_card(() => {
+  with_4000_cents_due_in_ny(() => {
     redeemed = new_card("a", "NY", 2500, "2027-01-07")
     expect is_card(redeem("a", 1500, by: till(key: "s")), redeemed)
-    expect is_card(void("a", 1500), dormant_card)
+    expect is_card(void("a", 1500), card_due_in_ny)
     expect is_card(redeem("a", 1500, by: till(key: "s")), redeemed)
     expect balance_of("a") == 4000 and activity_of("a").int_at("activity.size") == 3
   })
 }
 
 test "a key stands for just the same body, under just the same caller's name" {
-  with_dormant_card(() => {
+  with_4000_cents_due_in_ny(() => {
     keyed = till(key: "s")
     path = "/cards/a/redemptions"
     expect is_card(keyed.post(path, `{"cents":1500}`), new_card("a", "NY", 2500, "2027-01-07"))
@@ -374,7 +388,7 @@ test "a key stands for just the same body, under just the same caller's name" {
 }
 
 test "a key that's used again for a different write is refused" {
-  with_card_a(() => {
+  with_500_cents_in_ca(() => {
     _ = Write.redeem.send_with_key()
     for reused in [Write.reload.send_with_key(), redeem("a", 1, by: till(key: "key"))] {
       expect reused.status() == 409 and reused.contains("key_reused")
@@ -385,7 +399,7 @@ test "a key that's used again for a different write is refused" {
 }
 
 test "two tills that choose the same key each have their write done" {
-  with_card_a(() => {
+  with_500_cents_in_ca(() => {
     for client in [till(key: "key"), kiosk(key: "key")] {
       expect redeem("a", 200, by: client).status() == 200
     }
@@ -401,7 +415,7 @@ test "a till may use ten million keys a day" {
 }
 
 test "a refused write doesn't use up its key" {
-  with_card_a(() => {
+  with_500_cents_in_ca(() => {
     expect redeem("a", 501, by: till(key: "key")).status() == 409
     _ = reload("a", 1)
     expect redeem("a", 500, by: till(key: "key")).int_at("balance_cents") == 1
@@ -414,7 +428,7 @@ test "a refused write doesn't use up its key" {
 }
 
 test "a write that takes a refused write's key is remembered for a whole day of its own" {
-  with_card_a(() => {
+  with_500_cents_in_ca(() => {
     expect redeem("a", 501, by: till(key: "key")).status() == 409
     for _ in 0..2 {
       move_clock(23h)
@@ -451,7 +465,7 @@ fn balances_in(page: Reply) -> List<Int> {
 }
 
 test "a page has 50 entries or up to 200, and is the first if `from` makes no sense" {
-  with_dormant_card(() => {
+  with_4000_cents_due_in_ny(() => {
     for _ in 0..50 { expect redeem("a", 1).status() == 200 }
     first = activity_of("a")
     expect balances_in(first) == List.filled_by(50, i => 3950 + i)
@@ -542,7 +556,7 @@ fn is_unknown_name(reply: Reply, name: Str) -> Bool {
 
 test "a misspelled filter is refused, once the caller is known to be finance staff" {
   with_server(() => {
-    add_dormant_cards()
+    add_ny_and_ca_from_2015()
     expect is_unknown_name(finance().get("/totals?states=NY"), "states")
     expect is_unknown_name(finance().get("/totals?State=NY"), "State")
     expect is_unknown_name(finance().get("/totals.csv?state=NY&as_of=2026-06-30"), "as_of")
@@ -612,7 +626,7 @@ test "a card changes bucket at midnight UTC" {
 // The totals that a reload of the whole view has to add up again, each as "CA under_1_year".
 fn summed_again() -> List<Text> {
   wait(1s)
-  now = Moment.from_ms(scenarios.checkpoint().at)
+  now = server_time()
   summed_since(finance().get("/totals"), now)
 }
 
@@ -718,8 +732,7 @@ fn shows_california(view: Reply, is_redeemed: Bool) -> Bool {
 }
 
 fn set_clock_before_midnight(by: Duration) {
-  midnight = time.parse("2027-03-02T00:00:00Z") else panic("that's a time")
-  move_clock(midnight - by - Moment.from_ms(scenarios.checkpoint().at))
+  move_clock(start_of("2027-03-02") - by - server_time())
 }
 
 test "views that overlap a redemption and midnight are each right for their own date" {
@@ -779,14 +792,15 @@ fn slow_main() -> u8 {
   with cached.Store = cached.MemoryStore.new(), cached.Store = SlowCache {} { main() }
 }
 
-fn add_dormant_cards() {
+// Each card has its state's name as its id.
+fn add_ny_and_ca_from_2015() {
   _ = add_card("ny", "NY", 4000, "2015-01-01")
   _ = add_card("ca", "CA", 700, "2015-01-01")
 }
 
 fn with_slow_sums(scene: fn()) {
   with_program(slow_main, () => {
-    add_dormant_cards()
+    add_ny_and_ca_from_2015()
     scene()
   })
 }
@@ -838,7 +852,7 @@ test "a total that's brought up to date says so, and the others keep their times
   with_slow_sums(() => {
     _ = totals("?state=NY")
     wait(1s)
-    began = Moment.from_ms(scenarios.checkpoint().at)
+    began = server_time()
     view = view_during(both_states, 0, () => { expect redeem("ny", 1000).status() == 200 })
     expect summed_since(view, began).filter(line => line.starts_with("NY"))
       == ["NY under_1_year", "NY from_5_years"]
@@ -937,7 +951,7 @@ test "each download has its own name, and only a view's begins with a byte order
     ("/filings/1/cards.csv", "filing-1.csv", false),
   )
 
-  with_dormant_card(() => {
+  with_4000_cents_due_in_ny(() => {
     expect file("NY", 4000).status() == 201
     sheet = finance().get(path)
     expect sheet.header("content-disposition").contains("filename=\"{name}\"")
@@ -984,7 +998,7 @@ const june_30 = "2026-06-30"
 
 // Sets the clock to 2027-01-07, and adds the cards and periods that the tests below start from.
 fn prepare_for_reporting() {
-  move_clock(-24h * 53)
+  set_date("2027-01-07")
   added = import_cards([
     new_card("a", "NY", 4000, "2021-06-30"),
     new_card("Z", "NY", 50, "2021-06-30"),
@@ -1192,7 +1206,7 @@ test "a filing is refused if what's due isn't what was approved" {
 }
 
 test "a filing takes the cards that are due now, if they add up to what was approved" {
-  with_dormant_card(() => {
+  with_4000_cents_due_in_ny(() => {
     _ = add_card("b", "CA", 4000, "2020-01-01")
     _ = (redeem("a", 1), move_owner("b", "NY"))
     filed = file("NY", 4000)
@@ -1318,14 +1332,14 @@ test "a view of the totals shows a filing that's made while it adds up" {
 
 // ## Voids
 
-const dormant_card = `{"id":"a","state":"NY","balance_cents":4000,"last_activity":"2021-06-30"}`
+const card_due_in_ny = `{"id":"a","state":"NY","balance_cents":4000,"last_activity":"2021-06-30"}`
 
-// It begins on 2027-01-07.
-fn with_dormant_card(scene: fn()) {
+// It's 2027-01-07, New York's period is 5 years, and the only card is "a", as above.
+fn with_4000_cents_due_in_ny(scene: fn()) {
   with_server(() => {
-    move_clock(-24h * 53)
+    set_date("2027-01-07")
     expect set_period("NY", 5).status() == 200
-    expect till().post("/cards", dormant_card).status() == 201
+    expect till().post("/cards", card_due_in_ny).status() == 201
     scene()
   })
 }
@@ -1333,12 +1347,12 @@ fn with_dormant_card(scene: fn()) {
 fn is_card(reply: Reply, card: Str) -> Bool { reply.status() == 200 and reply.body == card }
 
 test "a void puts the cents and the age back, so that the card is due again" {
-  with_dormant_card(() => {
+  with_4000_cents_due_in_ny(() => {
     _ = redeem("a", 1500)
     expect totals("?state=NY") == ["NY under_1_year 2500"] and due("NY") == (0, 0)
     before = activity_of("a")
 
-    expect is_card(void("a", 1500), dormant_card)
+    expect is_card(void("a", 1500), card_due_in_ny)
     expect totals("?state=NY") == ["NY from_5_years 4000"] and due("NY") == (1, 4000)
     history = activity_of("a")
     expect history.int_at("activity.size") == 3
@@ -1352,12 +1366,12 @@ test "a void puts the cents and the age back, so that the card is due again" {
 }
 
 test "another till can void a redemption after a restart, but only once" {
-  with_dormant_card(() => {
+  with_4000_cents_due_in_ny(() => {
     _ = redeem("a", 4000)
     kill()
     start([])
     for _ in 0..2 {
-      expect is_card(void("a", 4000, by: kiosk(key: "v1")), dormant_card)
+      expect is_card(void("a", 4000, by: kiosk(key: "v1")), card_due_in_ny)
     }
 
     expect is_conflict(void("a", 4000, by: kiosk(key: "v2")), "nothing_to_void")
@@ -1367,7 +1381,7 @@ test "another till can void a redemption after a restart, but only once" {
 }
 
 test "only the latest redemption can be voided" {
-  with_dormant_card(() => {
+  with_4000_cents_due_in_ny(() => {
     _ = (redeem("a", 100), redeem("a", 200))
     expect is_conflict(void("a", 100), "wrong_amount")
     expect is_card(void("a", 200), new_card("a", "NY", 3900, "2027-01-07"))
@@ -1376,15 +1390,15 @@ test "only the latest redemption can be voided" {
 }
 
 test "a redemption that follows a void can be voided too" {
-  with_dormant_card(() => {
+  with_4000_cents_due_in_ny(() => {
     for cents in [100, 300] {
-      expect redeem("a", cents).status() == 200 and is_card(void("a", cents), dormant_card)
+      expect redeem("a", cents).status() == 200 and is_card(void("a", cents), card_due_in_ny)
     }
   })
 }
 
 test "a void leaves the card in the state that it has moved to" {
-  with_dormant_card(() => {
+  with_4000_cents_due_in_ny(() => {
     _ = (redeem("a", 1500), move_owner("a", "CA"))
     expect totals() == ["CA under_1_year 2500"]
     expect is_card(void("a", 1500), new_card("a", "CA", 4000, "2021-06-30"))
@@ -1393,7 +1407,7 @@ test "a void leaves the card in the state that it has moved to" {
 }
 
 test "a void that makes no sense is refused" {
-  with_dormant_card(() => {
+  with_4000_cents_due_in_ny(() => {
     expect is_conflict(redeem("a", 4001), "insufficient_balance")
     expect is_conflict(void("a", 4001), "nothing_to_void")
     for body in [`{"cents":0}`, `{}`, `{"cents":-1}`, `{"cents":100000001}`] {
@@ -1407,20 +1421,20 @@ test "a void that makes no sense is refused" {
 }
 
 test "when two tills void the same redemption, just one of them does" {
-  with_dormant_card(() => {
+  with_4000_cents_due_in_ny(() => {
     _ = redeem("a", 1500)
     (first, second) = simulate(
       only: [],
       () => tasks.all(() => void("a", 1500), () => void("a", 1500, by: kiosk(key: "key"))),
     )
-    expect [first, second].count(reply => is_card(reply, dormant_card)) == 1
+    expect [first, second].count(reply => is_card(reply, card_due_in_ny)) == 1
     expect [first, second].count(reply => is_conflict(reply, "nothing_to_void")) == 1
     expect balance_of("a") == 4000
   })
 }
 
 test "a void keeps the date of a later reload, whose money mustn't be filed" {
-  with_dormant_card(() => {
+  with_4000_cents_due_in_ny(() => {
     _ = redeem("a", 1500)
     move_clock(24h)
     _ = (reload("a", 500), move_owner("a", "NY"))
@@ -1435,7 +1449,7 @@ test "a void keeps the date of a later reload, whose money mustn't be filed" {
 }
 
 test "a void can't take a card past the limit, and its other refusals come first" {
-  with_dormant_card(() => {
+  with_4000_cents_due_in_ny(() => {
     _ = add_card("b", "NY", 4000, "2021-06-30")
     _ = (redeem("a", 1500), reload("a", 99_996_001), redeem("b", 1500), reload("b", 99_996_000))
     expect is_conflict(void("a", 1501), "wrong_amount")
@@ -1447,7 +1461,7 @@ test "a void can't take a card past the limit, and its other refusals come first
 }
 
 test "years later, a void on a filed card puts back just its cents, which can then be filed" {
-  with_dormant_card(() => {
+  with_4000_cents_due_in_ny(() => {
     _ = redeem("a", 1500)
     move_clock(24h * 2_000)
     filed = file("NY", 2500, "2032-01-07")
@@ -1461,11 +1475,11 @@ test "years later, a void on a filed card puts back just its cents, which can th
 }
 
 test "a void that races another redemption never undoes the wrong one" {
-  with_dormant_card(() => {
+  with_4000_cents_due_in_ny(() => {
     _ = redeem("a", 1500)
     (voided, _) = simulate(only: [], () => tasks.all(() => void("a", 1500), () => redeem("a", 200)))
     if voided.status() == 200 {
-      expect is_card(void("a", 200), dormant_card)
+      expect is_card(void("a", 200), card_due_in_ny)
     } else {
       expect is_conflict(voided, "wrong_amount")
       expect is_card(void("a", 200), new_card("a", "NY", 2500, "2027-01-07"))
@@ -1491,7 +1505,7 @@ fn is_too_old(reply: Reply) -> Bool {
 }
 
 test "a new card can't have been last active before 1990" {
-  with_dormant_card(() => {
+  with_4000_cents_due_in_ny(() => {
     for date in ["0001-01-01", "1970-01-01", "1989-12-31"] {
       expect is_too_old(add_card("b", "NY", 100, date))
     }
@@ -1504,7 +1518,7 @@ test "a new card can't have been last active before 1990" {
 }
 
 test "an import saves nothing, and names its first card that's too old or in the future" {
-  with_dormant_card(() => {
+  with_4000_cents_due_in_ny(() => {
     b = new_card("b", "NY", 100, "2020-01-01")
     c = new_card("c", "NY", 100, "1900-01-01")
     d = new_card("d", "NY", 100, "2999-01-01")
@@ -1518,12 +1532,12 @@ test "an import saves nothing, and names its first card that's too old or in the
 }
 
 test "a stored card from before 1990 keeps its date, and can be used, voided and filed" {
-  with_dormant_card(() => {
+  with_4000_cents_due_in_ny(() => {
     // Such a card can't be added any more, so this one is reloaded while the clock says 1970.
     _ = add_card("old", "NY", 499, "2020-01-01")
-    move_clock(-24h * 20_825)
+    set_date("1970-01-01")
     _ = reload("old", 1)
-    move_clock(24h * 20_825)
+    set_date("2027-01-07")
     kill()
     start([])
 
@@ -1537,7 +1551,7 @@ test "a stored card from before 1990 keeps its date, and can be used, voided and
 // ## Retries of refused writes
 
 test "a refused void that's sent again doesn't undo a later sale, even after a restart" {
-  with_dormant_card(() => {
+  with_4000_cents_due_in_ny(() => {
     expect is_conflict(void("a", 700, by: till(key: "v")), "nothing_to_void")
     expect redeem("a", 700).status() == 200
     expect is_conflict(void("a", 700, by: till(key: "v")), "nothing_to_void")
@@ -1545,12 +1559,12 @@ test "a refused void that's sent again doesn't undo a later sale, even after a r
     start([])
     expect is_conflict(void("a", 700, by: till(key: "v")), "nothing_to_void")
     expect balance_of("a") == 3300 and activity_of("a").int_at("activity.size") == 2
-    expect is_card(void("a", 700, by: kiosk(key: "v")), dormant_card)
+    expect is_card(void("a", 700, by: kiosk(key: "v")), card_due_in_ny)
   })
 }
 
 test "a refused write stays refused under its key, which a different write may use" {
-  with_dormant_card(() => {
+  with_4000_cents_due_in_ny(() => {
     expect is_conflict(redeem("a", 5000, by: till(key: "r")), "insufficient_balance")
     expect reload("a", 2000).status() == 200
     expect is_conflict(redeem("a", 5000, by: till(key: "r")), "insufficient_balance")
@@ -1565,7 +1579,7 @@ test "a refused write stays refused under its key, which a different write may u
 }
 
 test "a key remembers only its latest refusal" {
-  with_dormant_card(() => {
+  with_4000_cents_due_in_ny(() => {
     for cents in [5000, 7000] {
       expect is_conflict(redeem("a", cents, by: till(key: "r")), "insufficient_balance")
     }
@@ -1576,9 +1590,9 @@ test "a key remembers only its latest refusal" {
   })
 }
 
-// Each way that a write gets 404 or 409, starting from the dormant card.
+// Each way that a write gets 404 or 409, when the only card is `card_due_in_ny`.
 table Refused    | method: Str | path: Str              | body: Str                                        | code: Str {
-  add            | "POST"      | "/cards"               | dormant_card                                     | "card_exists"
+  add            | "POST"      | "/cards"               | card_due_in_ny                                   | "card_exists"
   batch          | "POST"      | "/imports"             | `{"cards":[{"id":"a","state":"NY","balance_cents":1,"last_activity":"2020-01-01"}]}` | "card_exists"
   overdraw       | "POST"      | "/cards/a/redemptions" | `{"cents":4001}`                                 | "insufficient_balance"
   overfill       | "POST"      | "/cards/a/reloads"     | `{"cents":99996001}`                             | "balance_too_large"
@@ -1622,7 +1636,7 @@ fn histories() -> List<Text> { ["a", "z"].map(id => activity_of(id).body) }
 test "whatever happens within a day, a refused write's retry is refused alike and changes nothing" (
   events: Meanwhiles,
 ) {
-  with_dormant_card(() => {
+  with_4000_cents_due_in_ny(() => {
     refusals = Refused.all.map(write => write.send())
     for event in events { event.happen() }
     before = histories()
@@ -1637,7 +1651,7 @@ test "whatever happens within a day, a refused write's retry is refused alike an
 }
 
 test "a void that races a sale and its own retries gets the same answer each time" {
-  with_dormant_card(() => {
+  with_4000_cents_due_in_ny(() => {
     (_, replies) = simulate(
       only: [],
       () => tasks.all(() => redeem("a", 1), () => tasks.map_index(3, _ => Refused.void.send())),
@@ -1651,7 +1665,7 @@ test "a void that races a sale and its own retries gets the same answer each tim
 
 // The store still sends a refusal that a full or failing disk can't save, as README.md says.
 test "a refusal that was sent is remembered, whenever the server crashes or the power fails" {
-  with_dormant_card(() => {
+  with_4000_cents_due_in_ny(() => {
     first = simulate(except: [:error], () => Refused.void.send())
     expect redeem("a", 1).status() == 200
     if first.end is :status(409) { expect is_conflict(Refused.void.send(), "nothing_to_void") }
@@ -1666,7 +1680,7 @@ test "a write that got 400 for a future date is tried afresh under its key" {
     (finance(key: "key"), "/filings", filing_body("NY", 4000, "2027-01-08")),
   )
 
-  with_dormant_card(() => {
+  with_4000_cents_due_in_ny(() => {
     expect client.post(path, body).status() == 400
     move_clock(16h)
     expect client.post(path, body).status() == 201
@@ -1681,7 +1695,7 @@ const twenty_states = [
 ]
 
 fn with_twenty_states_due(scene: fn()) {
-  with_dormant_card(() => {
+  with_4000_cents_due_in_ny(() => {
     for state in twenty_states {
       _ = (set_period(state, 5), add_card(state, state, 100, "2020-01-01"))
     }
@@ -1732,7 +1746,7 @@ test "tills go between slow filings, and a filing that runs out of time can be s
 }
 
 test "views and lists wait for a large filing, and other reads don't" {
-  with_dormant_card(() => {
+  with_4000_cents_due_in_ny(() => {
     for batch in 0..10 {
       _ = import_cards(List.filled_by(1_000, i => new_card("{batch}-{i}", "NY", 1, "2020-01-01")))
     }
@@ -1890,11 +1904,6 @@ type Model {
   day: Int = 0,
   periods: Map<Text, Int> = Map(),
   filings: List<List<Text>> = [],  // the rows of each one's list
-}
-
-fn date_on(day: Int) -> Text {
-  first = time.parse("2027-03-01T00:00:00Z") else panic("that's a time")
-  "{time.date(first + 24h * day)}"
 }
 
 // Takes the action on the server and in the model, and compares their replies.
