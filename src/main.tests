@@ -229,51 +229,58 @@ test "when three tills want more than a card holds, only two get it" {
   })
 }
 
-// Each run has a different fault: a crash, a power loss, a full disk or a failed sync.
-test "whatever fails, an acknowledged redemption is kept and a retry doesn't repeat it" {
-  with_server(() => {
-    _ = add_card("a", "CA", 500, "2020-01-01")
-    first = simulate(() => redeem("a", 200, by: till(key: "key")))
-    if first.end is :status(200) { expect balance_of("a") == 300 }
-    expect redeem("a", 200, by: till(key: "key")).status() == 200
-    expect balance_of("a") == 300
-  })
-}
-
 // ## Retries
 
-// One request for each route that tills write by, and the totals once it's been done to card "a".
-table Write | method: Str | path: Str              | status: Int | leaves: Str {
-  add       | "POST"      | "/cards"               | 201         | "CA from_5_years 500, TX under_1_year 7"
-  batch     | "POST"      | "/imports"             | 201         | "CA from_5_years 500, TX under_1_year 7, TX from_5_years 80"
-  redeem    | "POST"      | "/cards/a/redemptions" | 200         | "CA under_1_year 300"
-  void      | "POST"      | "/cards/a/voids"       | 200         | "CA from_5_years 500"
-  reload    | "POST"      | "/cards/a/reloads"     | 200         | "CA under_1_year 700"
-  move      | "PUT"       | "/cards/a/state"       | 200         | "NY from_5_years 500"
+data Write { method: Text, path: Text, body: Text }
+
+fn post(path: Str, body: Str) -> Write { Write { method: "POST", path, body } }
+
+fn put(path: Str, body: Str) -> Write { Write { method: "PUT", path, body } }
+
+fn delete(path: Str) -> Write { Write { method: "DELETE", path, body: "" } }
+
+fn Write.send_as(self, client: TestClient) -> Reply { client.call(@method, @path, @body) }
+
+// Sends it as a caller who may make it.
+fn Write.send_with_key(self, key: Str = "key") -> Reply {
+  is_for_till = @path.starts_with("/cards") or @path == "/imports"
+  @send_as(if is_for_till { till(key) } else { finance(key) })
 }
 
-fn Write.body(self) -> Text {
-  b = new_card("b", "TX", 7, "2027-03-01")
-  match self {
-    :add => b
-    :batch => import_body([b, new_card("c", "TX", 80, "2020-01-01")])
-    :redeem | :void | :reload => cents_body(200)
-    :move => `{"state":"NY"}`
-  }
+const card_b = new_card("b", "TX", 7, "2027-03-01")
+const cards_b_and_c = import_body([card_b, new_card("c", "TX", 80, "2020-01-01")])
+
+// One write for each route that tills write by.
+table TillWrite | write: Write                                  | status: Int {
+  add           | post("/cards", card_b)                        | 201
+  batch         | post("/imports", cards_b_and_c)               | 201
+  redeem        | post("/cards/a/redemptions", cents_body(200)) | 200
+  void          | post("/cards/a/voids", cents_body(200))       | 200
+  reload        | post("/cards/a/reloads", cents_body(200))     | 200
+  move          | put("/cards/a/state", state_body("NY"))       | 200
 }
 
-fn Write.send_with_key(self) -> Reply {
-  till().with_header("idempotency-key", "key").call(@method, @path, @body())
+// One for each route that finance staff write by.
+table StaffWrite | write: Write                              | status: Int {
+  set_period     | put("/dormancy/NY", `{"years":3}`)        | 200
+  remove_period  | delete("/dormancy/NY")                    | 200
+  file           | post("/filings", filing_body("NY", 4300)) | 201
 }
 
-fn Write.expect_done_once(self) {
-  expect totals("?state=CA&state=NY&state=TX").join(", ") == @leaves
-  entries = match self {
-    :add | :batch => 1
-    :redeem | :reload | :move => 2
-    :void => 3
-  }
+// Once the write has been done: card "a"'s balance, how many entries it has, and the totals.
+table outcome_of(kind: TillWrite) -> (Int, Int, Str) {
+  :add    => (500, 1, "CA from_5_years 500, TX under_1_year 7")
+  :batch  => (500, 1, "CA from_5_years 500, TX under_1_year 7, TX from_5_years 80")
+  :redeem => (300, 2, "CA under_1_year 300")
+  :void   => (500, 3, "CA from_5_years 500")
+  :reload => (700, 2, "CA under_1_year 700")
+  :move   => (500, 2, "NY from_5_years 500")
+}
 
+fn TillWrite.expect_done_once(self) {
+  (balance, entries, lines) = outcome_of(self)
+  expect totals("?state=CA&state=NY&state=TX").join(", ") == lines
+  expect balance_of("a") == balance
   expect till().get("/cards/a/activity").int_at("activity.size") == entries
 }
 
@@ -286,7 +293,7 @@ fn with_500_cents_in_ca(scene: fn()) {
 }
 
 // A void needs a redemption first.
-fn Write.with_card(self, scene: fn()) {
+fn TillWrite.with_card(self, scene: fn()) {
   with_500_cents_in_ca(() => {
     if self is :void { _ = redeem("a", 200) }
     scene()
@@ -296,17 +303,18 @@ fn Write.with_card(self, scene: fn()) {
 test "the retry tests cover every route that writes" {
   with_server(() => {
     writes = scenarios.served_routes().filter(((method, _)) => method != "GET")
-    tested = Write.all.map(write => copy write.path) + StaffWrite.all.map(write => copy write.path)
+    tested =
+      TillWrite.all.map(kind => copy kind.write) + StaffWrite.all.map(kind => copy kind.write)
     expect writes.map(((_, path)) => path.replace(":id", "a").replace(":state", "NY")).sorted()
-      == tested.sorted()
+      == tested.map(write => copy write.path).sorted()
   })
 }
 
 test "a retry gets the first reply and does nothing more, after a power loss or most of a day" {
-  write = each(Write.all)
-  write.with_card(() => {
-    first = write.send_with_key()
-    expect first.status() == write.status
+  kind = each(TillWrite.all)
+  kind.with_card(() => {
+    first = kind.write.send_with_key()
+    expect first.status() == kind.status
     for is_later in [false, true] {
       if is_later {
         power_loss()
@@ -315,51 +323,52 @@ test "a retry gets the first reply and does nothing more, after a power loss or 
         wait(10s)
       }
 
-      again = write.send_with_key()
-      expect (again.status(), again.body) == (write.status, first.body)
-      write.expect_done_once()
+      again = kind.write.send_with_key()
+      expect (again.status(), again.body) == (kind.status, first.body)
+      kind.expect_done_once()
     }
   })
 }
 
 test "a write that races its own retries is done once" {
-  write = each(Write.all)
-  write.with_card(() => {
-    replies = simulate(only: [], () => tasks.map_index(3, _ => write.send_with_key()))
-    expect replies.all(reply => reply.status() == write.status and reply.body == replies[0].body)
-    write.expect_done_once()
+  kind = each(TillWrite.all)
+  kind.with_card(() => {
+    replies = simulate(only: [], () => tasks.map_index(3, _ => kind.write.send_with_key()))
+    expect replies.all(reply => reply.status() == kind.status and reply.body == replies[0].body)
+    kind.expect_done_once()
   })
 }
 
+// Each run has a different fault: a crash, a power loss, a full disk or a failed sync.
 test "whatever fails, an acknowledged write is kept and a retry doesn't repeat it" {
   set_time_limit(120s)
-  write = each(Write.all)
-  write.with_card(() => {
-    first = simulate(() => write.send_with_key())
-    if first.end == :status(write.status) { write.expect_done_once() }
-    expect write.send_with_key().status() == write.status
-    write.expect_done_once()
+  kind = each(TillWrite.all)
+  kind.with_card(() => {
+    first = simulate(() => kind.write.send_with_key())
+    if first.end == :status(kind.status) { kind.expect_done_once() }
+    expect kind.write.send_with_key().status() == kind.status
+    kind.expect_done_once()
   })
 }
 
 test "a write that can't be saved is refused, and can be sent again" {
-  write = each(Write.all)
-  write.with_card(() => {
+  kind = each(TillWrite.all)
+  kind.with_card(() => {
     set_disk_fault(:full)
-    expect write.send_with_key().status() == 507
-    expect totals() == [if write is :void { "CA under_1_year 300" } else { "CA from_5_years 500" }]
+    expect kind.write.send_with_key().status() == 507
+    expect totals() == [if kind is :void { "CA under_1_year 300" } else { "CA from_5_years 500" }]
 
     set_disk_fault(:ok)
-    expect write.send_with_key().status() == write.status
-    write.expect_done_once()
+    expect kind.write.send_with_key().status() == kind.status
+    kind.expect_done_once()
   })
 }
 
 test "a late retry of a move doesn't undo a later one" {
   with_500_cents_in_ca(() => {
-    _ = Write.move.send_with_key()
+    _ = TillWrite.move.write.send_with_key()
     _ = move_owner("a", "OR")
-    expect Write.move.send_with_key().status() == 200
+    expect TillWrite.move.write.send_with_key().status() == 200
     expect totals() == ["OR from_5_years 500"]
   })
 }
@@ -389,12 +398,12 @@ test "a key stands for just the same body, under just the same caller's name" {
 
 test "a key that's used again for a different write is refused" {
   with_500_cents_in_ca(() => {
-    _ = Write.redeem.send_with_key()
-    for reused in [Write.reload.send_with_key(), redeem("a", 1, by: till(key: "key"))] {
+    _ = TillWrite.redeem.write.send_with_key()
+    for reused in [TillWrite.reload.write.send_with_key(), redeem("a", 1, by: till(key: "key"))] {
       expect reused.status() == 409 and reused.contains("key_reused")
     }
 
-    Write.redeem.expect_done_once()
+    TillWrite.redeem.expect_done_once()
   })
 }
 
@@ -484,10 +493,10 @@ test "a page has 50 entries or up to 200, and is the first if `from` makes no se
 }
 
 test "every write is recorded in the name of the till that sent it" {
-  write = each(Write.all)
-  write.with_card(() => {
-    expect kiosk().call(write.method, write.path, write.body()).status() == write.status
-    id = if write is :add | :batch { "b" } else { "a" }
+  kind = each(TillWrite.all)
+  kind.with_card(() => {
+    expect kind.write.send_as(kiosk()).status() == kind.status
+    id = if kind is :add | :batch { "b" } else { "a" }
     expect finance().get("/cards/{id}/activity").text_at("activity.0.by") == "kiosk"
   })
 }
@@ -1591,24 +1600,19 @@ test "a key remembers only its latest refusal" {
 }
 
 // Each way that a write gets 404 or 409, when the only card is `card_due_in_ny`.
-table Refused    | method: Str | path: Str              | body: Str                                        | code: Str {
-  add            | "POST"      | "/cards"               | card_due_in_ny                                   | "card_exists"
-  batch          | "POST"      | "/imports"             | `{"cards":[{"id":"a","state":"NY","balance_cents":1,"last_activity":"2020-01-01"}]}` | "card_exists"
-  overdraw       | "POST"      | "/cards/a/redemptions" | `{"cents":4001}`                                 | "insufficient_balance"
-  overfill       | "POST"      | "/cards/a/reloads"     | `{"cents":99996001}`                             | "balance_too_large"
-  void           | "POST"      | "/cards/a/voids"       | `{"cents":1}`                                    | "nothing_to_void"
-  redeem_unknown | "POST"      | "/cards/z/redemptions" | `{"cents":1}`                                    | "not_found"
-  reload_unknown | "POST"      | "/cards/z/reloads"     | `{"cents":1}`                                    | "not_found"
-  void_unknown   | "POST"      | "/cards/z/voids"       | `{"cents":1}`                                    | "not_found"
-  move_unknown   | "PUT"       | "/cards/z/state"       | `{"state":"CA"}`                                 | "not_found"
-  no_period      | "POST"      | "/filings"             | `{"state":"CA","cutoff":"2026-06-30","cents":9}` | "no_period"
-  nothing_due    | "POST"      | "/filings"             | `{"state":"NY","cutoff":"2020-06-30","cents":9}` | "nothing_due"
-  due_changed    | "POST"      | "/filings"             | `{"state":"NY","cutoff":"2026-06-30","cents":4009}` | "due_changed"
-}
-
-fn Refused.send(self) -> Reply {
-  client = if @path == "/filings" { finance() } else { till() }
-  client.with_header("idempotency-key", @name).call(@method, @path, @body)
+table RefusedWrite | write: Write                                         | code: Str {
+  add              | post("/cards", card_due_in_ny)                       | "card_exists"
+  batch            | post("/imports", import_body([new_card("a", "NY", 1, "2020-01-01")])) | "card_exists"
+  overdraw         | post("/cards/a/redemptions", cents_body(4001))       | "insufficient_balance"
+  overfill         | post("/cards/a/reloads", cents_body(99_996_001))     | "balance_too_large"
+  void             | post("/cards/a/voids", cents_body(1))                | "nothing_to_void"
+  redeem_unknown   | post("/cards/z/redemptions", cents_body(1))          | "not_found"
+  reload_unknown   | post("/cards/z/reloads", cents_body(1))              | "not_found"
+  void_unknown     | post("/cards/z/voids", cents_body(1))                | "not_found"
+  move_unknown     | put("/cards/z/state", state_body("CA"))              | "not_found"
+  no_period        | post("/filings", filing_body("CA", 9))               | "no_period"
+  nothing_due      | post("/filings", filing_body("NY", 9, "2020-06-30")) | "nothing_due"
+  due_changed      | post("/filings", filing_body("NY", 4009))            | "due_changed"
 }
 
 // What may happen before a retry. Most of these would let one of those writes through.
@@ -1637,12 +1641,12 @@ test "whatever happens within a day, a refused write's retry is refused alike an
   events: Meanwhiles,
 ) {
   with_4000_cents_due_in_ny(() => {
-    refusals = Refused.all.map(write => write.send())
+    refusals = RefusedWrite.all.map(kind => kind.write.send_with_key(kind.name))
     for event in events { event.happen() }
     before = histories()
-    for index, write in Refused.all {
-      again = write.send()
-      expect again.text_at("error") == write.code
+    for index, kind in RefusedWrite.all {
+      again = kind.write.send_with_key(kind.name)
+      expect again.text_at("error") == kind.code
       expect (again.status(), again.body) == (refusals[index].status(), refusals[index].body)
     }
 
@@ -1654,10 +1658,13 @@ test "a void that races a sale and its own retries gets the same answer each tim
   with_4000_cents_due_in_ny(() => {
     (_, replies) = simulate(
       only: [],
-      () => tasks.all(() => redeem("a", 1), () => tasks.map_index(3, _ => Refused.void.send())),
+      () => tasks.all(
+        () => redeem("a", 1),
+        () => tasks.map_index(3, _ => void("a", 1, by: till(key: "v"))),
+      ),
     )
 
-    last = Refused.void.send()
+    last = void("a", 1, by: till(key: "v"))
     expect replies.all(reply => reply.body == last.body)
     expect balance_of("a") == if last.status() == 200 { 4000 } else { 3999 }
   })
@@ -1666,9 +1673,11 @@ test "a void that races a sale and its own retries gets the same answer each tim
 // The store still sends a refusal that a full or failing disk can't save, as README.md says.
 test "a refusal that was sent is remembered, whenever the server crashes or the power fails" {
   with_4000_cents_due_in_ny(() => {
-    first = simulate(except: [:error], () => Refused.void.send())
+    first = simulate(except: [:error], () => void("a", 1, by: till(key: "v")))
     expect redeem("a", 1).status() == 200
-    if first.end is :status(409) { expect is_conflict(Refused.void.send(), "nothing_to_void") }
+    if first.end is :status(409) {
+      expect is_conflict(void("a", 1, by: till(key: "v")), "nothing_to_void")
+    }
   })
 }
 
@@ -1768,38 +1777,28 @@ test "views and lists wait for a large filing, and other reads don't" {
 
 // ## Writes by finance staff
 
-// One request for each route that they write by.
-table StaffWrite | method: Str | path: Str      | body: Str     | status: Int {
-  set_period     | "PUT"       | "/dormancy/NY" | `{"years":3}` | 200
-  remove_period  | "DELETE"    | "/dormancy/NY" | ""            | 200
-  file           | "POST"      | "/filings"     | `{"state":"NY","cutoff":"2026-06-30","cents":4300}` | 201
-}
-
-fn StaffWrite.send_with_key(self) -> Reply {
-  finance().with_header("idempotency-key", "key").call(@method, @path, @body)
-}
-
 test "finance staff get the first reply to a retry, and can't use its key for another write" {
-  write = each(StaffWrite.all)
+  kind = each(StaffWrite.all)
   with_cards_due(() => {
-    first = write.send_with_key()
-    expect first.status() == write.status
+    first = kind.write.send_with_key()
+    expect first.status() == kind.status
     power_loss()
     start([])
-    again = write.send_with_key()
-    expect (again.status(), again.body) == (write.status, first.body)
-    for other in StaffWrite.all.filter(other => other != write) {
-      expect other.send_with_key().text_at("error") == "key_reused"
+    again = kind.write.send_with_key()
+    expect (again.status(), again.body) == (kind.status, first.body)
+    for other in StaffWrite.all.filter(other => other != kind) {
+      expect other.write.send_with_key().text_at("error") == "key_reused"
     }
   })
 }
 
 test "a write by finance staff is refused to anyone else, and with any name in its query" {
-  write = each(StaffWrite.all)
+  kind = each(StaffWrite.all)
   with_server(() => {
-    expect anonymous().call(write.method, write.path, write.body).status() == 401
-    expect till().call(write.method, write.path, write.body).status() == 403
-    expect is_unknown_name(finance().call(write.method, "{write.path}?dry=1", write.body), "dry")
+    expect kind.write.send_as(anonymous()).status() == 401
+    expect kind.write.send_as(till()).status() == 403
+    with_query = Write { ..kind.write, path: "{kind.write.path}?dry=1" }
+    expect is_unknown_name(with_query.send_as(finance()), "dry")
   })
 }
 
@@ -1814,21 +1813,21 @@ test "only finance staff can see totals" {
   })
 }
 
-fn expect_tills_only(method: Str, path: Str, body: Str, success: Int) {
-  expect anonymous().call(method, path, body).status() == 401
-  expect client_of("eve", "made-up-token-0123456789").call(method, path, body).status() == 401
-  expect finance().call(method, path, body).status() == 403
-  expect till().call(method, path, body).status() == success
+fn expect_tills_only(write: Write, success: Int) {
+  expect write.send_as(anonymous()).status() == 401
+  expect write.send_as(client_of("eve", "made-up-token-0123456789")).status() == 401
+  expect write.send_as(finance()).status() == 403
+  expect write.send_as(till()).status() == success
 }
 
 test "only a till can change a card" {
   with_server(() => {
-    expect_tills_only("POST", "/cards", new_card("a", "CA", 1, "2027-03-01"), 201)
-    expect_tills_only("POST", "/cards/a/redemptions", cents_body(1), 200)
-    expect_tills_only("POST", "/cards/a/voids", cents_body(1), 200)
-    expect_tills_only("POST", "/cards/a/reloads", cents_body(1), 200)
-    expect_tills_only("PUT", "/cards/a/state", `{"state":"NY"}`, 200)
-    expect_tills_only("POST", "/imports", `{"cards":[]}`, 201)
+    expect_tills_only(post("/cards", new_card("a", "CA", 1, "2027-03-01")), 201)
+    expect_tills_only(post("/cards/a/redemptions", cents_body(1)), 200)
+    expect_tills_only(post("/cards/a/voids", cents_body(1)), 200)
+    expect_tills_only(post("/cards/a/reloads", cents_body(1)), 200)
+    expect_tills_only(put("/cards/a/state", state_body("NY")), 200)
+    expect_tills_only(post("/imports", import_body([])), 201)
     expect anonymous().get("/cards/a").status() == 401
     expect anonymous().get("/cards/a/activity").status() == 401
   })
