@@ -1,6 +1,6 @@
-// These tests run the real server on a simulated network, disk and clock. The clock starts
-// just after 09:00 UTC on 2027-03-01. Tests of what's due, of filings and of voids mostly begin by
-// setting it to 2027-01-07.
+// Starts the real server on a simulated network, disk and clock, for the tests in scenes/. The
+// clock starts just after 09:00 UTC on 2027-03-01, and scenes/setups.tests says which set-ups
+// change that.
 import csv
 import json
 import tasks
@@ -9,16 +9,25 @@ import server/access_test { Customer }
 import server/cached
 import server/request_search
 import server/scenarios {
-  Reply, TestClient, anonymous, as_user, kill, move_clock, power_loss, set_disk_fault, start, wait,
+  Reply, TestClient, anonymous, kill, move_clock, power_loss, set_disk_fault, start, wait,
+}
+import ./scenes/setups {
+  add_ny_and_ca_from_2015, add_odd_cards, add_sample_cards, card_due_in_ny, new_york_cards,
+  prepare_for_reporting, with_4000_cents_due_in_ny, with_500_cents_in_ca, with_cards_due,
+}
+import ./scenes/steps {
+  SheetRow, activity_of, add_card, balance_of, cents_body, client_of, date_on, due, due_cards,
+  entry_at, file, filed_cards, filing_body, finance, import_body, import_cards, is_bad_field,
+  is_card, is_conflict, is_too_old, is_unknown_name, kiosk, long_view, move_owner, new_card, redeem,
+  reload, rows_under, server_time, set_date, set_period, start_of, state_body, till, totals,
+  totals_in, totals_in_sheet, view_during, void,
 }
 
 with scenarios
 
-const finance_token = "finance-token-0123456789"
-const till_token = "till-token-0123456789"
-const kiosk_token = "kiosk-token-0123456789"
-
-fn with_server(scene: fn()) { with_program(main, scene) }
+pub const finance_token = "finance-token-0123456789"
+pub const till_token = "till-token-0123456789"
+pub const kiosk_token = "kiosk-token-0123456789"
 
 fn with_program(program: concurrent fn() -> u8, scene: fn()) {
   scenarios.run(
@@ -31,62 +40,29 @@ fn with_program(program: concurrent fn() -> u8, scene: fn()) {
   )
 }
 
-// With a `key`, the client sends that as the idempotency key of each call.
-fn client_of(name: Str, token: Str, key: Str? = none) -> TestClient {
-  client = as_user(name).with_header("authorization", "Bearer {token}")
-  client.with_header("idempotency-key", key else return client)
+pub fn with_server(scene: fn()) { with_program(main, scene) }
+
+// ## Views that take time
+
+// In a scene, adding up takes no time. With this around the real cache, each total that isn't
+// cached takes `sum_time`.
+type SlowCache {}
+
+pub const sum_time = 50ms
+
+SlowCache is cached.Store {
+  forward load
+  fn add(self, key: Str, text: Frozen<Text>, ttl: Duration) -> cached.Store.add {
+    _ = tasks.sleep(sum_time)
+    cached.Store.add(key, text, ttl)
+  }
 }
 
-fn finance(key: Str? = none) -> TestClient { client_of("ann", finance_token, key) }
-
-fn till(key: Str? = none) -> TestClient { client_of("shop", till_token, key) }
-
-fn kiosk(key: Str? = none) -> TestClient { client_of("kiosk", kiosk_token, key) }
-
-fn new_card(id: Str, state: Str, cents: Int, last_activity: Str) -> Text {
-  json.object()
-    .put("id", id)
-    .put("state", state)
-    .put("balance_cents", cents)
-    .put("last_activity", last_activity)
-    .finish()
+fn slow_main() -> u8 {
+  with cached.Store = cached.MemoryStore.new(), cached.Store = SlowCache {} { main() }
 }
 
-fn add_card(id: Str, state: Str, cents: Int, last_activity: Str) -> Reply {
-  till().post("/cards", new_card(id, state, cents, last_activity))
-}
-
-fn cents_body(cents: Int) -> Text { json.object().put("cents", cents).finish() }
-
-fn redeem(id: Str, cents: Int, by: TestClient = till()) -> Reply {
-  by.post("/cards/{id}/redemptions", cents_body(cents))
-}
-
-fn void(id: Str, cents: Int, by: TestClient = till()) -> Reply {
-  by.post("/cards/{id}/voids", cents_body(cents))
-}
-
-fn reload(id: Str, cents: Int, by: TestClient = till()) -> Reply {
-  by.post("/cards/{id}/reloads", cents_body(cents))
-}
-
-fn state_body(state: Str) -> Text { json.object().put("state", state).finish() }
-
-fn move_owner(id: Str, state: Str) -> Reply { till().put("/cards/{id}/state", state_body(state)) }
-
-fn balance_of(id: Str) -> Int { finance().get("/cards/{id}").int_at("balance_cents") }
-
-fn server_time() -> Moment { Moment.from_ms(scenarios.checkpoint().at) }
-
-fn start_of(date: Str) -> Moment { time.parse("{date}T00:00:00Z") else panic("that's a date") }
-
-// It keeps the time of day.
-fn set_date(date: Str) {
-  move_clock(start_of(date) - time.date(server_time()).start_of_day())
-}
-
-// Days are counted from 2027-03-01.
-fn date_on(day: Int) -> Text { "{time.date(start_of("2027-03-01") + 24h * day)}" }
+pub fn with_slow_sums(scene: fn()) { with_program(slow_main, scene) }
 
 // ## Adding cards
 
@@ -115,10 +91,6 @@ test "a card that makes no sense is refused" {
     expect add_card("a".repeat(64), "CA", 100_000_000, "2027-03-01").status() == 201
   })
 }
-
-fn import_body(cards: [Text]) -> Text { "\{\"cards\":[{cards.join(",")}]}" }
-
-fn import_cards(cards: [Text]) -> Reply { till().post("/imports", import_body(cards)) }
 
 test "an import adds all of its cards or none, and says which was refused" {
   with_server(() => {
@@ -282,14 +254,6 @@ fn TillWrite.expect_done_once(self) {
   expect totals("?state=CA&state=NY&state=TX").join(", ") == lines
   expect balance_of("a") == balance
   expect till().get("/cards/a/activity").int_at("activity.size") == entries
-}
-
-// The only card is "a", which was last active in 2020.
-fn with_500_cents_in_ca(scene: fn()) {
-  with_server(() => {
-    _ = add_card("a", "CA", 500, "2020-01-01")
-    scene()
-  })
 }
 
 // A void needs a redemption first.
@@ -501,38 +465,7 @@ test "every write is recorded in the name of the till that sent it" {
   })
 }
 
-fn entry_at(page: Reply, index: Int) -> Text {
-  at = "activity.{index}"
-  what = "{page.text_at("{at}.kind")} of {page.int_at("{at}.cents")} by {page.text_at("{at}.by")}"
-  "{what} leaves {page.int_at("{at}.balance_cents")} in {page.text_at("{at}.state")}"
-}
-
 // ## Totals
-
-// A view's totals that aren't zero, each as "CA under_1_year 500".
-fn totals(query: Str = "") -> List<Text> { totals_in(finance().get("/totals{query}")) }
-
-fn totals_in(view: Reply) -> List<Text> {
-  report = json.parse(view.body)
-  var lines = List<Text>(), all_cents = 0
-  for line in report.at("totals").items() {
-    cents = line.at("cents").int()
-    all_cents += cents
-    if cents != 0 {
-      lines.push("{line.at("state").text()} {line.at("bucket").text()} {cents}")
-    }
-  }
-
-  expect report.at("cents").int() == all_cents
-  lines
-}
-
-fn add_sample_cards() {
-  _ = add_card("ca-new", "CA", 1, "2027-03-01")
-  _ = add_card("ca-364-days", "CA", 20, "2026-03-02")
-  _ = add_card("ca-365-days", "CA", 300, "2026-03-01")
-  _ = add_card("ny-old", "NY", 4000, "2001-01-01")
-}
 
 test "the whole view has a total for every state and bucket" {
   with_server(() => {
@@ -555,12 +488,6 @@ test "a view can be narrowed to some states and buckets" {
     expect finance().get("/totals?state=XX").status() == 400
     expect finance().get("/totals?bucket=old").status() == 400
   })
-}
-
-fn is_unknown_name(reply: Reply, name: Str) -> Bool {
-  reply.status() == 400
-    and reply.text_at("error") == "unknown_name"
-    and reply.text_at("field") == name
 }
 
 test "a misspelled filter is refused, once the caller is known to be finance staff" {
@@ -783,57 +710,12 @@ test "a redemption that's dated before midnight and saved after it clears the ne
 
 // ## Changes during a view
 
-// In a scene, adding up takes no time. With this around the real cache, each total that isn't
-// cached takes `sum_time`.
-type SlowCache {}
-
-const sum_time = 50ms
-
-SlowCache is cached.Store {
-  forward load
-  fn add(self, key: Str, text: Frozen<Text>, ttl: Duration) -> cached.Store.add {
-    _ = tasks.sleep(sum_time)
-    cached.Store.add(key, text, ttl)
-  }
-}
-
-fn slow_main() -> u8 {
-  with cached.Store = cached.MemoryStore.new(), cached.Store = SlowCache {} { main() }
-}
-
-// Each card has its state's name as its id.
-fn add_ny_and_ca_from_2015() {
-  _ = add_card("ny", "NY", 4000, "2015-01-01")
-  _ = add_card("ca", "CA", 700, "2015-01-01")
-}
-
-fn with_slow_sums(scene: fn()) {
-  with_program(slow_main, () => {
-    add_ny_and_ca_from_2015()
-    scene()
-  })
-}
-
-// Asks for `path`, and calls `meanwhile` once that many totals have been added up.
-fn view_during(path: Str, summed: Int, meanwhile: fn()) -> Reply {
-  (done_at, (view, answered_at)) = tasks.all(
-    () => {
-      wait(sum_time * summed + sum_time / 2)
-      meanwhile()
-      Clock.monotonic()
-    },
-    () => (finance().get(path), Clock.monotonic()),
-  )
-
-  expect view.status() == 200 and done_at < answered_at
-  view
-}
-
 const both_states = "/totals?state=CA&state=NY"
 
 test "a view shows a redemption from a cached total, made while it adds up another" {
   summed = each(0..6)
   with_slow_sums(() => {
+    add_ny_and_ca_from_2015()
     expect totals("?state=NY") == ["NY from_5_years 4000"]
     view = view_during(both_states, summed, () => { expect redeem("ny", 1000).status() == 200 })
     expect totals_in(view) == ["CA from_5_years 700", "NY under_1_year 3000"]
@@ -843,6 +725,7 @@ test "a view shows a redemption from a cached total, made while it adds up anoth
 test "a download shows a reload that's made while it adds up" {
   summed = each(0, 335)
   with_slow_sums(() => {
+    add_ny_and_ca_from_2015()
     sheet = view_during("/totals.csv", summed, () => { expect reload("ca", 500).status() == 200 })
     expect totals_in_sheet(sheet) == ["CA under_1_year 1200", "NY from_5_years 4000"]
   })
@@ -851,6 +734,7 @@ test "a download shows a reload that's made while it adds up" {
 test "a view shows a move to a state that it has already added up" {
   summed = each(6..12)
   with_slow_sums(() => {
+    add_ny_and_ca_from_2015()
     view = view_during(both_states, summed, () => { expect move_owner("ny", "CA").status() == 200 })
 
     expect totals_in(view) == ["CA from_5_years 4700"]
@@ -859,6 +743,7 @@ test "a view shows a move to a state that it has already added up" {
 
 test "a total that's brought up to date says so, and the others keep their times" {
   with_slow_sums(() => {
+    add_ny_and_ca_from_2015()
     _ = totals("?state=NY")
     wait(1s)
     began = server_time()
@@ -870,6 +755,7 @@ test "a total that's brought up to date says so, and the others keep their times
 
 test "a view takes no longer while tills and imports never pause" {
   with_slow_sums(() => {
+    add_ny_and_ca_from_2015()
     began = Clock.monotonic()
     (_, (status, took)) = tasks.all(
       () => {
@@ -888,6 +774,7 @@ test "a view takes no longer while tills and imports never pause" {
 
 test "a view that began before midnight shows a redemption after it, for the new date" {
   with_slow_sums(() => {
+    add_ny_and_ca_from_2015()
     add_cards_that_age_tonight()
     set_clock_before_midnight(sum_time * 2)
     view = view_during("/totals?state=CA", 4, () => { expect redeem("used", 200).status() == 200 })
@@ -912,14 +799,6 @@ test "a view is downloaded as a CSV file" {
       "",
     ]
   })
-}
-
-data SheetRow is csv.Csv { state: Text, bucket: Text, cents: Int }
-SheetRow is json.Json
-
-fn totals_in_sheet(sheet: Reply) -> List<Text> {
-  rows = csv.decode<SheetRow>(sheet.body, ',')
-  rows.filter(row => row.cents != 0).map(row => "{row.state} {row.bucket} {row.cents}")
 }
 
 test "a download shows the same totals as the view, after a redemption too" {
@@ -970,10 +849,6 @@ test "each download has its own name, and only a view's begins with a byte order
 
 // ## Dormancy periods
 
-fn set_period(state: Str, years: Int) -> Reply {
-  finance().put("/dormancy/{state}", json.object().put("years", years).finish())
-}
-
 test "a state's period is set, changed and removed" {
   with_server(() => {
     expect finance().delete("/dormancy/NY").body == `{"state":"NY","years":null}`
@@ -982,10 +857,6 @@ test "a state's period is set, changed and removed" {
     removed = finance().delete("/dormancy/NY")
     expect removed.status() == 200 and removed.body == `{"state":"NY","years":null}`
   })
-}
-
-fn is_bad_field(reply: Reply, name: Str) -> Bool {
-  reply.status() == 400 and reply.text_at("field") == name
 }
 
 test "a period that makes no sense is refused" {
@@ -1002,58 +873,6 @@ test "a period that makes no sense is refused" {
 }
 
 // ## What's due
-
-const june_30 = "2026-06-30"
-
-// Sets the clock to 2027-01-07, and adds the cards and periods that the tests below start from.
-fn prepare_for_reporting() {
-  set_date("2027-01-07")
-  added = import_cards([
-    new_card("a", "NY", 4000, "2021-06-30"),
-    new_card("Z", "NY", 50, "2021-06-30"),
-    new_card("b", "NY", 700, "2021-07-01"),
-    new_card("c", "NY", 250, "2015-01-01"),
-    new_card("empty", "NY", 0, "2015-01-01"),
-    new_card("leap", "TX", 900, "2020-02-29"),
-    new_card("ca", "CA", 300, "2015-01-01"),
-  ])
-
-  expect added.status() == 201
-  expect set_period("NY", 5).status() == 200 and set_period("TX", 3).status() == 200
-}
-
-fn with_cards_due(scene: fn()) {
-  with_server(() => {
-    prepare_for_reporting()
-    scene()
-  })
-}
-
-// How many cards are due to the state, and their cents.
-fn due(state: Str, cutoff: Str = june_30) -> (Int, Int) {
-  view = finance().get("/due?cutoff={cutoff}&state={state}")
-  (view.int_at("due.0.cards"), view.int_at("due.0.cents"))
-}
-
-// A sheet's rows, after the heading that it has to have.
-fn rows_under(heading: Str, sheet: Reply) -> List<Text> {
-  expect sheet.status() == 200 and sheet.header("content-type") == "text/csv; charset=utf-8"
-  lines = sheet.body.trim_prefix("\u{feff}").lines()
-  expect lines[0] == heading
-  lines[1..].map(line => "{line}")
-}
-
-fn cards_in(sheet: Reply) -> List<Text> { rows_under("id,last_activity,cents", sheet) }
-
-fn due_cards(state: Str, cutoff: Str = june_30) -> List<Text> {
-  cards_in(finance().get("/due/{state}/cards.csv?cutoff={cutoff}"))
-}
-
-fn is_conflict(reply: Reply, code: Str) -> Bool {
-  reply.status() == 409 and reply.text_at("error") == code
-}
-
-const new_york_cards: List<Text> = ["c,2015-01-01,250", "Z,2021-06-30,50", "a,2021-06-30,4000"]
 
 test "what's due is shown for each state that's asked for, and downloaded" {
   with_cards_due(() => {
@@ -1101,16 +920,6 @@ test "the cards that are due are listed, if their state has a period" {
   })
 }
 
-const odd_ids: List<Text> = ["-", "-x", "007", "10", "1E5", "9", "X", "_", "x", "x-", "x0", "xx"]
-
-// Adds cards with those ids to Texas, and returns its list.
-fn add_odd_cards() -> List<Text> {
-  _ = import_cards(odd_ids.reversed().map(id => new_card(id, "TX", 1, "1990-01-02")))
-  _ = import_cards([new_card("z", "TX", 2, "1990-01-01")])
-  rows = odd_ids.map(id => "{id},1990-01-02,1")
-  ["z,1990-01-01,2"] + rows + ["leap,2020-02-29,900"]
-}
-
 test "a list is oldest first and then in ASCII order, and has each id as it's stored" {
   with_cards_due(() => {
     listed = add_odd_cards()
@@ -1146,18 +955,6 @@ test "a view of what's due counts a moving card once, and shows the move once it
 }
 
 // ## Filings
-
-fn filing_body(state: Str, cents: Int, cutoff: Str = june_30) -> Text {
-  json.object().put("state", state).put("cutoff", cutoff).put("cents", cents).finish()
-}
-
-fn file(state: Str, cents: Int, cutoff: Str = june_30, by: TestClient = finance()) -> Reply {
-  by.post("/filings", filing_body(state, cents, cutoff))
-}
-
-fn filed_cards(id: Int) -> List<Text> { cards_in(finance().get("/filings/{id}/cards.csv")) }
-
-fn activity_of(id: Str) -> Reply { finance().get("/cards/{id}/activity") }
 
 test "a filing empties the cards that are due, keeps their ages, and is in their histories" {
   with_cards_due(() => {
@@ -1331,7 +1128,7 @@ test "whatever fails, a filing is whole or absent, and a retry doesn't repeat it
 test "a view of the totals shows a filing that's made while it adds up" {
   is_cached = each(false, true)
   summed = each(0, 5, 11)
-  with_program(slow_main, () => {
+  with_slow_sums(() => {
     prepare_for_reporting()
     if is_cached { _ = totals("?state=NY") }
     view = view_during(long_view, summed, () => { expect file("NY", 4300).status() == 201 })
@@ -1340,20 +1137,6 @@ test "a view of the totals shows a filing that's made while it adds up" {
 }
 
 // ## Voids
-
-const card_due_in_ny = `{"id":"a","state":"NY","balance_cents":4000,"last_activity":"2021-06-30"}`
-
-// It's 2027-01-07, New York's period is 5 years, and the only card is "a", as above.
-fn with_4000_cents_due_in_ny(scene: fn()) {
-  with_server(() => {
-    set_date("2027-01-07")
-    expect set_period("NY", 5).status() == 200
-    expect till().post("/cards", card_due_in_ny).status() == 201
-    scene()
-  })
-}
-
-fn is_card(reply: Reply, card: Str) -> Bool { reply.status() == 200 and reply.body == card }
 
 test "a void puts the cents and the age back, so that the card is due again" {
   with_4000_cents_due_in_ny(() => {
@@ -1500,6 +1283,7 @@ test "a view of the totals shows a void that's made while it adds up" {
   is_cached = each(false, true)
   summed = each(0, 5, 11)
   with_slow_sums(() => {
+    add_ny_and_ca_from_2015()
     _ = redeem("ny", 1000)
     if is_cached { _ = totals("?state=NY") }
     view = view_during(long_view, summed, () => { expect void("ny", 1000).status() == 200 })
@@ -1508,10 +1292,6 @@ test "a view of the totals shows a void that's made while it adds up" {
 }
 
 // ## Placeholder dates
-
-fn is_too_old(reply: Reply) -> Bool {
-  reply.status() == 400 and reply.text_at("error") == "activity_too_old"
-}
 
 test "a new card can't have been last active before 1990" {
   with_4000_cents_due_in_ny(() => {
@@ -2116,14 +1896,11 @@ test "a void agrees with a plain list, whatever came after its redemption" (turn
 type Pause = Int where 0 <= it <= 3
 type TimedActions = List<(Pause, Action)> where it.size <= 6
 
-// The last four states have no cards. They keep the view adding up until every action is over.
-const long_view = "/totals?state=CA&state=NY&state=WY&state=GU&state=PR&state=VI"
-
 test "a view is for one moment, after every change that's saved while it adds up" (
   cached_home: Home?,
   actions: TimedActions,
 ) {
-  with_program(slow_main, () => {
+  with_slow_sums(() => {
     var model = Model {}
     model.act(:add(:a, :west, :nearly_1, 9))
     model.act(:add(:b, :east, :nearly_5, 9))
