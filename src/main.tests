@@ -9,7 +9,7 @@ import server/access_test { Customer }
 import server/cached
 import server/request_search
 import server/scenarios {
-  Reply, TestClient, anonymous, kill, move_clock, power_loss, set_disk_fault, start, wait,
+  Reply, anonymous, kill, move_clock, power_loss, set_disk_fault, start, wait,
 }
 import ./scenes/setups {
   add_ny_and_ca_from_2015, add_odd_cards, add_sample_cards, card_due_in_ny, new_york_cards,
@@ -18,10 +18,11 @@ import ./scenes/setups {
 import ./scenes/steps {
   SheetRow, activity_of, add_card, balance_of, cents_body, client_of, date_on, due, due_cards,
   entry_at, file, filed_cards, filing_body, finance, import_body, import_cards, is_bad_field,
-  is_card, is_conflict, is_too_old, is_unknown_name, kiosk, long_view, move_owner, new_card, redeem,
-  reload, rows_under, server_time, set_date, set_period, start_of, state_body, till, totals,
-  totals_in, totals_in_sheet, view_during, void,
+  is_card, is_conflict, is_unknown_name, kiosk, long_view, move_owner, new_card, redeem, reload,
+  rows_under, server_time, set_period, start_of, state_body, till, totals, totals_in,
+  totals_in_sheet, view_during, void,
 }
+import ./scenes/writes { StaffWrite, TillWrite, Write, post, put }
 
 with scenarios
 
@@ -64,180 +65,7 @@ fn slow_main() -> u8 {
 
 pub fn with_slow_sums(scene: fn()) { with_program(slow_main, scene) }
 
-// ## Adding cards
-
-test "a new card is active today, and its id stays taken after a crash" {
-  with_server(() => {
-    added = till().post("/cards", `{"id":"a","state":"CA","balance_cents":500}`)
-    expect added.status() == 201
-    expect added.body == `{"id":"a","state":"CA","balance_cents":500,"last_activity":"2027-03-01"}`
-
-    kill()
-    start([])
-    expect add_card("a", "NY", 1, "2020-01-01").status() == 409
-  })
-}
-
-test "a card that makes no sense is refused" {
-  with_server(() => {
-    expect add_card("", "CA", 1, "2027-03-01").status() == 400
-    expect add_card("a/b", "CA", 1, "2027-03-01").status() == 400
-    expect add_card("a".repeat(65), "CA", 1, "2027-03-01").status() == 400
-    expect add_card("a", "XX", 1, "2027-03-01").status() == 400
-    expect add_card("a", "CA", -1, "2027-03-01").status() == 400
-    expect add_card("a", "CA", 100_000_001, "2027-03-01").status() == 400
-    expect add_card("a", "CA", 1, "2027-02-29").status() == 400
-    expect add_card("a", "CA", 1, "2027-03-02").status() == 400
-    expect add_card("a".repeat(64), "CA", 100_000_000, "2027-03-01").status() == 201
-  })
-}
-
-test "an import adds all of its cards or none, and says which was refused" {
-  with_server(() => {
-    good = new_card("a", "CA", 1, "2027-03-01")
-    twice = import_cards([good, good])
-    expect twice.status() == 409 and twice.contains("cards[1]")
-    early = import_cards([good, new_card("b", "NY", 20, "2027-03-02")])
-    expect early.status() == 400 and early.contains("cards[1]")
-    expect import_cards(List.filled(1_001, good)).status() == 400
-    expect totals().is_empty()
-
-    expect import_cards([good, new_card("b", "NY", 20, "2001-01-01")]).int_at("added") == 2
-    expect totals() == ["CA under_1_year 1", "NY from_5_years 20"]
-  })
-}
-
-test "an import is refused whole if a card's last activity is missing or null" {
-  ending = each("}", `,"last_activity":null}`)
-  with_server(() => {
-    add_ny_and_ca_from_2015()
-    undated = `{"id":"b","state":"TX","balance_cents":200` + ending
-    refused = import_cards([new_card("a", "TX", 100, "2016-03-01"), undated])
-    expect refused.status() == 400 and refused.text_at("field") == "cards[1].last_activity"
-    expect till().get("/cards/a").status() == 404
-    expect finance().get("/totals").int_at("cents") == 4700
-  })
-}
-
-type SentDate = missing | null | empty | days_ago(u16)
-type SentDates = List<SentDate> where it.size <= 5
-
-fn SentDate.card(self, id: Str) -> Text {
-  start = `{"id":"` + id + `","state":"TX","balance_cents":1`
-  match self {
-    :missing => start + "}"
-    :null => start + `,"last_activity":null}`
-    :empty => start + `,"last_activity":""}`
-    :days_ago(days) => new_card(id, "TX", 1, date_on(-Int(days)))
-  }
-}
-
-test "an import stores the dates that were sent, or names the first that's missing or too old" (
-  dates: SentDates,
-) {
-  with_server(() => {
-    cards = List.filled_by(dates.size, i => dates[i].card("{i}"))
-    reply = import_cards(cards)
-    if dates.find_where(date => date is not :days_ago(_)) is some(first) {
-      expect reply.status() == 400 and reply.text_at("field") == "cards[{first}].last_activity"
-      expect totals("?state=TX").is_empty()
-    } else if dates.find_where(date => date is :days_ago(days) and date_on(-Int(days)) < "1990")
-        is some(first) {
-      expect is_too_old(reply) and is_bad_field(reply, "cards[{first}]")
-      expect totals("?state=TX").is_empty()
-    } else {
-      expect reply.status() == 201
-      for i, card in cards { expect till().get("/cards/{i}").body == card }
-    }
-  })
-}
-
-test "a card that's being sold is active today if its last activity is missing or null" {
-  with_server(() => {
-    add_ny_and_ca_from_2015()
-    expect till().post("/cards", `{"id":"b","state":"TX","balance_cents":200}`).status() == 201
-    with_null = `{"id":"c","state":"TX","balance_cents":30,"last_activity":null}`
-    expect till().post("/cards", with_null).status() == 201
-    expect totals("?state=TX") == ["TX under_1_year 230"]
-  })
-}
-
-// ## Redemptions and reloads
-
-test "a redemption or a reload changes the balance and resets the age" {
-  with_server(() => {
-    for id in ["a", "b"] { _ = add_card(id, "CA", 500, "2020-01-01") }
-    expect redeem("a", 500).body
-      == `{"id":"a","state":"CA","balance_cents":0,"last_activity":"2027-03-01"}`
-    expect reload("b", 1).body
-      == `{"id":"b","state":"CA","balance_cents":501,"last_activity":"2027-03-01"}`
-    expect (balance_of("a"), balance_of("b")) == (0, 501)
-  })
-}
-
-test "a refused redemption or reload leaves the card as it was" {
-  with_server(() => {
-    added = add_card("a", "CA", 500, "2020-01-01")
-    overdrawn = redeem("a", 501)
-    expect overdrawn.status() == 409 and overdrawn.contains("insufficient_balance")
-    overfilled = reload("a", 99_999_501)
-    expect overfilled.status() == 409 and overfilled.contains("balance_too_large")
-    for cents in [0, -1, 100_000_001, Int.min_value()] {
-      expect redeem("a", cents).status() == 400 and reload("a", cents).status() == 400
-    }
-
-    expect redeem("b", 1).status() == 404 and reload("b", 1).status() == 404
-    expect till().get("/cards/b").status() == 404
-    expect till().get("/cards/a").body == added.body
-  })
-}
-
-test "when three tills want more than a card holds, only two get it" {
-  with_server(() => {
-    _ = add_card("a", "CA", 500, "2020-01-01")
-    statuses = simulate(only: [], () => tasks.map_index(3, _ => redeem("a", 200).status()))
-    expect statuses.sorted() == [200, 200, 409]
-    expect balance_of("a") == 100
-  })
-}
-
 // ## Retries
-
-data Write { method: Text, path: Text, body: Text }
-
-fn post(path: Str, body: Str) -> Write { Write { method: "POST", path, body } }
-
-fn put(path: Str, body: Str) -> Write { Write { method: "PUT", path, body } }
-
-fn delete(path: Str) -> Write { Write { method: "DELETE", path, body: "" } }
-
-fn Write.send_as(self, client: TestClient) -> Reply { client.call(@method, @path, @body) }
-
-// Sends it as a caller who may make it.
-fn Write.send_with_key(self, key: Str = "key") -> Reply {
-  is_for_till = @path.starts_with("/cards") or @path == "/imports"
-  @send_as(if is_for_till { till(key) } else { finance(key) })
-}
-
-const card_b = new_card("b", "TX", 7, "2027-03-01")
-const cards_b_and_c = import_body([card_b, new_card("c", "TX", 80, "2020-01-01")])
-
-// One write for each route that tills write by.
-table TillWrite | write: Write                                  | status: Int {
-  add           | post("/cards", card_b)                        | 201
-  batch         | post("/imports", cards_b_and_c)               | 201
-  redeem        | post("/cards/a/redemptions", cents_body(200)) | 200
-  void          | post("/cards/a/voids", cents_body(200))       | 200
-  reload        | post("/cards/a/reloads", cents_body(200))     | 200
-  move          | put("/cards/a/state", state_body("NY"))       | 200
-}
-
-// One for each route that finance staff write by.
-table StaffWrite | write: Write                              | status: Int {
-  set_period     | put("/dormancy/NY", `{"years":3}`)        | 200
-  remove_period  | delete("/dormancy/NY")                    | 200
-  file           | post("/filings", filing_body("NY", 4300)) | 201
-}
 
 // Once the write has been done: card "a"'s balance, how many entries it has, and the totals.
 table outcome_of(kind: TillWrite) -> (Int, Int, Str) {
@@ -254,24 +82,6 @@ fn TillWrite.expect_done_once(self) {
   expect totals("?state=CA&state=NY&state=TX").join(", ") == lines
   expect balance_of("a") == balance
   expect till().get("/cards/a/activity").int_at("activity.size") == entries
-}
-
-// A void needs a redemption first.
-fn TillWrite.with_card(self, scene: fn()) {
-  with_500_cents_in_ca(() => {
-    if self is :void { _ = redeem("a", 200) }
-    scene()
-  })
-}
-
-test "the retry tests cover every route that writes" {
-  with_server(() => {
-    writes = scenarios.served_routes().filter(((method, _)) => method != "GET")
-    tested =
-      TillWrite.all.map(kind => copy kind.write) + StaffWrite.all.map(kind => copy kind.write)
-    expect writes.map(((_, path)) => path.replace(":id", "a").replace(":state", "NY")).sorted()
-      == tested.map(write => copy write.path).sorted()
-  })
 }
 
 test "a retry gets the first reply and does nothing more, after a power loss or most of a day" {
@@ -408,60 +218,6 @@ test "a write that takes a refused write's key is remembered for a whole day of 
       wait(10m)  // The store removes old keys in this time.
       expect redeem("a", 200, by: till(key: "key")).status() == 200 and balance_of("a") == 300
     }
-  })
-}
-
-// ## Activity
-
-test "a card's activity is listed newest first, in pages" {
-  with_server(() => {
-    for id in ["a", "ab"] { _ = add_card(id, "CA", 500, "2020-01-01") }
-    _ = (redeem("a", 200), redeem("a", 999), reload("a", 50))
-    kill()
-    start([])
-
-    first = finance().get("/cards/a/activity?limit=2")
-    expect first.int_at("activity.size") == 2
-    expect entry_at(first, 0) == "reload of 50 by shop leaves 350 in CA"
-    expect entry_at(first, 1) == "redemption of -200 by shop leaves 300 in CA"
-    expect first.text_at("activity.0.at").starts_with("2027-03-01T09:")
-
-    rest = finance().get("/cards/a/activity?limit=2&from={first.text_at("next")}")
-    expect rest.int_at("activity.size") == 1 and rest.json_at("next") == "null"
-    expect entry_at(rest, 0) == "opening of 500 by shop leaves 500 in CA"
-    expect finance().get("/cards/b/activity").status() == 404
-  })
-}
-
-fn balances_in(page: Reply) -> List<Int> {
-  List.filled_by(page.int_at("activity.size"), i => page.int_at("activity.{i}.balance_cents"))
-}
-
-test "a page has 50 entries or up to 200, and is the first if `from` makes no sense" {
-  with_4000_cents_due_in_ny(() => {
-    for _ in 0..50 { expect redeem("a", 1).status() == 200 }
-    first = activity_of("a")
-    expect balances_in(first) == List.filled_by(50, i => 3950 + i)
-    rest = finance().get("/cards/a/activity?from={first.text_at("next")}")
-    expect rest.int_at("activity.size") == 1 and rest.json_at("next") == "null"
-    expect entry_at(rest, 0) == "opening of 4000 by shop leaves 4000 in NY"
-
-    whole = finance().get("/cards/a/activity?limit=200")
-    expect balances_in(whole) == List.filled_by(51, i => 3950 + i)
-    for limit in [0, 201] {
-      expect is_bad_field(finance().get("/cards/a/activity?limit={limit}"), "limit")
-    }
-
-    expect finance().get("/cards/a/activity?from=zzz").body == first.body
-  })
-}
-
-test "every write is recorded in the name of the till that sent it" {
-  kind = each(TillWrite.all)
-  kind.with_card(() => {
-    expect kind.write.send_as(kiosk()).status() == kind.status
-    id = if kind is :add | :batch { "b" } else { "a" }
-    expect finance().get("/cards/{id}/activity").text_at("activity.0.by") == "kiosk"
   })
 }
 
@@ -1288,52 +1044,6 @@ test "a view of the totals shows a void that's made while it adds up" {
     if is_cached { _ = totals("?state=NY") }
     view = view_during(long_view, summed, () => { expect void("ny", 1000).status() == 200 })
     expect totals_in(view) == ["CA from_5_years 700", "NY from_5_years 4000"]
-  })
-}
-
-// ## Placeholder dates
-
-test "a new card can't have been last active before 1990" {
-  with_4000_cents_due_in_ny(() => {
-    for date in ["0001-01-01", "1970-01-01", "1989-12-31"] {
-      expect is_too_old(add_card("b", "NY", 100, date))
-    }
-
-    expect till().get("/cards/b").status() == 404
-    expect is_too_old(add_card("a", "NY", 4000, "1970-01-01"))
-    expect add_card("b", "NY", 100, "1990-01-01").status() == 201
-    expect due("NY") == (2, 4100)
-  })
-}
-
-test "an import saves nothing, and names its first card that's too old or in the future" {
-  with_4000_cents_due_in_ny(() => {
-    b = new_card("b", "NY", 100, "2020-01-01")
-    c = new_card("c", "NY", 100, "1900-01-01")
-    d = new_card("d", "NY", 100, "2999-01-01")
-    too_old = import_cards([b, c, d])
-    expect is_too_old(too_old) and is_bad_field(too_old, "cards[1]")
-    early = import_cards([b, d, c])
-    expect early.text_at("error") == "future_activity" and is_bad_field(early, "cards[1]")
-    expect till().get("/cards/b").status() == 404
-    expect finance().get("/totals").int_at("cents") == 4000
-  })
-}
-
-test "a stored card from before 1990 keeps its date, and can be used, voided and filed" {
-  with_4000_cents_due_in_ny(() => {
-    // Such a card can't be added any more, so this one is reloaded while the clock says 1970.
-    _ = add_card("old", "NY", 499, "2020-01-01")
-    set_date("1970-01-01")
-    _ = reload("old", 1)
-    set_date("2027-01-07")
-    kill()
-    start([])
-
-    expect due_cards("NY") == ["old,1970-01-01,500", "a,2021-06-30,4000"]
-    expect redeem("old", 100).status() == 200
-    expect is_card(void("old", 100), new_card("old", "NY", 500, "1970-01-01"))
-    expect file("NY", 4500).status() == 201
   })
 }
 
