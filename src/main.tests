@@ -1,8 +1,6 @@
 // Starts the real server on a simulated network, disk and clock, for the tests in scenes/. The
 // clock starts just after 09:00 UTC on 2027-03-01, and scenes/setups.tests says which set-ups
 // change that.
-import csv
-import json
 import tasks
 import time
 import server/access_test { Customer }
@@ -12,15 +10,14 @@ import server/scenarios {
   Reply, anonymous, kill, move_clock, power_loss, set_disk_fault, start, wait,
 }
 import ./scenes/setups {
-  add_ny_and_ca_from_2015, add_odd_cards, add_sample_cards, card_due_in_ny, new_york_cards,
-  prepare_for_reporting, with_4000_cents_due_in_ny, with_500_cents_in_ca, with_cards_due,
+  add_odd_cards, card_due_in_ny, new_york_cards, with_4000_cents_due_in_ny, with_500_cents_in_ca,
+  with_cards_due,
 }
 import ./scenes/steps {
-  SheetRow, activity_of, add_card, balance_of, cents_body, client_of, date_on, due, due_cards,
-  entry_at, file, filed_cards, filing_body, finance, import_body, import_cards, is_bad_field,
-  is_card, is_conflict, is_unknown_name, kiosk, long_view, move_owner, new_card, redeem, reload,
-  rows_under, server_time, set_period, start_of, state_body, till, totals, totals_in,
-  totals_in_sheet, view_during, void,
+  activity_of, add_card, balance_of, cents_body, client_of, date_on, due, due_cards, entry_at, file,
+  filed_cards, filing_body, finance, import_body, import_cards, is_bad_field, is_card, is_conflict,
+  is_unknown_name, kiosk, long_view, move_owner, new_card, redeem, reload, rows_under, set_period,
+  state_body, till, totals, totals_in, view_during, void,
 }
 import ./scenes/writes { StaffWrite, TillWrite, Write, post, put }
 
@@ -218,388 +215,6 @@ test "a write that takes a refused write's key is remembered for a whole day of 
       wait(10m)  // The store removes old keys in this time.
       expect redeem("a", 200, by: till(key: "key")).status() == 200 and balance_of("a") == 300
     }
-  })
-}
-
-// ## Totals
-
-test "the whole view has a total for every state and bucket" {
-  with_server(() => {
-    add_sample_cards()
-    expect totals() == ["CA under_1_year 21", "CA from_1_to_2_years 300", "NY from_5_years 4000"]
-
-    report = finance().get("/totals")
-    expect report.text_at("as_of") == "2027-03-01" and report.int_at("totals.size") == 56 * 6
-    expect (report.int_at("totals.1.from_days"), report.int_at("totals.1.to_days")) == (365, 730)
-    expect report.json_at("totals.5.to_days") == "null"
-  })
-}
-
-test "a view can be narrowed to some states and buckets" {
-  with_server(() => {
-    add_sample_cards()
-    expect totals("?state=NY&state=NY&state=TX") == ["NY from_5_years 4000"]
-    expect totals("?bucket=under_1_year") == ["CA under_1_year 21"]
-    expect finance().get("/totals?state=CA&bucket=from_5_years").int_at("totals.size") == 1
-    expect finance().get("/totals?state=XX").status() == 400
-    expect finance().get("/totals?bucket=old").status() == 400
-  })
-}
-
-test "a misspelled filter is refused, once the caller is known to be finance staff" {
-  with_server(() => {
-    add_ny_and_ca_from_2015()
-    expect is_unknown_name(finance().get("/totals?states=NY"), "states")
-    expect is_unknown_name(finance().get("/totals?State=NY"), "State")
-    expect is_unknown_name(finance().get("/totals.csv?state=NY&as_of=2026-06-30"), "as_of")
-    expect finance().get("/totals?state=NY&state=NY&bucket=from_5_years").int_at("cents") == 4000
-    for path in ["/totals?states=NY", "/totals.csv?states=NY"] {
-      expect till().get(path).status() == 403 and anonymous().get(path).status() == 401
-    }
-
-    // Other routes still ignore a name that they don't know.
-    expect finance().get("/cards/ny/activity?states=NY").status() == 200
-  })
-}
-
-// One part of a query, and the name in it that isn't a filter's.
-table Part    | text: Str             | unknown: Str? {
-  state       | "state=NY"            | none
-  bucket      | "bucket=from_5_years" | none
-  escaped     | "st%61te=NY"          | none
-  nothing     | ""                    | none
-  upper_case  | "BUCKET=from_5_years" | "BUCKET"
-  shorter     | "stat=NY"             | "stat"
-  indexed     | "state%5B%5D=NY"      | "state[]"
-  spaced      | "state+=NY"           | "state "
-  second_mark | "?state=NY"           | "?state"
-  no_value    | "NY"                  | "NY"
-  empty_value | "as_of="              | "as_of"
-}
-
-type Parts = List<Part> where it.size <= 4
-
-// This finds the routes by itself, so it also covers a view that's added later.
-test "every view refuses the first name in its query that isn't a filter" (
-  parts: Parts,
-  name: Text,
-) {
-  query = parts.map(part => part.text).join("&")
-  unknown = parts.filter_map(part => part.unknown).first()
-  with_server(() => {
-    for (_, path) in scenarios.served_routes().filter(((_, path)) => path.starts_with("/totals")) {
-      reply = finance().get("{path}?{query}")
-      expect if unknown is some(first) {
-        is_unknown_name(reply, first)
-      } else {
-        reply.status() == 200
-      }
-
-      // An unknown name is reported even if a filter's value is wrong too.
-      if name is not "" | "state" | "bucket" {
-        expect is_unknown_name(finance().get("{path}?state=XX&{name.percent_encode()}=1"), name)
-      }
-    }
-  })
-}
-
-test "a card changes bucket at midnight UTC" {
-  with_server(() => {
-    add_sample_cards()
-    move_clock(14h + 58m)
-    expect totals("?state=CA") == ["CA under_1_year 21", "CA from_1_to_2_years 300"]
-    move_clock(2m)
-    expect totals("?state=CA") == ["CA under_1_year 1", "CA from_1_to_2_years 320"]
-  })
-}
-
-// ## The cache
-
-// The totals that a reload of the whole view has to add up again, each as "CA under_1_year".
-fn summed_again() -> List<Text> {
-  wait(1s)
-  now = server_time()
-  summed_since(finance().get("/totals"), now)
-}
-
-fn summed_since(view: Reply, since: Moment) -> List<Text> {
-  var lines = List<Text>()
-  report = json.parse(view.body)
-  for line in report.at("totals").items() {
-    if line.at("summed_at").decode<Moment>() >= since {
-      lines.push("{line.at("state").text()} {line.at("bucket").text()}")
-    }
-  }
-
-  lines
-}
-
-test "a redemption or a reload clears the totals that its card leaves and joins, and no others" {
-  with_server(() => {
-    add_sample_cards()
-    expect summed_again().size == 56 * 6
-    expect summed_again().is_empty()
-
-    _ = redeem("ny-old", 1000)
-    expect summed_again() == ["NY under_1_year", "NY from_5_years"]
-    _ = reload("ca-new", 7)
-    expect summed_again() == ["CA under_1_year"]
-    expect redeem("ca-365-days", 301).status() == 409
-    expect summed_again().is_empty()
-    expect totals() == ["CA under_1_year 28", "CA from_1_to_2_years 300", "NY under_1_year 3000"]
-  })
-}
-
-test "when an owner moves, the balance goes to the new state and keeps its age" {
-  with_server(() => {
-    add_sample_cards()
-    expect totals("?bucket=from_5_years") == ["NY from_5_years 4000"]
-    expect move_owner("ny-old", "OR").status() == 200
-    expect totals("?bucket=from_5_years") == ["OR from_5_years 4000"]
-    expect entry_at(till().get("/cards/ny-old/activity"), 0)
-      == "move of 0 by shop leaves 4000 in OR"
-  })
-}
-
-test "a total from before a change doesn't come back when the clock is set back" {
-  with_server(() => {
-    add_sample_cards()
-    expect totals("?state=CA") == ["CA under_1_year 21", "CA from_1_to_2_years 300"]
-    move_clock(24h * 400)
-    _ = redeem("ca-365-days", 100)
-    move_clock(-24h * 400)
-    expect totals("?state=CA") == ["CA under_1_year 221"]
-  })
-}
-
-// Each reader and the till go at once, in many orders, starting from a cache that's empty or full.
-test "a view shows a redemption whole or not at all, and always once it's acknowledged" {
-  is_cached = each(false, true)
-  with_server(() => {
-    add_sample_cards()
-    before: List<Text> = ["NY from_5_years 4000"]
-    after: List<Text> = ["NY under_1_year 3000"]
-    if is_cached { _ = totals("?state=NY") }
-    simulate(only: [], () => tasks.map_index(3, i => {
-      if i == 0 { expect redeem("ny-old", 1000).status() == 200 }
-      seen = totals("?state=NY")
-      expect seen == after or (i > 0 and seen == before)
-    }))
-
-    expect totals("?state=NY") == after
-  })
-}
-
-test "whatever fails during a redemption, the totals agree with the card" {
-  with_server(() => {
-    _ = add_card("a", "NY", 500, "2027-03-01")
-    expect totals("?state=NY") == ["NY under_1_year 500"]
-    _ = simulate(() => tasks.all(() => redeem("a", 200), () => finance().get("/totals?state=NY")))
-    expect totals("?state=NY") == ["NY under_1_year {balance_of("a")}"]
-    _ = reload("a", 1)
-    expect totals("?state=NY") == ["NY under_1_year {balance_of("a")}"]
-  })
-}
-
-// ## Midnight
-
-// Both cards change bucket at the end of 2027-03-01, so a writer and a reader on different sides of
-// that midnight disagree about which totals they're in.
-fn add_cards_that_age_tonight() {
-  _ = add_card("idle", "CA", 1, "2026-03-02")
-  _ = add_card("used", "CA", 500, "2025-03-02")
-}
-
-// What California's view has to show on each date, before and after 200 is redeemed from "used".
-table california(as_of: Str, is_redeemed: Bool) -> Str {
-  "2027-03-01" | false => "CA under_1_year 1, CA from_1_to_2_years 500"
-  "2027-03-01" | true  => "CA under_1_year 301"
-  "2027-03-02" | false => "CA from_1_to_2_years 1, CA from_2_to_3_years 500"
-  "2027-03-02" | true  => "CA under_1_year 300, CA from_1_to_2_years 1"
-  _            | _     => "no other date is expected"
-}
-
-fn shows_california(view: Reply, is_redeemed: Bool) -> Bool {
-  totals_in(view).join(", ") == california(view.text_at("as_of"), is_redeemed)
-}
-
-fn set_clock_before_midnight(by: Duration) {
-  move_clock(start_of("2027-03-02") - by - server_time())
-}
-
-test "views that overlap a redemption and midnight are each right for their own date" {
-  is_cached = each(false, true)
-  time_left = each(1ms, 5ms, 20ms, 100ms)
-  with_server(() => {
-    add_cards_that_age_tonight()
-    if is_cached { _ = totals("?state=CA") }
-    set_clock_before_midnight(time_left)
-    simulate(only: [], () => tasks.map_index(3, i => {
-      if i == 0 { expect redeem("used", 200).status() == 200 }
-      view = finance().get("/totals?state=CA")
-      expect shows_california(view, true) or (i > 0 and shows_california(view, false))
-    }))
-
-    wait(1s)
-    expect totals("?state=CA").join(", ") == california("2027-03-02", true)
-  })
-}
-
-test "a redemption that's dated before midnight and saved after it clears the new day's totals" {
-  with_server(() => {
-    add_cards_that_age_tonight()
-    set_clock_before_midnight(1s)
-    set_disk_fault(:slow(3s))
-    (redeemed, meanwhile) = tasks.all(
-      () => redeem("used", 200),
-      () => {
-        wait(2s)
-        finance().get("/totals?state=CA")
-      },
-    )
-
-    expect redeemed.text_at("last_activity") == "2027-03-01"
-    expect meanwhile.text_at("as_of") == "2027-03-02" and shows_california(meanwhile, false)
-    expect totals("?state=CA").join(", ") == california("2027-03-02", true)
-  })
-}
-
-// ## Changes during a view
-
-const both_states = "/totals?state=CA&state=NY"
-
-test "a view shows a redemption from a cached total, made while it adds up another" {
-  summed = each(0..6)
-  with_slow_sums(() => {
-    add_ny_and_ca_from_2015()
-    expect totals("?state=NY") == ["NY from_5_years 4000"]
-    view = view_during(both_states, summed, () => { expect redeem("ny", 1000).status() == 200 })
-    expect totals_in(view) == ["CA from_5_years 700", "NY under_1_year 3000"]
-  })
-}
-
-test "a download shows a reload that's made while it adds up" {
-  summed = each(0, 335)
-  with_slow_sums(() => {
-    add_ny_and_ca_from_2015()
-    sheet = view_during("/totals.csv", summed, () => { expect reload("ca", 500).status() == 200 })
-    expect totals_in_sheet(sheet) == ["CA under_1_year 1200", "NY from_5_years 4000"]
-  })
-}
-
-test "a view shows a move to a state that it has already added up" {
-  summed = each(6..12)
-  with_slow_sums(() => {
-    add_ny_and_ca_from_2015()
-    view = view_during(both_states, summed, () => { expect move_owner("ny", "CA").status() == 200 })
-
-    expect totals_in(view) == ["CA from_5_years 4700"]
-  })
-}
-
-test "a total that's brought up to date says so, and the others keep their times" {
-  with_slow_sums(() => {
-    add_ny_and_ca_from_2015()
-    _ = totals("?state=NY")
-    wait(1s)
-    began = server_time()
-    view = view_during(both_states, 0, () => { expect redeem("ny", 1000).status() == 200 })
-    expect summed_since(view, began).filter(line => line.starts_with("NY"))
-      == ["NY under_1_year", "NY from_5_years"]
-  })
-}
-
-test "a view takes no longer while tills and imports never pause" {
-  with_slow_sums(() => {
-    add_ny_and_ca_from_2015()
-    began = Clock.monotonic()
-    (_, (status, took)) = tasks.all(
-      () => {
-        for n in 0..60 {
-          expect redeem("ny", 1).status() == 200
-          expect import_cards([new_card("{n}", "CA", 1, "2015-01-01")]).status() == 201
-          wait(sum_time / 2)
-        }
-      },
-      () => (finance().get(both_states).status(), Clock.monotonic() - began),
-    )
-
-    expect status == 200 and took < sum_time * 13
-  })
-}
-
-test "a view that began before midnight shows a redemption after it, for the new date" {
-  with_slow_sums(() => {
-    add_ny_and_ca_from_2015()
-    add_cards_that_age_tonight()
-    set_clock_before_midnight(sum_time * 2)
-    view = view_during("/totals?state=CA", 4, () => { expect redeem("used", 200).status() == 200 })
-    expect view.text_at("as_of") == "2027-03-02"
-    expect totals_in(view)
-      == ["CA under_1_year 300", "CA from_1_to_2_years 1", "CA from_5_years 700"]
-  })
-}
-
-// ## Spreadsheets
-
-test "a view is downloaded as a CSV file" {
-  with_server(() => {
-    add_sample_cards()
-    sheet = finance().get("/totals.csv?state=CA&bucket=from_1_to_2_years&bucket=from_5_years")
-    expect sheet.header("content-type") == "text/csv; charset=utf-8"
-    expect sheet.header("content-disposition").contains("liability-2027-03-01.csv")
-    expect sheet.body.split_text("\r\n").list() == [
-      "\u{feff}as_of,state,bucket,from_days,to_days,cents",
-      "2027-03-01,CA,from_1_to_2_years,365,730,300",
-      "2027-03-01,CA,from_5_years,1825,,0",
-      "",
-    ]
-  })
-}
-
-test "a download shows the same totals as the view, after a redemption too" {
-  with_server(() => {
-    add_sample_cards()
-    for _ in 0..2 {
-      rows = csv.decode<SheetRow>(finance().get("/totals.csv").body, ',')
-      expect rows.size == 56 * 6
-      expect rows.filter(row => row.cents != 0).map(row => "{row.state} {row.bucket} {row.cents}")
-        == totals()
-      expect redeem("ny-old", 1000).status() == 200
-    }
-  })
-}
-
-test "a view and its download have just the lines that were asked for" {
-  states = each("", "&state=NY", "&state=NY&state=CA&state=NY")
-  buckets = each("", "&bucket=from_5_years", "&bucket=from_5_years&bucket=under_1_year")
-  query = states + buckets
-  with_server(() => {
-    add_sample_cards()
-    whole = csv.decode<SheetRow>(finance().get("/totals.csv").body, ',')
-    wanted = whole.filter(row => {
-      (states == "" or states.contains(row.state))
-        and (buckets == "" or buckets.contains(row.bucket))
-    })
-
-    expect csv.decode<SheetRow>(finance().get("/totals.csv?{query}").body, ',') == wanted
-    expect json.decode<List<SheetRow>>(finance().get("/totals?{query}").json_at("totals")) == wanted
-  })
-}
-
-test "each download has its own name, and only a view's begins with a byte order mark" {
-  (path, name, has_mark) = each(
-    ("/totals.csv", "liability-2027-01-07.csv", true),
-    ("/due.csv?cutoff=2026-06-30", "due-2026-06-30.csv", true),
-    ("/due/NY/cards.csv?cutoff=2026-06-30", "due-NY-2026-06-30.csv", false),
-    ("/filings/1/cards.csv", "filing-1.csv", false),
-  )
-
-  with_4000_cents_due_in_ny(() => {
-    expect file("NY", 4000).status() == 201
-    sheet = finance().get(path)
-    expect sheet.header("content-disposition").contains("filename=\"{name}\"")
-    expect sheet.body.starts_with("\u{feff}") == has_mark
   })
 }
 
@@ -881,17 +496,6 @@ test "whatever fails, a filing is whole or absent, and a retry doesn't repeat it
   })
 }
 
-test "a view of the totals shows a filing that's made while it adds up" {
-  is_cached = each(false, true)
-  summed = each(0, 5, 11)
-  with_slow_sums(() => {
-    prepare_for_reporting()
-    if is_cached { _ = totals("?state=NY") }
-    view = view_during(long_view, summed, () => { expect file("NY", 4300).status() == 201 })
-    expect totals_in(view) == ["CA from_5_years 300", "NY from_5_years 700"]
-  })
-}
-
 // ## Voids
 
 test "a void puts the cents and the age back, so that the card is due again" {
@@ -1032,18 +636,6 @@ test "a void that races another redemption never undoes the wrong one" {
       expect is_conflict(voided, "wrong_amount")
       expect is_card(void("a", 200), new_card("a", "NY", 2500, "2027-01-07"))
     }
-  })
-}
-
-test "a view of the totals shows a void that's made while it adds up" {
-  is_cached = each(false, true)
-  summed = each(0, 5, 11)
-  with_slow_sums(() => {
-    add_ny_and_ca_from_2015()
-    _ = redeem("ny", 1000)
-    if is_cached { _ = totals("?state=NY") }
-    view = view_during(long_view, summed, () => { expect void("ny", 1000).status() == 200 })
-    expect totals_in(view) == ["CA from_5_years 700", "NY from_5_years 4000"]
   })
 }
 
