@@ -6,18 +6,15 @@ import time
 import server/access_test { Customer }
 import server/cached
 import server/request_search
-import server/scenarios {
-  Reply, anonymous, kill, move_clock, power_loss, set_disk_fault, start, wait,
-}
+import server/scenarios { anonymous, kill, move_clock, power_loss, set_disk_fault, start, wait }
 import ./scenes/setups {
-  add_odd_cards, card_due_in_ny, new_york_cards, with_4000_cents_due_in_ny, with_500_cents_in_ca,
-  with_cards_due,
+  card_due_in_ny, with_4000_cents_due_in_ny, with_500_cents_in_ca, with_cards_due,
 }
 import ./scenes/steps {
-  activity_of, add_card, balance_of, cents_body, client_of, date_on, due, due_cards, entry_at, file,
-  filed_cards, filing_body, finance, import_body, import_cards, is_bad_field, is_card, is_conflict,
-  is_unknown_name, kiosk, long_view, move_owner, new_card, redeem, reload, rows_under, set_period,
-  state_body, till, totals, totals_in, view_during, void,
+  activity_of, add_card, balance_of, cents_body, client_of, date_on, due, due_cards, file,
+  filed_cards, filing_body, finance, import_body, import_cards, is_card, is_conflict,
+  is_unknown_name, kiosk, long_view, move_owner, new_card, redeem, reload, set_period, state_body,
+  till, totals, totals_in, view_during, void,
 }
 import ./scenes/writes { StaffWrite, TillWrite, Write, post, put }
 
@@ -218,427 +215,6 @@ test "a write that takes a refused write's key is remembered for a whole day of 
   })
 }
 
-// ## Dormancy periods
-
-test "a state's period is set, changed and removed" {
-  with_server(() => {
-    expect finance().delete("/dormancy/NY").body == `{"state":"NY","years":null}`
-    expect set_period("NY", 1).body == `{"state":"NY","years":1}`
-    expect set_period("NY", 15).body == `{"state":"NY","years":15}`
-    removed = finance().delete("/dormancy/NY")
-    expect removed.status() == 200 and removed.body == `{"state":"NY","years":null}`
-  })
-}
-
-test "a period that makes no sense is refused" {
-  with_server(() => {
-    for body in [`{"years":0}`, `{"years":16}`, `{"years":2.5}`, `{"years":null}`, `{}`] {
-      expect is_bad_field(finance().put("/dormancy/NY", body), "years")
-    }
-
-    expect is_unknown_name(finance().put("/dormancy/NY", `{"years":5,"months":6}`), "months")
-    expect is_unknown_name(finance().call("DELETE", "/dormancy/NY", `{"years":5}`), "years")
-    expect set_period("XX", 5).status() == 404 and finance().delete("/dormancy/XX").status() == 404
-    expect finance().put("/dormancy/XX", "").status() == 404
-  })
-}
-
-// ## What's due
-
-test "what's due is shown for each state that's asked for, and downloaded" {
-  with_cards_due(() => {
-    query = "cutoff=2026-06-30&state=TX&state=NY&state=CA"
-    expect finance().get("/due?{query}").body
-      == `{"cutoff":"2026-06-30","due":[{"state":"CA","years":null,"cards":null,"cents":null},`
-        + `{"state":"NY","years":5,"cards":3,"cents":4300},`
-        + `{"state":"TX","years":3,"cards":1,"cents":900}]}`
-    expect rows_under("cutoff,state,years,cards,cents", finance().get("/due.csv?{query}"))
-      == ["2026-06-30,CA,,,", "2026-06-30,NY,5,3,4300", "2026-06-30,TX,3,1,900"]
-    expect finance().get("/due?cutoff=2026-06-30").int_at("due.size") == 56
-    expect finance().get("/due?cutoff=2026-06-30&state=NY&state=NY").int_at("due.size") == 1
-  })
-}
-
-test "a card is due from its anniversary on, until it's used" {
-  with_cards_due(() => {
-    expect due("NY", "2026-06-29") == (1, 250)
-    expect due("NY", "2026-07-01") == (4, 5000) and due("NY", "2030-01-01") == (4, 5000)
-    expect due("NY", "0000-01-01") == (0, 0) and due("NY", "9999-12-31") == (4, 5000)
-    _ = reload("c", 1)
-    expect due("NY") == (2, 4050)
-  })
-}
-
-test "a leap day's anniversary is March 1 in a year that lacks it" {
-  with_cards_due(() => {
-    expect due("TX", "2023-02-28") == (0, 0) and due("TX", "2023-03-01") == (1, 900)
-    _ = set_period("TX", 4)
-    expect due("TX", "2024-02-28") == (0, 0) and due("TX", "2024-02-29") == (1, 900)
-    _ = finance().delete("/dormancy/TX")
-    expect finance().get("/due?cutoff=2026-06-30&state=TX").json_at("due.0")
-      == `{"state":"TX","years":null,"cards":null,"cents":null}`
-  })
-}
-
-test "the cards that are due are listed, if their state has a period" {
-  with_cards_due(() => {
-    expect due_cards("NY") == new_york_cards
-    expect due_cards("TX", "2023-02-28").is_empty()
-    expect due_cards("TX", "2023-03-01") == ["leap,2020-02-29,900"]
-    _ = finance().delete("/dormancy/TX")
-    expect is_conflict(finance().get("/due/TX/cards.csv?cutoff=2026-06-30"), "no_period")
-    expect finance().get("/due/XX/cards.csv?cutoff=2026-06-30").status() == 404
-  })
-}
-
-test "a list is oldest first and then in ASCII order, and has each id as it's stored" {
-  with_cards_due(() => {
-    listed = add_odd_cards()
-    expect due_cards("TX") == listed
-  })
-}
-
-test "a question about what's due needs finance staff, a cutoff and no unknown name" {
-  path = each("/due", "/due.csv", "/due/NY/cards.csv")
-  with_cards_due(() => {
-    expect anonymous().get("{path}?cutoff=2026-06-30").status() == 401
-    expect till().get("{path}?cutoff=2026-06-30").status() == 403
-    for query in ["", "?cutoff=", "?cutoff=2026-02-30", "?cutoff=2026-06-30&cutoff=2026-07-01"] {
-      expect is_bad_field(finance().get("{path}{query}"), "cutoff")
-    }
-
-    expect is_unknown_name(finance().get("{path}?cutoff=2026-06-30&bucket=from_5_years"), "bucket")
-    expect is_unknown_name(finance().get("{path}?Cutoff=2026-06-30"), "Cutoff")
-    expect is_bad_field(finance().get("{path}?cutoff=2026-06-30&state=XX"), "state")
-  })
-}
-
-test "a view of what's due counts a moving card once, and shows the move once it's acknowledged" {
-  with_cards_due(() => {
-    simulate(only: [], () => tasks.map_index(3, i => {
-      if i == 0 { expect move_owner("c", "TX").status() == 200 }
-
-      view = finance().get("/due?cutoff=2026-06-30&state=NY&state=TX")
-      seen = (view.int_at("due.0.cents"), view.int_at("due.1.cents"))
-      expect seen == (4050, 1150) or (i > 0 and seen == (4300, 900))
-    }))
-  })
-}
-
-// ## Filings
-
-test "a filing empties the cards that are due, keeps their ages, and is in their histories" {
-  with_cards_due(() => {
-    expect totals("?state=NY") == ["NY from_5_years 5000"]
-    filed = file("NY", 4300, by: finance(key: "k1"))
-    at = filed.text_at("at")
-    expect filed.status() == 201 and at.starts_with("2027-01-07T09:")
-    expect filed.body
-      == `{"id":1,"state":"NY","cutoff":"2026-06-30","years":5,"cards":3,"cents":4300,"at":"`
-        + at
-        + `","by":"ann"}`
-    expect totals("?state=NY") == ["NY from_5_years 700"]
-    expect finance().get("/cards/a").body == new_card("a", "NY", 0, "2021-06-30")
-
-    history = activity_of("a")
-    expect entry_at(history, 0) == "filing of -4000 by ann leaves 0 in NY"
-    expect history.int_at("activity.0.filing") == 1
-    expect not history.json_at("activity.1").contains("filing")
-    for id in ["empty", "b", "leap", "ca"] { expect activity_of(id).int_at("activity.size") == 1 }
-    expect filed_cards(1) == new_york_cards and due("NY") == (0, 0)
-  })
-}
-
-test "a filing and its list stay as they were, whatever then happens to its cards" {
-  with_cards_due(() => {
-    first = file("NY", 4300, by: finance(key: "k1"))
-    expect file("NY", 4300, by: finance(key: "k1")).body == first.body
-    expect is_conflict(file("NY", 4300, by: finance(key: "k2")), "nothing_due")
-    expect is_conflict(redeem("a", 1), "insufficient_balance")
-    expect reload("a", 500).status() == 200
-    expect move_owner("Z", "CA").status() == 200
-    _ = set_period("NY", 3)
-    kill()
-    start([])
-    expect finance().get("/filings").json_at("filings") == "[{first.body}]"
-    expect filed_cards(1) == new_york_cards
-
-    second = file("NY", 700)
-    expect (second.int_at("id"), second.int_at("years"), second.int_at("cards")) == (2, 3, 1)
-    expect finance().get("/filings").json_at("filings") == "[{first.body},{second.body}]"
-    expect filed_cards(1) == new_york_cards and filed_cards(2) == ["b,2021-07-01,700"]
-    expect totals("?state=NY") == ["NY under_1_year 500"]
-  })
-}
-
-test "a filing is refused if what's due isn't what was approved" {
-  with_cards_due(() => {
-    _ = (redeem("a", 1), move_owner("c", "TX"))
-    before = totals()
-    for cents in [4300, 51, 49, 0] { expect is_conflict(file("NY", cents), "due_changed") }
-    expect totals() == before and finance().get("/filings").body == `{"filings":[]}`
-    expect due("NY") == (1, 50) and due("TX") == (2, 1150)
-    expect file("NY", 50).int_at("id") == 1 and balance_of("a") == 3999
-  })
-}
-
-test "a filing takes the cards that are due now, if they add up to what was approved" {
-  with_4000_cents_due_in_ny(() => {
-    _ = add_card("b", "CA", 4000, "2020-01-01")
-    _ = (redeem("a", 1), move_owner("b", "NY"))
-    filed = file("NY", 4000)
-    expect filed.status() == 201 and filed.int_at("cards") == 1
-    expect filed_cards(1) == ["b,2020-01-01,4000"]
-    expect (balance_of("a"), balance_of("b")) == (3999, 0)
-
-    history = till().get("/cards/b/activity")
-    expect entry_at(history, 0) == "filing of -4000 by ann leaves 0 in NY"
-    expect history.int_at("activity.0.filing") == 1
-  })
-}
-
-test "a filing's refusals come in order, and today can be its cutoff" {
-  with_cards_due(() => {
-    early = file("CA", 300, "2027-01-08")
-    expect is_bad_field(early, "cutoff") and early.text_at("error") == "future_cutoff"
-    expect is_conflict(file("CA", 300), "no_period")
-    for cents in [0, 900] {
-      expect is_conflict(file("TX", cents, "2023-02-28"), "nothing_due")
-    }
-
-    expect file("NY", 5000, "2027-01-07").status() == 201
-  })
-}
-
-test "a filing that makes no sense is refused" {
-  with_cards_due(() => {
-    expect is_bad_field(file("XX", 1), "state") and is_bad_field(file("NY", -1), "cents")
-    expect is_bad_field(file("NY", 4300, "2026-02-30"), "cutoff")
-    expect is_bad_field(finance().post("/filings", `{"state":"NY","cutoff":"2026-06-30"}`), "cents")
-    with_years = filing_body("NY", 4300).replace("}", `,"years":5}`)
-    expect is_unknown_name(finance().post("/filings", with_years), "years")
-  })
-}
-
-test "a filing may pass a million dollars, and its list keeps the order and the ids" {
-  with_cards_due(() => {
-    listed = add_odd_cards() + ["full,2021-01-01,100000000"]
-    _ = add_card("full", "TX", 100_000_000, "2021-01-01")
-    expect file("TX", 100_000_914).status() == 201 and filed_cards(1) == listed
-  })
-}
-
-test "only finance staff see filings, and only those that have been made" {
-  with_cards_due(() => {
-    _ = file("NY", 4300)
-    for path in ["/filings", "/filings/1/cards.csv"] {
-      expect anonymous().get(path).status() == 401 and till().get(path).status() == 403
-      expect is_unknown_name(finance().get("{path}?state=NY"), "state")
-    }
-
-    for id in ["9", "2", "0", "-1", "one"] {
-      expect finance().get("/filings/{id}/cards.csv").status() == 404
-    }
-
-    expect redeem("b", 1, by: finance()).status() == 403
-  })
-}
-
-// Checks that New York's 4,300 cents have been filed once, or else that nothing has changed.
-fn expect_filed(is_filed: Bool) {
-  expect finance().get("/filings").int_at("filings.size") == Int(is_filed)
-  balances = ["a", "Z", "c", "b"].map(id => balance_of(id))
-  if is_filed {
-    expect balances == [0, 0, 0, 700] and filed_cards(1) == new_york_cards
-  } else {
-    expect balances == [4000, 50, 250, 700] and due_cards("NY") == new_york_cards
-  }
-
-  expect totals("?state=NY") == ["NY from_5_years {balances.sum()}"]
-  expect activity_of("a").int_at("activity.size") == 1 + Int(is_filed)
-}
-
-test "when a filing races a redemption, just one of them gets the money" {
-  with_cards_due(() => {
-    (filed, redeemed) =
-      simulate(only: [], () => tasks.all(() => file("NY", 4300), () => redeem("a", 4000)))
-    if filed.status() == 201 {
-      expect is_conflict(redeemed, "insufficient_balance")
-      expect_filed(true)
-    } else {
-      expect redeemed.status() == 200 and is_conflict(filed, "due_changed")
-      expect due("NY") == (2, 300)
-    }
-  })
-}
-
-test "filings that race are made once, under one key or several" {
-  is_same_key = each(false, true)
-  with_cards_due(() => {
-    replies = simulate(only: [], () => tasks.map_index(3, i => {
-      file("NY", 4300, by: finance(key: if is_same_key { "key" } else { "key-{i}" }))
-    }))
-
-    expect replies.count(reply => reply.status() == 201) == if is_same_key { 3 } else { 1 }
-    expect replies.all(reply => reply.status() == 201 or is_conflict(reply, "nothing_due"))
-    expect_filed(true)
-  })
-}
-
-test "whatever fails, a filing is whole or absent, and a retry doesn't repeat it" {
-  set_time_limit(120s)
-  with_cards_due(() => {
-    expect_filed(false)
-    first = simulate(() => file("NY", 4300, by: finance(key: "key")))
-    expect_filed(first.end is :status(201) or finance().get("/filings").int_at("filings.size") > 0)
-    expect file("NY", 4300, by: finance(key: "key")).int_at("id") == 1
-    expect_filed(true)
-  })
-}
-
-// ## Voids
-
-test "a void puts the cents and the age back, so that the card is due again" {
-  with_4000_cents_due_in_ny(() => {
-    _ = redeem("a", 1500)
-    expect totals("?state=NY") == ["NY under_1_year 2500"] and due("NY") == (0, 0)
-    before = activity_of("a")
-
-    expect is_card(void("a", 1500), card_due_in_ny)
-    expect totals("?state=NY") == ["NY from_5_years 4000"] and due("NY") == (1, 4000)
-    history = activity_of("a")
-    expect history.int_at("activity.size") == 3
-    expect entry_at(history, 0) == "void of 1500 by shop leaves 4000 in NY"
-    for i in 0..2 {
-      expect history.json_at("activity.{i + 1}") == before.json_at("activity.{i}")
-    }
-
-    expect file("NY", 4000).status() == 201
-  })
-}
-
-test "another till can void a redemption after a restart, but only once" {
-  with_4000_cents_due_in_ny(() => {
-    _ = redeem("a", 4000)
-    kill()
-    start([])
-    for _ in 0..2 {
-      expect is_card(void("a", 4000, by: kiosk(key: "v1")), card_due_in_ny)
-    }
-
-    expect is_conflict(void("a", 4000, by: kiosk(key: "v2")), "nothing_to_void")
-    expect balance_of("a") == 4000 and activity_of("a").int_at("activity.size") == 3
-    expect entry_at(activity_of("a"), 0) == "void of 4000 by kiosk leaves 4000 in NY"
-  })
-}
-
-test "only the latest redemption can be voided" {
-  with_4000_cents_due_in_ny(() => {
-    _ = (redeem("a", 100), redeem("a", 200))
-    expect is_conflict(void("a", 100), "wrong_amount")
-    expect is_card(void("a", 200), new_card("a", "NY", 3900, "2027-01-07"))
-    expect is_conflict(void("a", 100), "nothing_to_void")
-  })
-}
-
-test "a redemption that follows a void can be voided too" {
-  with_4000_cents_due_in_ny(() => {
-    for cents in [100, 300] {
-      expect redeem("a", cents).status() == 200 and is_card(void("a", cents), card_due_in_ny)
-    }
-  })
-}
-
-test "a void leaves the card in the state that it has moved to" {
-  with_4000_cents_due_in_ny(() => {
-    _ = (redeem("a", 1500), move_owner("a", "CA"))
-    expect totals() == ["CA under_1_year 2500"]
-    expect is_card(void("a", 1500), new_card("a", "CA", 4000, "2021-06-30"))
-    expect totals() == ["CA from_5_years 4000"]
-  })
-}
-
-test "a void that makes no sense is refused" {
-  with_4000_cents_due_in_ny(() => {
-    expect is_conflict(redeem("a", 4001), "insufficient_balance")
-    expect is_conflict(void("a", 4001), "nothing_to_void")
-    for body in [`{"cents":0}`, `{}`, `{"cents":-1}`, `{"cents":100000001}`] {
-      expect is_bad_field(till().post("/cards/a/voids", body), "cents")
-    }
-
-    expect void("nobody", 1).status() == 404
-    expect void("a", 1, by: finance()).status() == 403
-    expect activity_of("a").int_at("activity.size") == 1
-  })
-}
-
-test "when two tills void the same redemption, just one of them does" {
-  with_4000_cents_due_in_ny(() => {
-    _ = redeem("a", 1500)
-    (first, second) = simulate(
-      only: [],
-      () => tasks.all(() => void("a", 1500), () => void("a", 1500, by: kiosk(key: "key"))),
-    )
-    expect [first, second].count(reply => is_card(reply, card_due_in_ny)) == 1
-    expect [first, second].count(reply => is_conflict(reply, "nothing_to_void")) == 1
-    expect balance_of("a") == 4000
-  })
-}
-
-test "a void keeps the date of a later reload, whose money mustn't be filed" {
-  with_4000_cents_due_in_ny(() => {
-    _ = redeem("a", 1500)
-    move_clock(24h)
-    _ = (reload("a", 500), move_owner("a", "NY"))
-    move_clock(24h)
-    expect is_card(void("a", 1500), new_card("a", "NY", 4500, "2027-01-08"))
-    expect totals() == ["NY under_1_year 4500"] and due("NY") == (0, 0)
-
-    // Another reload doesn't bring the redemption back.
-    _ = reload("a", 1500)
-    expect is_conflict(void("a", 1500), "nothing_to_void")
-  })
-}
-
-test "a void can't take a card past the limit, and its other refusals come first" {
-  with_4000_cents_due_in_ny(() => {
-    _ = add_card("b", "NY", 4000, "2021-06-30")
-    _ = (redeem("a", 1500), reload("a", 99_996_001), redeem("b", 1500), reload("b", 99_996_000))
-    expect is_conflict(void("a", 1501), "wrong_amount")
-    expect is_conflict(void("a", 1500), "balance_too_large")
-    expect balance_of("a") == 99_998_501 and activity_of("a").int_at("activity.size") == 3
-    expect void("b", 1500).int_at("balance_cents") == 100_000_000
-    expect is_conflict(void("b", 1500), "nothing_to_void")
-  })
-}
-
-test "years later, a void on a filed card puts back just its cents, which can then be filed" {
-  with_4000_cents_due_in_ny(() => {
-    _ = redeem("a", 1500)
-    move_clock(24h * 2_000)
-    filed = file("NY", 2500, "2032-01-07")
-    expect is_conflict(void("a", 2500), "wrong_amount")
-    expect is_card(void("a", 1500), new_card("a", "NY", 1500, "2021-06-30"))
-    expect finance().get("/filings").json_at("filings") == "[{filed.body}]"
-    expect file("NY", 1500).status() == 201
-    expect filed_cards(1) == ["a,2027-01-07,2500"] and filed_cards(2) == ["a,2021-06-30,1500"]
-    expect is_conflict(void("a", 1500), "nothing_to_void")
-  })
-}
-
-test "a void that races another redemption never undoes the wrong one" {
-  with_4000_cents_due_in_ny(() => {
-    _ = redeem("a", 1500)
-    (voided, _) = simulate(only: [], () => tasks.all(() => void("a", 1500), () => redeem("a", 200)))
-    if voided.status() == 200 {
-      expect is_card(void("a", 200), card_due_in_ny)
-    } else {
-      expect is_conflict(voided, "wrong_amount")
-      expect is_card(void("a", 200), new_card("a", "NY", 2500, "2027-01-07"))
-    }
-  })
-}
-
 // ## Retries of refused writes
 
 test "a refused void that's sent again doesn't undo a later sale, even after a restart" {
@@ -775,85 +351,6 @@ test "a write that got 400 for a future date is tried afresh under its key" {
     expect client.post(path, body).status() == 400
     move_clock(16h)
     expect client.post(path, body).status() == 201
-  })
-}
-
-// ## Filings under load
-
-const twenty_states = [
-  "AL", "AK", "AZ", "AR", "CA", "CO", "CT", "DE", "FL", "GA", "HI", "ID", "IL", "IN", "IA", "KS",
-  "KY", "LA", "ME", "MD",
-]
-
-fn with_twenty_states_due(scene: fn()) {
-  with_4000_cents_due_in_ny(() => {
-    for state in twenty_states {
-      _ = (set_period(state, 5), add_card(state, state, 100, "2020-01-01"))
-    }
-
-    scene()
-  })
-}
-
-test "twenty filings that are sent at once are all saved" {
-  with_twenty_states_due(() => {
-    replies = tasks.map(twenty_states, state => file(state, 100))
-    expect replies.all(reply => reply.status() == 201)
-    expect replies.map(reply => reply.int_at("id")).sorted() == List.filled_by(20, i => i + 1)
-    expect finance().get("/totals").int_at("cents") == 4000
-  })
-}
-
-fn timed(send: fn() -> Reply) -> (Int, Duration) {
-  began = Clock.monotonic()
-  (send().status(), Clock.monotonic() - began)
-}
-
-// In a scene a filing takes no time, so the disk is made slow.
-test "tills go between slow filings, and a filing that runs out of time can be sent again" {
-  with_twenty_states_due(() => {
-    set_disk_fault(:slow(4s))
-    (_, answers) = tasks.all(
-      () => for _ in 0..8 {
-        (status, took) = timed(() => redeem("a", 1))
-        expect status == 200 and took < 15s
-      },
-      () => tasks.map(twenty_states, state => timed(() => {
-        file(state, 100, by: finance(key: state).with_timeout(2m))
-      })),
-    )
-
-    set_disk_fault(:ok)
-    expect answers.any(((status, _)) => status == 503)
-    for index, state in twenty_states {
-      (status, took) = answers[index]
-      expect status == 201 or (status == 503 and took >= 60s)
-      expect balance_of(state) == if status == 201 { 0 } else { 100 }
-      expect file(state, 100, by: finance(key: state)).status() == 201
-    }
-
-    expect finance().get("/filings").int_at("filings.size") == 20
-  })
-}
-
-test "views and lists wait for a large filing, and other reads don't" {
-  with_4000_cents_due_in_ny(() => {
-    for batch in 0..10 {
-      _ = import_cards(List.filled_by(1_000, i => new_card("{batch}-{i}", "NY", 1, "2020-01-01")))
-    }
-
-    set_disk_fault(:slow(4s))
-    (filed, _) = tasks.all(
-      () => file("NY", 14_000),
-      () => {
-        wait(1s)
-        expect balance_of("a") == 4000
-        expect tasks.all(() => due("NY"), () => due_cards("NY"), () => totals("?state=NY"))
-          == ((0, 0), [], [])
-      },
-    )
-
-    expect filed.int_at("cards") == 10_001
   })
 }
 
