@@ -1,49 +1,21 @@
 #!/usr/bin/env python3
 """Makes a large filing on the built server while tills are busy, and kills it during another.
 
-PROGRAM is the server and PORT is a free port. Run it in an empty folder. CARDS sets the size, and
-DUE sets how many are due to each of CA and NY.
+support/server.py says how it's run. CARDS sets the size, and DUE sets how many are due to each of
+CA and NY.
 """
 import hashlib
 import http.client
-import json
 import os
 import random
-import subprocess
 import threading
 import time
 from concurrent.futures import ThreadPoolExecutor
 
+from support.server import FINANCE, TILL, Server, call, timed
+
 CARDS, DUE = int(os.environ.get("CARDS", 60_000)), int(os.environ.get("DUE", 20_000))
-FINANCE, TILL = "finance-token-0123456789", "till-token-0123456789"
 CUTOFF, CENTS, TILLS = "2020-06-30", 2500, 8
-
-
-def start():
-    settings = {**os.environ, "FINANCE_TOKENS": f"ann:{FINANCE}", "TILL_TOKENS": f"shop:{TILL}"}
-    with open("server.log", "a") as log:
-        server = subprocess.Popen([os.environ["PROGRAM"]], env=settings, stdout=subprocess.PIPE, stderr=log)
-    assert server.stdout.readline(), "the server didn't start"
-    return server
-
-
-def call(token, method, path, body=None):
-    connection = http.client.HTTPConnection("127.0.0.1", int(os.environ["PORT"]), timeout=120)
-    headers = {"authorization": f"Bearer {token}", "content-type": "application/json"}
-    connection.request(method, path, body and json.dumps(body), headers)
-    response = connection.getresponse()
-    text = response.read().decode()
-    connection.close()
-    assert response.status < 300, (method, path, response.status, text)
-    return text.splitlines()[1:] if ".csv" in path else json.loads(text)
-
-
-def timed(name, work):
-    began = time.monotonic()
-    result = work()
-    took = time.monotonic() - began
-    print(f"{name}: {took:.3f} s", flush=True)
-    return result, took
 
 
 def card_id(number):
@@ -118,14 +90,12 @@ def kill_during_filing(state, after):
         filing = pool.submit(file, state)
         time.sleep(after)
         server.kill()
-        server.wait()
         failure = filing.exception()
     assert failure is None or isinstance(failure, (OSError, http.client.HTTPException)), failure
     return failure is None
 
 
-server = start()
-try:
+with Server() as server:
     rows, _ = timed(f"importing {CARDS:,} cards", import_cards)
     for state in ["CA", "NY", "TX"]:
         call(FINANCE, "PUT", f"/dormancy/{state}", {"years": 5})
@@ -144,13 +114,10 @@ try:
     # Each kill comes later than the last, until one is late enough for the filing to be saved.
     for tenths in [5, 8, 9, 10, 12, 15, 30, 100]:
         was_acknowledged = kill_during_filing("NY", filing_time * tenths / 10)
-        server, _ = timed(f"starting after a kill at {tenths}0% of that time", start)
+        timed(f"starting after a kill at {tenths}0% of that time", server.start)
         if is_filed("NY"):
             break
         assert not was_acknowledged, "an acknowledged filing was lost"
     assert is_filed("CA")
 
-    server.terminate()
-    assert server.wait(60) == 0, "the server didn't stop cleanly"
-finally:
-    server.kill()
+    server.stop()

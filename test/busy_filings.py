@@ -1,48 +1,23 @@
 #!/usr/bin/env python3
 """Makes large filings on the built server while tills and views never pause, and times every answer.
 
-PROGRAM is the server and PORT is a free port. Run it in an empty folder. CARDS sets the size, and
-DUE sets how many are due to each state but TX, which has the rest.
+support/server.py says how it's run. CARDS sets the size, and DUE sets how many are due to each
+state but TX, which has the rest.
 """
 import hashlib
-import http.client
 import json
 import os
 import random
-import subprocess
 import threading
 import time
 from concurrent.futures import ThreadPoolExecutor
 
+from support.server import FINANCE, TILL, Server, call, send
+
 CARDS, DUE = int(os.environ.get("CARDS", 180_000)), int(os.environ.get("DUE", 12_000))
-FINANCE, TILL = "finance-token-0123456789", "till-token-0123456789"
 STATES = ["CA", "NY", "FL", "OH", "PA", "IL", "GA", "NC", "WA", "WY", "TX"]
 CUTOFF, CENTS, TILLS, STAFF = "2020-06-30", 2500, 8, 12
 IN_TEXAS = range((len(STATES) - 1) * DUE, CARDS)
-
-
-def start():
-    settings = {**os.environ, "FINANCE_TOKENS": f"ann:{FINANCE}", "TILL_TOKENS": f"shop:{TILL}"}
-    with open("server.log", "a") as log:
-        server = subprocess.Popen([os.environ["PROGRAM"]], env=settings, stdout=subprocess.PIPE, stderr=log)
-    assert server.stdout.readline(), "the server didn't start"
-    return server
-
-
-def send(token, method, path, body=None):
-    connection = http.client.HTTPConnection("127.0.0.1", int(os.environ["PORT"]), timeout=120)
-    headers = {"authorization": f"Bearer {token}", "content-type": "application/json"}
-    connection.request(method, path, body and json.dumps(body), headers)
-    response = connection.getresponse()
-    text = response.read().decode()
-    connection.close()
-    return response.status, text
-
-
-def call(token, method, path, body=None):
-    status, text = send(token, method, path, body)
-    assert status < 300, (method, path, status, text)
-    return json.loads(text)
 
 
 def card_id(number):
@@ -127,13 +102,9 @@ def file_together(states):
         assert was_saved or file(state)
 
 
-server = start()
-try:
+with Server():
     import_cards()
     tills = [redeem] * TILLS
     while_repeating(tills, lambda: file_together(STATES[:8]))
     assert while_repeating(tills + [view_due] * STAFF, lambda: file("WA"))
     assert while_repeating(tills + [view_due, view_totals, list_cards] * STAFF, lambda: file("WY"))
-finally:
-    server.kill()
-    server.wait()

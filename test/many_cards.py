@@ -1,50 +1,22 @@
 #!/usr/bin/env python3
 """Runs the built server on many cards, and compares its totals with sums that are worked out here.
 
-PROGRAM is the server and PORT is a free port. Run it in an empty folder. CARDS sets the size.
+support/server.py says how it's run. CARDS sets the size.
 """
 import collections
 import datetime
-import http.client
-import json
 import os
 import random
 import statistics
-import subprocess
 import threading
 import time
 from concurrent.futures import ThreadPoolExecutor
 
+from support.server import FINANCE, TILL, Server, call, timed
+
 CARDS = int(os.environ.get("CARDS", 100_000))
-FINANCE, TILL = "finance-token-0123456789", "till-token-0123456789"
 STATES = ["CA"] * 3 + ["TX", "NY", "FL", "DE", "IN", "OR", "VI"]
 BUCKETS = ["under_1_year"] + [f"from_{n}_to_{n + 1}_years" for n in range(1, 5)] + ["from_5_years"]
-
-
-def start():
-    settings = {**os.environ, "FINANCE_TOKENS": f"ann:{FINANCE}", "TILL_TOKENS": f"shop:{TILL}"}
-    with open("server.log", "a") as log:
-        server = subprocess.Popen([os.environ["PROGRAM"]], env=settings, stdout=subprocess.PIPE, stderr=log)
-    assert server.stdout.readline(), "the server didn't start"
-    return server
-
-
-def call(token, method, path, body=None):
-    connection = http.client.HTTPConnection("127.0.0.1", int(os.environ["PORT"]), timeout=120)
-    headers = {"authorization": f"Bearer {token}", "content-type": "application/json"}
-    connection.request(method, path, body and json.dumps(body), headers)
-    response = connection.getresponse()
-    text = response.read()
-    connection.close()
-    assert response.status < 300, (method, path, response.status, text)
-    return json.loads(text)
-
-
-def timed(name, work):
-    began = time.monotonic()
-    result = work()
-    print(f"{name}: {time.monotonic() - began:.3f} s", flush=True)
-    return result
 
 
 def card_id(number):
@@ -71,7 +43,7 @@ def import_cards():
 
 
 def check_totals(name):
-    report = timed(name, lambda: call(FINANCE, "GET", "/totals"))
+    report, _ = timed(name, lambda: call(FINANCE, "GET", "/totals"))
     today = datetime.date.fromisoformat(report["as_of"])
     expected = collections.Counter()
     for card in cards:
@@ -137,8 +109,7 @@ def read_while_tills_never_pause(opening_cents):
 
 
 cards = []
-server = start()
-try:
+with Server() as server:
     timed(f"importing {CARDS:,} cards", import_cards)
     check_totals("the first view")
     cents = check_totals("a cached view")
@@ -146,14 +117,10 @@ try:
     cents = check_totals("a view after them")
 
     server.kill()
-    server.wait()
-    server = timed("starting after a kill", start)
+    timed("starting after a kill", server.start)
     check_totals("the first view after that")
     assert len(call(FINANCE, "GET", f"/cards/{card_id(0)}/activity")["activity"]) == 2
     read_while_tills_never_pause(cents)
     check_totals("a view after those")
 
-    server.terminate()
-    assert server.wait(60) == 0, "the server didn't stop cleanly"
-finally:
-    server.kill()
+    server.stop()
