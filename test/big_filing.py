@@ -4,62 +4,28 @@
 support/server.py says how it's run. CARDS sets the size, and DUE sets how many are due to each of
 CA and NY.
 """
-import hashlib
 import http.client
 import os
-import random
-import threading
 import time
 from concurrent.futures import ThreadPoolExecutor
 
-from support.server import FINANCE, TILL, Server, call, timed
+from support.backlog import CENTS, CUTOFF, busy_tills, import_backlog, while_repeating
+from support.server import FINANCE, Server, call, timed
 
 CARDS, DUE = int(os.environ.get("CARDS", 60_000)), int(os.environ.get("DUE", 20_000))
-CUTOFF, CENTS, TILLS = "2020-06-30", 2500, 8
-
-
-def card_id(number):
-    # These are the longest that are allowed, and are scattered through the stored history.
-    return hashlib.sha256(str(number).encode()).hexdigest()
-
-
-def import_cards():
-    """Returns the rows that CA's and NY's lists have to have. The cards after theirs are TX's."""
-    rng, due = random.Random(1), {"CA": [], "NY": [], "TX": []}
-    for first in range(0, CARDS, 1000):
-        batch = []
-        for number in range(first, min(first + 1000, CARDS)):
-            state = ["CA", "NY", "TX"][min(number // DUE, 2)]
-            date = f"{rng.randint(2005, 2014)}-{rng.randint(1, 12):02}-{rng.randint(1, 28):02}"
-            batch.append({"id": card_id(number), "state": state, "balance_cents": CENTS, "last_activity": date})
-            due[state].append((date, card_id(number)))
-        call(TILL, "POST", "/imports", {"cards": batch})
-    return {state: [f"{id},{date},{CENTS}" for date, id in sorted(due[state])] for state in ["CA", "NY"]}
 
 
 def while_tills_never_pause(name, work):
-    """Every redemption has to get 200."""
-    done = threading.Event()
+    """Every redemption has to get 200. They're all from TX's cards."""
 
-    def keep_redeeming(till):
-        rng, longest = random.Random(), 0
-        while not done.is_set():
-            number, began = rng.randrange(2 * DUE, CARDS), time.monotonic()
-            call(TILL, "POST", f"/cards/{card_id(number)}/redemptions", {"cents": 1})
-            longest = max(longest, time.monotonic() - began)
-        return longest
+    def work_and_linger():
+        result, took = timed(name, work)
+        time.sleep(took / 2)  # The store may still be writing it out.
+        return result, took
 
-    with ThreadPoolExecutor(TILLS) as pool:
-        tills = pool.map(keep_redeeming, range(TILLS))
-        try:
-            time.sleep(0.2)
-            result, took = timed(name, work)
-            time.sleep(took / 2)  # The store may still be writing it out.
-        finally:
-            done.set()
-        longest = max(tills)
-    print(f"  a till's longest wait: {longest:.3f} s", flush=True)
-    return result, took
+    outcome, longest = while_repeating(busy_tills(range(2 * DUE, CARDS)), work_and_linger, head_start=0.2)
+    print(f"  a till's longest wait: {longest['redeem']:.3f} s", flush=True)
+    return outcome
 
 
 def due_cards(state):
@@ -96,9 +62,7 @@ def kill_during_filing(state, after):
 
 
 with Server() as server:
-    rows, _ = timed(f"importing {CARDS:,} cards", import_cards)
-    for state in ["CA", "NY", "TX"]:
-        call(FINANCE, "PUT", f"/dormancy/{state}", {"years": 5})
+    rows, _ = timed(f"importing {CARDS:,} cards", lambda: import_backlog(["CA", "NY", "TX"], CARDS, DUE))
 
     # At first, every card is due.
     view, _ = timed("the whole view", lambda: call(FINANCE, "GET", f"/due?cutoff={CUTOFF}"))

@@ -4,41 +4,18 @@
 support/server.py says how it's run. CARDS sets the size, and DUE sets how many are due to each
 state but TX, which has the rest.
 """
-import hashlib
 import json
 import os
-import random
-import threading
 import time
 from concurrent.futures import ThreadPoolExecutor
 
-from support.server import FINANCE, TILL, Server, call, send
+from support.backlog import CENTS, CUTOFF, busy_tills, import_backlog, while_repeating
+from support.server import FINANCE, Server, call, send
 
 CARDS, DUE = int(os.environ.get("CARDS", 180_000)), int(os.environ.get("DUE", 12_000))
 STATES = ["CA", "NY", "FL", "OH", "PA", "IL", "GA", "NC", "WA", "WY", "TX"]
-CUTOFF, CENTS, TILLS, STAFF = "2020-06-30", 2500, 8, 12
+STAFF = 12
 IN_TEXAS = range((len(STATES) - 1) * DUE, CARDS)
-
-
-def card_id(number):
-    return hashlib.sha256(str(number).encode()).hexdigest()
-
-
-def import_cards():
-    rng = random.Random(1)
-    for first in range(0, CARDS, 1000):
-        batch = []
-        for number in range(first, min(first + 1000, CARDS)):
-            state = STATES[min(number // DUE, len(STATES) - 1)]
-            date = f"{rng.randint(2005, 2014)}-{rng.randint(1, 12):02}-{rng.randint(1, 28):02}"
-            batch.append({"id": card_id(number), "state": state, "balance_cents": CENTS, "last_activity": date})
-        call(TILL, "POST", "/imports", {"cards": batch})
-    for state in STATES:
-        call(FINANCE, "PUT", f"/dormancy/{state}", {"years": 5})
-
-
-def redeem():
-    call(TILL, "POST", f"/cards/{card_id(random.choice(IN_TEXAS))}/redemptions", {"cents": 1})
 
 
 def view_due():
@@ -56,28 +33,12 @@ def list_cards():
     assert status == 200 and text.count("\n") in (1, 1 + DUE), status
 
 
-def while_repeating(callers, work):
-    """Each caller is a function that's repeated without a pause, and has to take under 15 s."""
-    done = threading.Event()
-
-    def repeat(caller):
-        longest = 0
-        while not done.is_set():
-            began = time.monotonic()
-            caller()
-            longest = max(longest, time.monotonic() - began)
-        return caller.__name__, longest
-
-    with ThreadPoolExecutor(len(callers)) as pool:
-        results = pool.map(repeat, callers)
-        try:
-            time.sleep(1)
-            result = work()
-        finally:
-            done.set()
-        for name, longest in dict(sorted(results)).items():
-            print(f"  the longest wait to {name}: {longest:.1f} s", flush=True)
-            assert longest < 15
+def while_busy(callers, work):
+    """Every caller has to be answered within 15 s."""
+    result, waits = while_repeating(callers, work, head_start=1)
+    for name, longest in waits.items():
+        print(f"  the longest wait to {name}: {longest:.1f} s", flush=True)
+        assert longest < 15
     return result
 
 
@@ -103,8 +64,8 @@ def file_together(states):
 
 
 with Server():
-    import_cards()
-    tills = [redeem] * TILLS
-    while_repeating(tills, lambda: file_together(STATES[:8]))
-    assert while_repeating(tills + [view_due] * STAFF, lambda: file("WA"))
-    assert while_repeating(tills + [view_due, view_totals, list_cards] * STAFF, lambda: file("WY"))
+    import_backlog(STATES, CARDS, DUE)
+    tills = busy_tills(IN_TEXAS)
+    while_busy(tills, lambda: file_together(STATES[:8]))
+    assert while_busy(tills + [view_due] * STAFF, lambda: file("WA"))
+    assert while_busy(tills + [view_due, view_totals, list_cards] * STAFF, lambda: file("WY"))
