@@ -1,9 +1,3 @@
 #!/bin/sh
 # Runs test/big_filing.py on 200,000 of three million cards. Usage: slow/big_filing.sh PROGRAM
-set -e
-script=$(realpath "$(dirname "$0")/../test/big_filing.py")
-program=$(realpath "$1")
-folder=$(mktemp -d)
-trap 'rm -rf "$folder"' EXIT
-cd "$folder"
-CARDS=3000000 DUE=200000 PROGRAM=$program PORT=${PORT:-8099} "$script"
+CARDS=3000000 DUE=200000 exec "$(dirname "$0")/support/run.sh" big_filing.py "$1"
