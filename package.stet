@@ -9,6 +9,8 @@ limits src/main.stet
   nobody may use saved_state.Tx.skip_proof
   // Unlike `write`, it ignores idempotency keys, and one request could call it twice.
   nobody may use saved_state.Database.change
+  // Routes call `writes.save`. Otherwise a write that got 400 would stay refused under its key.
+  only src/writes may use saved_state.Database.write
   // It makes other authors for a change, such as no caller at all.
   nobody may use server/rules
   // Any other caller could put an answer of its own under a total's key.

@@ -8,14 +8,14 @@ import server/verbs { Verbs }
 import ./access { Till }
 import ./activity
 import ./cards { Amount, Balance, Card, CardId, Change }
-import ./retries
-import ./state { State, clearing_carries_over, database, tallying_carries_over, write_cpu }
+import ./state { State, clearing_carries_over, database, tallying_carries_over }
 import ./us_states { UsState }
+import ./writes
 
 pub fn add_routes(edit router: http.Router<Text>) {
   router.read("GET /cards/:id", show)
   router.read("GET /cards/:id/activity", show_activity)
-  router.with(http.Options { cpu: write_cpu }, group => {
+  router.with(http.Options { cpu: writes.cpu }, group => {
     group.write("POST /cards", add)
     group.write("POST /cards/:id/redemptions", redeem)
     group.write("POST /cards/:id/reloads", reload)
@@ -23,13 +23,13 @@ pub fn add_routes(edit router: http.Router<Text>) {
   })
 
   router.with(
-    http.Options { cpu: write_cpu, max_body: 1_000_000 },
+    http.Options { cpu: writes.cpu, max_body: 1_000_000 },
     group => group.write("POST /imports", import_cards),
   )
 
   // A void reads the card's history back to the redemption, however far that is.
   router.with(
-    http.Options { cpu: 30s, time_limit: 60s },
+    http.Options { cpu: writes.cpu, time_limit: 60s },
     group => group.write("POST /cards/:id/voids", void_redemption),
   )
 }
@@ -130,7 +130,7 @@ fn NewCard.add_to(self, edit state: State, tx: Tx) -> Card {
 data SoldCard is Json { id: CardId, state: UsState, balance_cents: Balance, last_activity: Date? }
 
 fn add(till: Till, request: Request, sold: SoldCard) -> Response {
-  database.write(request, till.caller, (state, tx) => {
+  writes.save(request, till.caller, (state, tx) => {
     claim if succeeds {
       state.holds(sold.id, Card {
         owner_state: sold.state,
@@ -148,11 +148,7 @@ fn add(till: Till, request: Request, sold: SoldCard) -> Response {
       last_activity: sold.last_activity else time.date(tx.now),
     }
 
-    card = new.add_to(edit state, tx) catch refusal {
-      retries.forget_if_400(edit tx, refusal)
-      fail refusal
-    }
-
+    card = new.add_to(edit state, tx)
     Created(view_of(new.id, card)).respond()
   })
 }
@@ -204,7 +200,7 @@ spec fn Import.can_add(self, index: Int, state: State, today: Date) -> Bool {
 
 // Adds all of the cards, or none if any is refused.
 fn import_cards(till: Till, request: Request, batch: Import) -> Response {
-  database.write(request, till.caller, (state, tx) => {
+  writes.save(request, till.caller, (state, tx) => {
     claim if succeeds {
       every new in batch.cards { new.is_stored_in(state) }
     }
@@ -220,11 +216,7 @@ fn import_cards(till: Till, request: Request, batch: Import) -> Response {
       state.keeps_cards_but(batch.cards.map(new => new.id), old state)
     }
 
-    batch.add_to(edit state, tx) catch refusal {
-      retries.forget_if_400(edit tx, refusal)
-      fail refusal
-    }
-
+    batch.add_to(edit state, tx)
     Created(Imported { added: batch.cards.size }).respond()
   })
 }
@@ -264,7 +256,7 @@ fn move_owner(till: Till, request: Request, id: Str, new: NewState) -> Response 
 }
 
 fn change_card(till: Till, request: Request, id: Str, change: Change) -> Response {
-  database.write(request, till.caller, (state, tx) => {
+  writes.save(request, till.caller, (state, tx) => {
     // The change is made once, and a refusal isn't passed off as a success.
     claim State.change_card.calls.size == 1 and succeeds == (State.change_card returned _)
     claim if succeeds { state.keeps_cards_but([id], old state) }

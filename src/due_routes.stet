@@ -10,12 +10,13 @@ import ./access { Finance }
 import ./card_lists
 import ./dormancy { Terms, Years }
 import ./queries
-import ./state { State, database, write_cpu }
+import ./state { State, database }
 import ./turns
 import ./us_states { UsState }
+import ./writes
 
 pub fn add_routes(edit router: http.Router<Text>) {
-  router.with(http.Options { cpu: write_cpu }, group => {
+  router.with(http.Options { cpu: writes.cpu }, group => {
     group.write("PUT /dormancy/:state", set_period)
     group.write("DELETE /dormancy/:state", remove_period)
   })
@@ -53,7 +54,7 @@ PeriodView is Json { writes_null = true }
 
 fn save_period(staff: Finance, request: Request, state: UsState, years: Years?) -> Response {
   queries.allow_only(request, [])
-  database.write(request, staff.caller, (stored, _) => {
+  writes.save(request, staff.caller, (stored, _) => {
     stored.set_period(state, years)
     http.json_of(200, PeriodView { state, years: stored.period(state) })
   })

@@ -10,20 +10,26 @@ import ./access { Finance }
 import ./card_lists
 import ./dormancy { Filing }
 import ./queries
-import ./retries
 import ./state { State, database }
 import ./turns
 import ./us_states { UsState }
+import ./writes
 
 pub fn add_routes(edit router: http.Router<Text>) {
   router.read("GET /filings", show_all)
 
   // A filing is one change, however many cards it has. With a `time_limit`, it lets the other
   // requests on its core go on meanwhile. Its minute includes the wait for its turn.
-  router.with(http.Options { cpu: 30s, time_limit: 60s, memory: system.no_limit }, group => {
-    group.write("POST /filings", file)
-    group.read("GET /filings/:id/cards.csv", list_cards)
-  })
+  router.with(
+    http.Options { cpu: writes.cpu, time_limit: 60s, memory: system.no_limit },
+    group => group.write("POST /filings", file),
+  )
+
+  // Listing a large filing's cards takes more than a request is usually allowed.
+  router.with(
+    http.Options { cpu: 30s, time_limit: 60s, memory: system.no_limit },
+    group => group.read("GET /filings/:id/cards.csv", list_cards),
+  )
 }
 
 data FilingView is Json {
@@ -71,18 +77,14 @@ fn file(staff: Finance, request: Request, new: NewFiling) -> Response {
   queries.allow_only(request, [])
   turns.for_filing(
     () => database.state().is_large_filing(new.state, new.cutoff),
-    () => database.write(request, staff.caller, (stored, tx) => {
+    () => writes.save(request, staff.caller, (stored, tx) => {
       // The filing is made once, for the state, the cutoff and the sum that were sent.
       claim State.file.calls.size == 1 and succeeds == (State.file returned _)
       claim before State.file(_, _, state, cutoff, approved) {
         state == new.state and cutoff == new.cutoff and approved == new.cents
       }
 
-      (id, filing) = stored.file(tx, new.state, new.cutoff, new.cents) catch refusal {
-        retries.forget_if_400(edit tx, refusal)
-        fail refusal
-      }
-
+      (id, filing) = stored.file(tx, new.state, new.cutoff, new.cents)
       Created(view_of(id, filing)).respond()
     }),
   )

@@ -39,10 +39,6 @@ pub State is store.Tables { may edit }
 
 pub const database = saved_state.Database<State>.new()
 
-// The CPU time that any write needs. The store has each one help to rewrite its journal, and after
-// large filings that can take more than a request's usual 250 ms.
-pub const write_cpu = 30s
-
 // ## Reading
 
 fn State.find_card(self, id: Str) -> (CardKey, CardRow)? {
