@@ -62,6 +62,10 @@ type Sum = Int where it >= 0
 // `cents` is the sum that staff approved.
 data NewFiling is Json { state: UsState, cutoff: Date, cents: Sum }
 
+fn is_large(new: NewFiling) -> Bool {
+  database.state().has_more_dormant_cards(new.state, new.cutoff, turns.most_cards_in_small_filing)
+}
+
 fn file(staff: Finance, request: Request, new: NewFiling) -> Response {
   // Staff who are told of a success pay the state, so their reply has to be that of the write.
   claim if succeeds {
@@ -75,8 +79,8 @@ fn file(staff: Finance, request: Request, new: NewFiling) -> Response {
   }
 
   queries.allow_only(request, [])
-  turns.for_filing(
-    () => database.state().is_large_filing(new.state, new.cutoff),
+  turns.for_filing_with_retries(
+    () => is_large(new),
     () => writes.save(request, staff.caller, (stored, tx) => {
       // The filing is made once, for the state, the cutoff and the sum that were sent.
       claim State.file.calls.size == 1 and succeeds == (State.file returned _)

@@ -17,12 +17,12 @@ import ./total_routes
 import ./totals
 import ./turns
 
-// One till's token may stand for every shop, and send more than the default of 100,000 keys a day.
-// A filing of 200,000 cards with long ids may write more than the default for one change.
-// A refused write that ran again on a retry could, say, void a sale that was made meanwhile.
 const store_options = saved_state.Options {
+  // One till's token may stand for every shop, and send more than the default of 100,000 a day.
   max_idempotency_keys_per_caller: 10_000_000,
+  // A refused write that ran again on a retry could, say, void a sale that was made meanwhile.
   keep_rejections_for: 24h,
+  // A filing of 200,000 cards with long ids may write more than the default for one change.
   max_change_bytes: system.no_limit,
 }
 
@@ -60,7 +60,7 @@ claim before State.due inside turns.for_view { true }
 claim before State.due_cards inside turns.for_view, turns.for_filing { true }
 claim before State.filed_cards inside turns.for_view { true }
 
-// Nobody else saves anything. package.stet leaves `write` as the only way to save.
+// Nobody else saves anything. package.stet leaves `write`, in `writes.save`, as the only way.
 claim before saved_state.Database.write inside http.run_route {
   Till.admit returned _ or Finance.admit returned _
 }

@@ -266,11 +266,11 @@ pub fn State.due_cards(self, terms: Terms) -> List<ListedCard> {
   due
 }
 
-// Whether a filing would go through more cards than the store expects of one change.
-pub fn State.is_large_filing(self, state: UsState, cutoff: Date) -> Bool {
+// Whether a filing would go through more than `limit` cards, counting empty ones.
+pub fn State.has_more_dormant_cards(self, state: UsState, cutoff: Date, limit: Size) -> Bool {
   years = @period(state) else return false
   shelves = Terms { state, years, cutoff }.shelves()
-  @cards.all().from(shelves.first).before(shelves.end).limit(10_001).count() > 10_000
+  @cards.all().from(shelves.first).before(shelves.end).limit(limit + 1).count() > limit
 }
 
 // Each filing with its id, oldest first.

@@ -27,15 +27,26 @@ const changed = Notify.new()
 
 // ## Filings
 
+// A filing is large if it goes through more cards than this, counting empty ones. That's more than
+// the store expects of one change, so views wait for it.
+pub const most_cards_in_small_filing = 10_000
+
 // While the store is still writing out earlier filings, it sometimes drops a change with 503. One
 // that's too large gets the same every time, and holds up the tills for 10 s, so tries are few.
 const most_tries = 3
 
 // Calls `save` in a turn of its own, and in a later one if that got 503 and saved nothing.
-pub inline fn for_filing<R: Any>(is_large: fn() -> Bool, save: fn() -> R fails error.Error) -> R {
+//
+// Careful: `stet doc saved_state.Database.write` says that a second write in one request gets 500.
+// This relies on the store allowing one anyway, after a 503 that saved nothing. No test has the
+// real store drop a filing, so check that on the built server whenever the toolchain changes.
+pub inline fn for_filing_with_retries<R: Any>(
+  is_large: fn() -> Bool,
+  save: fn() -> R fails error.Error,
+) -> R {
   for _ in 1..most_tries {
     {
-      return in_turn(is_large, save)
+      return for_filing(is_large, save)
     } catch refusal {
       if refusal.status != 503 or not refusal.had_no_effect() or tasks.is_canceled() {
         fail refusal
@@ -45,12 +56,12 @@ pub inline fn for_filing<R: Any>(is_large: fn() -> Bool, save: fn() -> R fails e
     }
   }
 
-  in_turn(is_large, save)
+  for_filing(is_large, save)
 }
 
 // Calls `save` once the earlier filings have ended, or fails with 503 at the request's deadline. A
 // large filing also holds new views back, and waits for those that are running.
-inline fn in_turn<R: Any>(is_large: fn() -> Bool, save: fn() -> R fails error.Error) -> R {
+inline fn for_filing<R: Any>(is_large: fn() -> Bool, save: fn() -> R fails error.Error) -> R {
   semaphore.with_permit_from(
     request => Turns.handle_permit(request),
     () => {

@@ -25,7 +25,7 @@ fn Kind.work(self, start: MonotonicTime) -> Span {
 
 fn Kind.take_turn(self, start: MonotonicTime) -> Span {
   if @is_view() { return for_view(() => @work(start)) }
-  for_filing(() => self != :small_filing, () => @work(start))
+  for_filing_with_retries(() => self != :small_filing, () => @work(start))
 }
 
 // Each call is made that many seconds after the start.
@@ -98,7 +98,7 @@ fn Counter.next(edit self) -> Int {
 // Fails with `refusal` at first, and then returns the number of its try.
 fn file_after(refusal: error.Error, failures: Int) -> Int {
   with Tries = Counter {} {
-    for_filing(
+    for_filing_with_retries(
       () => true,
       () => {
         number = Tries.next()
@@ -121,9 +121,9 @@ fn break_down() -> Int { panic("it broke down") }
 test "a view or a filing that panics gives up its turn" {
   sim.allow_panics(2)
   expect tasks.isolated(() => for_view(() => break_down())) fails tasks.StopReport { .. }
-  expect tasks.isolated(() => for_filing(() => true, () => break_down())) fails tasks.StopReport {
-    ..,
-  }
+  expect tasks.isolated(
+    () => for_filing_with_retries(() => true, () => break_down())
+  ) fails tasks.StopReport { .. }
 
   expect run_all([(0, :quick_view), (1, :large_filing)]).map(span => span.from) == [0s, 1s]
 }
