@@ -63,14 +63,14 @@ fn save_period(staff: Finance, request: Request, state: UsState, years: Years?) 
 // ## What's due
 
 // An empty list stands for every state.
-data View is http.Query { cutoff: Date, state: List<UsState> = [] }
+data DueWanted is http.Query { cutoff: Date, state: List<UsState> = [] }
 
-data Line { state: UsState, years: Int? = none, cards: Int? = none, cents: Int? = none }
-Line is Json { writes_null = true }
+data DueLine { state: UsState, years: Int? = none, cards: Int? = none, cents: Int? = none }
+DueLine is Json { writes_null = true }
 
-data Report is Json { cutoff: Date, due: List<Line> }
+data DueReport is Json { cutoff: Date, due: List<DueLine> }
 
-spec fn Line.is_true_of(self, stored: State, cutoff: Date) -> Bool {
+spec fn DueLine.is_true_of(self, stored: State, cutoff: Date) -> Bool {
   if stored.period(@state) is some(years) {
     terms = Terms { state: @state, years, cutoff }
     @years == years
@@ -82,22 +82,22 @@ spec fn Line.is_true_of(self, stored: State, cutoff: Date) -> Bool {
   }
 }
 
-fn line_of(stored: State, state: UsState, cutoff: Date) -> Line {
+fn line_of(stored: State, state: UsState, cutoff: Date) -> DueLine {
   claim result.state == state and result.is_true_of(stored, cutoff)
 
-  years = stored.period(state) else return Line { state }
+  years = stored.period(state) else return DueLine { state }
   due = stored.due(Terms { state, years, cutoff })
-  Line { state, years, cards: due.cards, cents: due.cents }
+  DueLine { state, years, cards: due.cards, cents: due.cents }
 }
 
-fn View.report(self, stored: State) -> Report {
+fn DueWanted.report(self, stored: State) -> DueReport {
   claim result.cutoff == @cutoff and every line in result.due { line.is_true_of(stored, @cutoff) }
 
   states = UsState.all.filter(state => @state.is_empty() or @state.has(state))
-  Report { cutoff: @cutoff, due: states.map(state => line_of(stored, state, @cutoff)) }
+  DueReport { cutoff: @cutoff, due: states.map(state => line_of(stored, state, @cutoff)) }
 }
 
-fn show(_: Finance, request: Request, query: Later<View>) -> Report {
+fn show(_: Finance, request: Request, query: Later<DueWanted>) -> DueReport {
   queries.allow_only(request, ["cutoff", "state"])
   view = query.read()
   turns.for_view(() => database.read(request, stored => view.report(stored)))
@@ -105,7 +105,7 @@ fn show(_: Finance, request: Request, query: Later<View>) -> Report {
 
 fn cell(number: Int?) -> Text { number.map(it => "{it}") else "" }
 
-fn download(staff: Finance, request: Request, query: Later<View>) -> Response {
+fn download(staff: Finance, request: Request, query: Later<DueWanted>) -> Response {
   report = show(staff, request, query)
   var sheet = csv.Writer.for_people(',')
   sheet.write_row(["cutoff", "state", "years", "cards", "cents"])

@@ -97,7 +97,7 @@ fn main() {
 
   // Check the settings first, since opening the data may upgrade it, and that can't be undone.
   http_config.validate(host)
-  with saved_state.Store = open_store(), turns.Turns = turns.Line.new() {
+  with saved_state.Store = open_store(), turns.Turns = turns.Schedule.new() {
     cores.each(config.core_count(port), _ => {
       http.serve(
         host,

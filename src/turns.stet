@@ -7,10 +7,10 @@ import error
 import semaphore
 import tasks { Notify }
 
-pub locked port Turns = Line
+pub locked port Turns = Schedule
 
 // Each view has an id, and is either `running` or `held`.
-pub port type Line {
+pub port type Schedule {
   filings: semaphore.Semaphore,
   next_filing_at: MonotonicTime,
   holds_views: Bool = false,
@@ -18,8 +18,8 @@ pub port type Line {
   held: Set<Notify> = Set(),
 }
 
-pub fn Line.new() -> Line {
-  Line { filings: semaphore.Semaphore.new(1), next_filing_at: Clock.monotonic() }
+pub fn Schedule.new() -> Schedule {
+  Schedule { filings: semaphore.Semaphore.new(1), next_filing_at: Clock.monotonic() }
 }
 
 // This is woken when the last running view ends for a filing, and when that filing ends.
@@ -76,7 +76,7 @@ inline fn for_filing<R: Any>(is_large: fn() -> Bool, save: fn() -> R fails error
   }
 }
 
-internal fn Line.handle_permit(edit self, request: semaphore.Request) -> semaphore.Response {
+internal fn Schedule.handle_permit(edit self, request: semaphore.Request) -> semaphore.Response {
   @filings.handle(request)
 }
 
@@ -84,12 +84,12 @@ unique type Saving { began: MonotonicTime } cleanup Turns.end_filing(began)
 
 // The tills that a filing held up get a tenth as long to be answered. If the next filing began at
 // once, some of them would wait for that one too.
-internal fn Line.end_filing(edit self, began: MonotonicTime) {
+internal fn Schedule.end_filing(edit self, began: MonotonicTime) {
   now = Clock.monotonic()
   @next_filing_at = now + (now - began) / 10
 }
 
-internal fn Line.pause_left(self) -> Duration { @next_filing_at - Clock.monotonic() }
+internal fn Schedule.pause_left(self) -> Duration { @next_filing_at - Clock.monotonic() }
 
 unique type Hold {} cleanup Turns.release_views()
 
@@ -100,10 +100,10 @@ fn hold_views() -> Hold {
   hold
 }
 
-internal fn Line.hold_views(edit self) { @holds_views = true }
+internal fn Schedule.hold_views(edit self) { @holds_views = true }
 
 // The views that were held count as running from now on, so they go before the next filing.
-internal fn Line.release_views(edit self) {
+internal fn Schedule.release_views(edit self) {
   @holds_views = false
   @running.add_all(@held)
   @held.clear()
@@ -117,31 +117,31 @@ const longest_hold = 10s
 
 // Calls `read`, after any large filing that's under way has been saved or has had `longest_hold`.
 pub inline fn for_view<R: Any>(read: fn() -> R fails error.Error) -> R {
-  _view = wait_to_view()
+  _turn = wait_to_view()
   read()
 }
 
-unique type View { id: Notify } cleanup Turns.end_view(id)
+unique type ViewTurn { id: Notify } cleanup Turns.end_view(id)
 
-fn wait_to_view() -> View {
-  view = View { id: Notify.new() }
-  Turns.add_view(view.id)
+fn wait_to_view() -> ViewTurn {
+  turn = ViewTurn { id: Notify.new() }
+  Turns.add_view(turn.id)
 
   // A filing's time only starts once the running views have ended.
-  _ = changed.wait_until(() => not Turns.is_held(view.id) or Turns.has_no_running_view())
-  _ = changed.wait_until(longest_hold, () => not Turns.is_held(view.id))
-  view
+  _ = changed.wait_until(() => not Turns.is_held(turn.id) or Turns.has_no_running_view())
+  _ = changed.wait_until(longest_hold, () => not Turns.is_held(turn.id))
+  turn
 }
 
-internal fn Line.add_view(edit self, id: Notify) {
+internal fn Schedule.add_view(edit self, id: Notify) {
   if @holds_views { @held.add(id) } else { @running.add(id) }
 }
 
-internal fn Line.end_view(edit self, id: Notify) {
+internal fn Schedule.end_view(edit self, id: Notify) {
   _ = (@running.swap_remove(id), @held.swap_remove(id))
   if @holds_views and @running.is_empty() { changed.wake_all() }
 }
 
-internal fn Line.is_held(self, id: Notify) -> Bool { @held.has(id) }
+internal fn Schedule.is_held(self, id: Notify) -> Bool { @held.has(id) }
 
-internal fn Line.has_no_running_view(self) -> Bool { @running.is_empty() }
+internal fn Schedule.has_no_running_view(self) -> Bool { @running.is_empty() }

@@ -1,6 +1,6 @@
 import sim
 
-with Turns = Line.new()
+with Turns = Schedule.new()
 
 // When a view or a filing ran, counted from the start of the test.
 data Span { from: Duration, to: Duration }
