@@ -464,6 +464,7 @@ pub fn State.file(edit self, tx: Tx, state: UsState, cutoff: Date, approved: Int
 
   // The cards lose just what the state is given, and their histories say so.
   claim if succeeds and (old self).matches_history() { @loses(old self, approved) }
+  claim if (old self).is_in_order() { @is_in_order() }
   claim if succeeds {
     @clears_changed_totals(old self) and @tallies_changes(old self)
   }
@@ -492,6 +493,7 @@ pub fn State.file(edit self, tx: Tx, state: UsState, cutoff: Date, approved: Int
 fn State.hand_over_all(edit self, tx: Tx, due: [ListedCard], terms: Terms, filing: Int) {
   spec is_valid = (old self).matches_history() and (old self).lists_due(due, terms)
   claim @clears_changed_totals(old self) and @tallies_changes(old self)
+  claim if (old self).is_in_order() { @is_in_order() }
   claim if is_valid { @empties_due(old self, terms, filing, tx) }
   claim if is_valid { @loses(old self, due.sum(listed => listed.cents)) }
 
