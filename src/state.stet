@@ -1,6 +1,6 @@
 // The stored data, and the rules that it follows. The tables are private, so that only this module
 // can change a card.
-part state/rules
+part state/cards, state/changes, state/rules
 
 import error
 import time { Date }
@@ -42,71 +42,6 @@ pub State is store.Tables { may edit }
 pub const database = saved_state.Database<State>.new()
 
 // ## Reading
-
-fn State.find_card(self, id: Str) -> (CardKey, CardRow)? {
-  claim if result is some((key, row)) { key.1 == id and @cards.row(key) == row }
-  claim every key: CardKey {
-    if key.1 == id and @cards.row(key) is some(row) { result == (key, row) }
-  }
-
-  @cards.find(it => it.id, id)
-}
-
-pub fn State.card(self, id: Str) -> Card {
-  claim fails == @lacks(id)
-  claim every card: Card {
-    if @holds(id, card) { succeeds and result == card }
-  }
-
-  error.found(@find_card(id)).1.card
-}
-
-// The card's entries, newest first.
-pub fn State.history_of(self, id: Str, cursor: Str, limit: Int) -> store.Page<Entry> {
-  if @find_card(id) is none { fail error.not_found() }
-  @history.all().under(id).reversed().page(cursor, limit, (_, entry) => some(copy entry))
-}
-
-// What a void that followed the card's entry `last_entry` would undo.
-fn State.voidable(self, id: Str, last_entry: Int) -> Voidable? {
-  claim (result is not none) == any number: Int { @can_void(id, number, last_entry) }
-  claim every number: Int {
-    if @can_void(id, number, last_entry) {
-      result is some(redemption) and @describes(redemption, id, number, last_entry)
-    }
-  }
-
-  var is_reloaded_since = false
-  walk = @history.all().under(id).through((id, last_entry)).reversed()
-  spec var unread = last_entry
-  for row in take walk {
-    invariant unread <= last_entry
-    invariant every key: (Text, Int) {
-      _rest.rows_left().get(key)
-        == if key.0 == id and key.1 <= unread { @history.row(key) } else { none }
-    }
-
-    invariant @is_untouched_since(id, unread, last_entry)
-    invariant is_reloaded_since == @is_reloaded_since(id, unread, last_entry)
-
-    spec unread = row.key().1 - 1
-    match row.read(entry => entry.kind) {
-      :redemption => {
-        previous = @history.get((id, row.key().1 - 1)) else panic("a card's opening comes first")
-        return Voidable {
-          cents: -row.value().cents,
-          active_before: previous.card.last_activity,
-          is_reloaded_since,
-        }
-      }
-      :void => return none
-      :reload => is_reloaded_since = true
-      :opening | :move | :filing => {}
-    }
-  }
-
-  none
-}
 
 // Adds up the balances of the group's cards, in cents.
 pub fn State.total(self, group: Group, today: Date) -> Int {
@@ -342,95 +277,6 @@ fn State.clear_totals_of(edit self, card: Card, cents: Int, today: Date) {
   }
 }
 
-pub fn State.add_card(edit self, tx: Tx, id: CardId, card: Card) {
-  claim succeeds == (old self).lacks(id)
-  claim if succeeds { @holds(id, card) and @keeps_cards_but([id], old self) }
-  claim if succeeds {
-    @clears_changed_totals(old self) and @tallies_changes(old self)
-  }
-
-  claim if succeeds
-      and card.last_activity.year >= 1990
-      and card.last_activity <= time.date(tx.now) {
-    @only_opens_cards(old self, tx)
-  }
-
-  claim if succeeds and (old self).matches_history() { @matches_history() }
-
-  if @find_card(id) is not none {
-    fail error.conflict("A card already has that id.", code: "card_exists")
-  }
-
-  @shelve(id, CardRow { card, last_entry: 1 }, time.date(tx.now))
-  @history.insert((id, 1), activity.opening(card, tx.user_id, tx.now))
-}
-
-// Returns the card as it is afterward.
-pub fn State.change_card(edit self, tx: Tx, id: Str, change: Change) -> Card {
-  claim if (old self).lacks(id) { fails }
-  claim every card: Card {
-    if (old self).holds(id, card) and change is not :void(_) {
-      if card.after(change, time.date(tx.now), none) returns changed {
-        succeeds and result == changed and @holds(id, changed)
-      } else {
-        fails
-      }
-    }
-  }
-
-  // A void goes by the card's history, and is refused for just these reasons.
-  claim every key: CardKey {
-    if change is :void(cents) and key.1 == id and (old self).cards.row(key) is some(was) {
-      succeeds
-        == (was.card.balance + cents <= max_cents and any number: Int {
-          (old self).can_void(id, number, was.last_entry)
-            and (old self).history.row((id, number))?.cents == -cents
-        })
-    }
-  }
-
-  claim every key: CardKey, number: Int {
-    if succeeds
-        and change is :void(_)
-        and key.1 == id
-        and (old self).cards.row(key) is some(was)
-        and (old self).can_void(id, number, was.last_entry) {
-      @holds(id, result) and (old self).undoes(result, was, id, number)
-    }
-  }
-
-  // No redemption is voided twice, since a void leaves the card with nothing to void.
-  claim every key: CardKey, number: Int {
-    if succeeds and change is :void(_) and key.1 == id and @cards.row(key) is some(row) {
-      not @can_void(id, number, row.last_entry)
-    }
-  }
-
-  // The rules look back through the same entries, and find what this did.
-  claim every key: CardKey, number: Int {
-    if succeeds and key.1 == id and (old self).cards.row(key) is some(was) {
-      @can_void(id, number, was.last_entry) == (old self).can_void(id, number, was.last_entry)
-        and @is_reloaded_since(id, number, was.last_entry)
-          == (old self).is_reloaded_since(id, number, was.last_entry)
-    }
-  }
-
-  claim if succeeds { @keeps_cards_but([id], old self) } else { identical(self, old self) }
-
-  today = time.date(tx.now)
-  (key, was) = error.found(@find_card(id))
-  latest = if change is :void(_) { @voidable(id, was.last_entry) } else { none }
-  card = was.card.after(change, today, latest) catch refusal {
-    fail error.conflict(code: "{refusal}")
-  }
-
-  last_entry = was.last_entry + 1
-  @unshelve(key, today)
-  @shelve(id, CardRow { card, last_entry }, today)
-  @history.insert((id, last_entry), activity.of_change(change, card, tx.user_id, tx.now))
-  card
-}
-
 pub fn State.set_period(edit self, state: UsState, years: Years?) {
   if years is some(period) { @periods.put(state.code, period) } else { @periods.remove(state.code) }
 }
@@ -542,64 +388,6 @@ fn State.hand_over(edit self, tx: Tx, key: CardKey, filing: Int) {
 }
 
 // ## What the claims mean
-
-// This card is stored under the id, and no other is.
-pub spec fn State.holds(self, id: Str, card: Card) -> Bool {
-  @cards.row((shelf_of(card), id))?.card == card and every key: CardKey {
-    if key.1 == id and key.0 != shelf_of(card) { @cards.row(key) is none }
-  }
-}
-
-pub spec fn State.lacks(self, id: Str) -> Bool {
-  every key: CardKey {
-    if key.1 == id { @cards.row(key) is none }
-  }
-}
-
-// No card with another id has been added, changed or removed.
-pub spec fn State.keeps_cards_but(self, ids: [Text], before: State) -> Bool {
-  every key: CardKey {
-    if not ids.has(key.1) { @cards.row(key) == before.cards.row(key) }
-  }
-}
-
-// Entry `number` is the card's latest redemption as of `last_entry`, and hasn't been voided.
-spec fn State.can_void(self, id: Str, number: Int, last_entry: Int) -> Bool {
-  number <= last_entry
-    and @history.row((id, number))?.kind == :redemption
-    and @is_untouched_since(id, number, last_entry)
-}
-
-spec fn State.is_untouched_since(self, id: Str, number: Int, last_entry: Int) -> Bool {
-  every later: Int {
-    if number < later <= last_entry and @history.row((id, later)) is some(entry) {
-      entry.kind is not :redemption | :void
-    }
-  }
-}
-
-spec fn State.is_reloaded_since(self, id: Str, number: Int, last_entry: Int) -> Bool {
-  any later: Int {
-    number < later <= last_entry and @history.row((id, later))?.kind == :reload
-  }
-}
-
-spec fn State.describes(self, redemption: Voidable, id: Str, number: Int, last_entry: Int) -> Bool {
-  @history.row((id, number))?.cents == -redemption.cents
-    and @history.row((id, number - 1))?.card.last_activity == redemption.active_before
-    and redemption.is_reloaded_since == @is_reloaded_since(id, number, last_entry)
-}
-
-// `card` is `was` with the redemption in entry `number` undone.
-spec fn State.undoes(self, card: Card, was: CardRow, id: Str, number: Int) -> Bool {
-  @history.row((id, number))?.cents == was.card.balance - card.balance
-    and card.owner_state == was.card.owner_state
-    and if @is_reloaded_since(id, number, was.last_entry) {
-      card.last_activity == was.card.last_activity
-    } else {
-      @history.row((id, number - 1))?.card.last_activity == card.last_activity
-    }
-}
 
 // What a total has to be: the sum over every stored card, counting those that are in the group.
 pub spec fn State.liability(self, group: Group, today: Date) -> Int {
@@ -734,25 +522,6 @@ pub spec fn State.matches_history(self) -> Bool {
         and @history.row((key.1, row.last_entry))?.card == row.card
     }
   }
-}
-
-// Each new entry is the opening of a stored card, which was last active from 1990 to today.
-pub spec fn State.only_opens_cards(self, before: State, tx: Tx) -> Bool {
-  @history.sum_change(before.history, entry => entry.moved_by_filing()) == 0
-    and every key: (Text, Int) {
-      @history.row(key) == before.history.row(key)
-        or (@history.row(key) is some(entry)
-          and before.history.row(key) is none
-          and key.1 == 1
-          and entry.kind == :opening
-          and entry.filing is none
-          and entry.cents == entry.card.balance
-          and entry.at == tx.now
-          and entry.by == tx.user_id
-          and entry.card.last_activity.year >= 1990
-          and entry.card.last_activity <= time.date(tx.now)
-          and @cards.row((shelf_of(entry.card), key.0))?.last_entry == 1)
-    }
 }
 
 // Revisions only go up, and a total whose revision is the same still has the same sum. So across
