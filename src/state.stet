@@ -1,6 +1,6 @@
 // The stored data, and the rules that it follows. The tables are private, so that only this module
 // can change a card.
-part state/cards, state/changes, state/rules
+part state/cards, state/changes, state/rules, state/shelves, state/totals
 
 import error
 import time { Date }
@@ -42,60 +42,6 @@ pub State is store.Tables { may edit }
 pub const database = saved_state.Database<State>.new()
 
 // ## Reading
-
-// Adds up the balances of the group's cards, in cents.
-pub fn State.total(self, group: Group, today: Date) -> Int {
-  claim if @is_in_order() { result == @liability(group, today) }
-
-  shelves = group.shelves(today)
-  walk = @cards.all().from(shelves.first).before(shelves.end)
-  spec on_shelves = walk.rows_left()
-  spec var left = on_shelves
-  var cents = 0
-  for row in take walk {
-    invariant every key: CardKey { left.get(key) == _rest.rows_left().get(key) }
-    invariant cents + balance_of(left) == balance_of(on_shelves)
-
-    cents += row.read(stored => stored.card.balance)
-    spec left = left.without(row.key())
-  }
-
-  prove cents == balance_of(on_shelves)
-  prove every key: CardKey {
-    on_shelves.get(key) == if shelves.first <= key.0 < shelves.end { @cards.row(key) } else { none }
-  }
-
-  prove if @is_in_order() { balance_of(on_shelves) == @liability(group, today) } by {
-    sums_agree(on_shelves, @cards.contents(), group, today)
-  }
-
-  cents
-}
-
-// A number that goes up whenever the group's total for that date may have changed.
-pub fn State.revision(self, group: Group, today: Date) -> Int {
-  @revisions_of(group.state).of(group.bucket, today)
-}
-
-// How far the group's total for that date has moved since `earlier`, in cents. It's none if one of
-// the state's cards has changed meanwhile on another date.
-pub fn State.movement_since(self, earlier: State, group: Group, today: Date) -> Int? {
-  claim if @tallies_changes(earlier) and result is some(cents) {
-    @liability(group, today) == earlier.liability(group, today) + cents
-  }
-
-  was = earlier.tally(group, today)
-  tally = @tally(group, today)
-  if tally.start == was.start { tally.cents - was.cents } else { none }
-}
-
-fn State.tally(self, group: Group, today: Date) -> Tally {
-  @revisions_of(group.state).tally(group.bucket, today)
-}
-
-fn State.revisions_of(self, state: UsState) -> Revisions {
-  @revisions.get(state.code) else Revisions()
-}
 
 pub fn State.period(self, state: UsState) -> Years? { @periods.get(state.code) }
 
@@ -217,66 +163,6 @@ pub fn State.filed_cards(self, filing: Int) -> List<ListedCard> { error.found(@l
 
 // ## Changing
 
-// Cards only enter and leave the table through these two, and only `hand_over` edits one in place.
-// Each clears the totals that include the card, and adds to their tallies.
-fn State.shelve(edit self, id: Str, row: CardRow, today: Date) {
-  claim @clears_changed_totals(old self) and @tallies_changes(old self)
-
-  spec was = @cards.contents()
-  key: CardKey = (shelf_of(row.card), id)
-  @cards.insert(key, row)
-  @clear_totals_of(row.card, row.card.balance, today)
-  prove every group: Group, date: Date {
-    share_of(@cards.contents(), group, date)
-      == share_of(was, group, date) + if group.has(row.card, date) { row.card.balance } else { 0 }
-  } by {
-    shares_agree(@cards.contents().without(key), was, group, date)
-  }
-}
-
-fn State.unshelve(edit self, key: CardKey, today: Date) {
-  claim @clears_changed_totals(old self) and @tallies_changes(old self)
-
-  spec was = @cards.contents()
-  row = @cards.get(key) else panic("the card has just been found")
-  @cards.remove(key)
-  @clear_totals_of(row.card, -row.card.balance, today)
-  prove every group: Group, date: Date {
-    share_of(@cards.contents(), group, date)
-      == share_of(was, group, date) - if group.has(row.card, date) { row.card.balance } else { 0 }
-  } by {
-    shares_agree(@cards.contents(), was.without(key), group, date)
-  }
-}
-
-fn State.clear_totals_of(edit self, card: Card, cents: Int, today: Date) {
-  claim every group: Group, date: Date {
-    @revision(group, date)
-      >= (old self).revision(group, date) + if group.has(card, date) { 1 } else { 0 }
-  }
-
-  claim every group: Group, date: Date {
-    @tally(group, date).start > (old self).tally(group, date).start
-      or (@tally(group, date).start == (old self).tally(group, date).start
-        and @tally(group, date).cents
-          == (old self).tally(group, date).cents + if group.has(card, date) { cents } else { 0 })
-  }
-
-  raised = @revisions_of(card.owner_state).raised(card.last_activity, cents, today)
-  @revisions.put(card.owner_state.code, raised)
-  prove every state: UsState {
-    @revisions_of(state)
-      == if state == card.owner_state { raised } else { (old self).revisions_of(state) }
-  } by {
-    us_states.codes_differ(state, card.owner_state)
-  }
-
-  prove every group: Group {
-    group.has(card, today)
-      == (group.state == card.owner_state and group.bucket == bucket_of(card.last_activity, today))
-  }
-}
-
 pub fn State.set_period(edit self, state: UsState, years: Years?) {
   if years is some(period) { @periods.put(state.code, period) } else { @periods.remove(state.code) }
 }
@@ -388,24 +274,6 @@ fn State.hand_over(edit self, tx: Tx, key: CardKey, filing: Int) {
 }
 
 // ## What the claims mean
-
-// What a total has to be: the sum over every stored card, counting those that are in the group.
-pub spec fn State.liability(self, group: Group, today: Date) -> Int {
-  share_of(@cards.contents(), group, today)
-}
-
-spec fn share_of(rows: SpecMap<CardKey, CardRow>, group: Group, today: Date) -> Int {
-  rows.entry_list()
-    .sum(entry => if group.has(entry.value.card, today) { entry.value.card.balance } else { 0 })
-}
-
-spec fn balance_of(rows: SpecMap<CardKey, CardRow>) -> Int {
-  rows.entry_list().sum(entry => entry.value.card.balance)
-}
-
-spec fn not_empty(rows: SpecMap<CardKey, CardRow>) -> Int {
-  rows.entry_list().sum(entry => if entry.value.card.balance > 0 { 1 } else { 0 })
-}
 
 // What a state has to be told: the count and the sum over every stored card, of those that are due.
 pub spec fn State.cards_owed(self, terms: Terms) -> Int { cards_due_in(@cards.contents(), terms) }
@@ -524,62 +392,7 @@ pub spec fn State.matches_history(self) -> Bool {
   }
 }
 
-// Revisions only go up, and a total whose revision is the same still has the same sum. So across
-// any number of changes, a revision never stands for two different sums.
-pub spec fn State.clears_changed_totals(self, before: State) -> Bool {
-  every group: Group, date: Date {
-    @revision(group, date) > before.revision(group, date)
-      or (@revision(group, date) == before.revision(group, date)
-        and @liability(group, date) == before.liability(group, date))
-  }
-}
-
-pub proof fn clearing_carries_over(first: State, second: State, third: State) {
-  require second.clears_changed_totals(first), third.clears_changed_totals(second)
-  claim third.clears_changed_totals(first)
-}
-
-// A tally's start only goes up, and while that's the same, the tally moves by just what the sum
-// does. So that holds across any number of changes too.
-pub spec fn State.tallies_changes(self, before: State) -> Bool {
-  every group: Group, date: Date {
-    @tally(group, date).start > before.tally(group, date).start
-      or (@tally(group, date).start == before.tally(group, date).start
-        and @tally(group, date).cents - before.tally(group, date).cents
-          == @liability(group, date) - before.liability(group, date))
-  }
-}
-
-pub proof fn tallying_carries_over(first: State, second: State, third: State) {
-  require second.tallies_changes(first), third.tallies_changes(second)
-  claim third.tallies_changes(first)
-}
-
 pub proof fn new_state_is_valid() { claim State {}.is_in_order() and State {}.matches_history() }
-
-proof fn sums_agree(
-  some_rows: SpecMap<CardKey, CardRow>,
-  rows: SpecMap<CardKey, CardRow>,
-  group: Group,
-  today: Date,
-) {
-  require every key: CardKey {
-    some_rows.get(key)
-      == if rows.get(key) is some(row) and group.has(row.card, today) {
-        rows.get(key)
-      } else {
-        none
-      }
-  }
-
-  claim balance_of(some_rows) == share_of(rows, group, today)
-  decreases rows.size()
-
-  if rows.size() > 0 {
-    key = rows.keys()[0]
-    sums_agree(some_rows.without(key), rows.without(key), group, today)
-  }
-}
 
 proof fn dues_agree(
   some_rows: SpecMap<CardKey, CardRow>,
@@ -602,28 +415,5 @@ proof fn dues_agree(
   if rows.size() > 0 {
     key = rows.keys()[0]
     dues_agree(some_rows.without(key), rows.without(key), terms)
-  }
-}
-
-proof fn shares_agree(
-  a: SpecMap<CardKey, CardRow>,
-  b: SpecMap<CardKey, CardRow>,
-  group: Group,
-  today: Date,
-) {
-  require every key: CardKey {
-    if a.get(key) is some(row) and group.has(row.card, today) { b.get(key) == a.get(key) }
-  }
-
-  require every key: CardKey {
-    if b.get(key) is some(row) and group.has(row.card, today) { b.get(key) == a.get(key) }
-  }
-
-  claim share_of(a, group, today) == share_of(b, group, today)
-  decreases a.size() + b.size()
-
-  if a.size() + b.size() > 0 {
-    key = if a.size() > 0 { a.keys()[0] } else { b.keys()[0] }
-    shares_agree(a.without(key), b.without(key), group, today)
   }
 }

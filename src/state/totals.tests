@@ -1,6 +1,6 @@
 // Compares the totals, their revisions and their tallies with a plain model.
 import maps
-import ./buckets { Bucket }
+import /src/buckets { Bucket }
 
 // These are few, so that steps often meet. Each age or jump is at a bucket's edge, or next to one.
 type Name = a | b | c | d
