@@ -83,7 +83,7 @@ test "finance staff are refused by every write but their own, and tills by every
   access_test.run(with_server, set_up_company, [:shared("/*")])
 }
 
-// This fails if a request breaks a rule in state.stet, causes a panic or gets a 500.
+// This fails if a request breaks a rule in state/rules.stet, causes a panic or gets a 500.
 test "no sequence of requests breaks a rule" (seed: request_search.Seed) {
   request_search.run(with_server, seed, set_up_company)
 }
