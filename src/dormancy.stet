@@ -33,6 +33,7 @@ spec fn anniversary(date: Date, years: Int) -> Int {
 
 // The shelves of the state's cards that are old enough to be due, including any that are empty.
 pub fn Terms.shelves(self) -> Shelves {
+  claim result.state == @state
   claim every card: Card {
     (result.first <= groups.shelf_of(card) < result.end) == @is_dormant(card)
   }

@@ -26,8 +26,8 @@ pub fn shelf(state: UsState, last_activity: Date) -> Int {
 
 pub fn shelf_of(card: Card) -> Int { shelf(card.owner_state, card.last_activity) }
 
-// It includes `first` and not `end`.
-pub data Shelves { first: Int, end: Int }
+// A run of one state's shelves. It includes `first` and not `end`.
+pub data Shelves { state: UsState, first: Int, end: Int }
 
 pub fn Group.shelves(self, today: Date) -> Shelves {
   claim every card: Card {
@@ -37,6 +37,7 @@ pub fn Group.shelves(self, today: Date) -> Shelves {
   middle = middle_shelf(@state)
   tomorrow = middle + today.day_number() + 1
   Shelves {
+    state: @state,
     first: if @bucket.to_days is some(days) { tomorrow - days } else { middle - reach },
     end: if @bucket.from_days > 0 { tomorrow - @bucket.from_days } else { middle + reach },
   }
@@ -44,6 +45,7 @@ pub fn Group.shelves(self, today: Date) -> Shelves {
 
 // The shelves of the state's cards that were last active on or before `latest`, if there's one.
 pub fn shelves_through(state: UsState, latest: Date?) -> Shelves {
+  claim result.state == state
   claim every card: Card {
     (result.first <= shelf_of(card) < result.end)
       == (card.owner_state == state
@@ -52,5 +54,5 @@ pub fn shelves_through(state: UsState, latest: Date?) -> Shelves {
   }
 
   first = middle_shelf(state) - reach
-  Shelves { first, end: if latest is some(date) { shelf(state, date) + 1 } else { first } }
+  Shelves { state, first, end: if latest is some(date) { shelf(state, date) + 1 } else { first } }
 }

@@ -11,7 +11,7 @@ import ./buckets { bucket_of }
 import ./card_lists { ListedCard }
 import ./cards { Card, CardId, Change, Voidable, max_cents }
 import ./dormancy { Due, Filing, Terms, Years }
-import ./groups { Group, shelf_of }
+import ./groups { Group, Shelves, shelf_of }
 import ./revisions { Revisions, Tally }
 import ./us_states { UsState }
 

@@ -19,36 +19,8 @@ pub fn State.due(self, terms: Terms) -> Due {
     result.cards == @cards_owed(terms) and result.cents == @cents_owed(terms)
   }
 
-  shelves = terms.shelves()
-  walk = @cards.all().from(shelves.first).before(shelves.end)
-  spec on_shelves = walk.rows_left()
-  spec var left = on_shelves
-  var due = Due { cards: 0, cents: 0 }
-  for row in take walk {
-    invariant every key: CardKey { left.get(key) == _rest.rows_left().get(key) }
-    invariant due.cents + balance_of(left) == balance_of(on_shelves)
-    invariant due.cards + not_empty(left) == not_empty(on_shelves)
-
-    balance = row.read(stored => stored.card.balance)
-    if balance > 0 {
-      due = Due { cards: due.cards + 1, cents: due.cents + balance }
-    }
-
-    spec left = left.without(row.key())
-  }
-
-  prove due.cents == balance_of(on_shelves) and due.cards == not_empty(on_shelves)
-  prove every key: CardKey {
-    on_shelves.get(key) == if shelves.first <= key.0 < shelves.end { @cards.row(key) } else { none }
-  }
-
-  prove if @is_in_order() {
-    balance_of(on_shelves) == @cents_owed(terms) and not_empty(on_shelves) == @cards_owed(terms)
-  } by {
-    dues_agree(on_shelves, @cards.contents(), terms)
-  }
-
-  due
+  stock = @due_stock(terms, with_list: false)
+  Due { cards: stock.cards, cents: stock.cents }
 }
 
 // The cards that are due, oldest first, and then by id.
@@ -58,57 +30,28 @@ pub fn State.due_cards(self, terms: Terms) -> List<ListedCard> {
     result.size == @cards_owed(terms) and result.sum(listed => listed.cents) == @cents_owed(terms)
   }
 
-  shelves = terms.shelves()
-  walk = @cards.all().from(shelves.first).before(shelves.end)
-  spec on_shelves = walk.rows_left()
-  spec var left = on_shelves
-  prove every key: CardKey {
-    on_shelves.get(key) == if shelves.first <= key.0 < shelves.end { @cards.row(key) } else { none }
+  @due_stock(terms, with_list: true).list
+}
+
+inline fn State.due_stock(self, terms: Terms, with_list: Bool) -> Stock {
+  claim if @is_in_order() {
+    result.cards == @cards_owed(terms) and result.cents == @cents_owed(terms)
   }
 
-  var due = List<ListedCard>()
-  for row in take walk {
-    invariant every key: CardKey { left.get(key) == _rest.rows_left().get(key) }
-    invariant due.sum(listed => listed.cents) + balance_of(left) == balance_of(on_shelves)
-    invariant due.size + not_empty(left) == not_empty(on_shelves)
-    invariant if @is_in_order() {
-      every listed in due {
-        @owes(listed, terms) and left.get(key_of(listed, terms.state)) is none
-      }
-    }
-
-    invariant if @is_in_order() { has_no_repeats(due, terms.state) }
-    invariant if @is_in_order() {
-      every key: CardKey {
-        if on_shelves.get(key) is some(stored)
-            and stored.card.balance > 0
-            and left.get(key) is none {
-          any listed in due { key_of(listed, terms.state) == key }
-        }
-      }
-    }
-
-    card = row.read(stored => stored.card)
-    if card.balance > 0 {
-      due.push(ListedCard {
-        id: row.key().1,
-        last_activity: card.last_activity,
-        cents: card.balance,
-      })
-    }
-
-    spec left = left.without(row.key())
+  claim if with_list {
+    result.list.size == result.cards and result.list.sum(listed => listed.cents) == result.cents
   }
 
-  prove due.sum(listed => listed.cents) == balance_of(on_shelves)
-    and due.size == not_empty(on_shelves)
+  claim if with_list and @is_in_order() { @lists_due(result.list, terms) }
+
+  stock = @take_stock(terms.shelves(), with_list)
   prove if @is_in_order() {
-    balance_of(on_shelves) == @cents_owed(terms) and not_empty(on_shelves) == @cards_owed(terms)
+    balance_of(stock.rows) == @cents_owed(terms) and not_empty(stock.rows) == @cards_owed(terms)
   } by {
-    dues_agree(on_shelves, @cards.contents(), terms)
+    dues_agree(stock.rows, @cards.contents(), terms)
   }
 
-  due
+  stock
 }
 
 // Whether a filing would go through more than `limit` cards, counting empty ones.
@@ -116,10 +59,6 @@ pub fn State.has_more_dormant_cards(self, state: UsState, cutoff: Date, limit: S
   years = @period(state) else return false
   shelves = Terms { state, years, cutoff }.shelves()
   @cards.all().from(shelves.first).before(shelves.end).limit(limit + 1).count() > limit
-}
-
-fn key_of(listed: ListedCard, state: UsState) -> CardKey {
-  (groups.shelf(state, listed.last_activity), listed.id)
 }
 
 // ## What the claims mean
@@ -155,10 +94,6 @@ spec fn State.owes(self, listed: ListedCard, terms: Terms) -> Bool {
     and terms.is_due(row.card)
     and row.card.last_activity == listed.last_activity
     and row.card.balance == listed.cents
-}
-
-spec fn has_no_repeats(list: [ListedCard], state: UsState) -> Bool {
-  every i in 0..list.size, j in 0..i { key_of(list[i], state) != key_of(list[j], state) }
 }
 
 // ## Lemmas

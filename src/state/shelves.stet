@@ -1,4 +1,5 @@
-// Putting cards on their shelves, and taking them off. groups.stet says what a shelf is.
+// Putting cards on their shelves, taking them off, and going through a run of shelves. groups.stet
+// says what a shelf is.
 part of state
 
 // Cards only enter and leave the table through these two, and only `hand_over` edits one in place.
@@ -33,7 +34,103 @@ fn State.unshelve(edit self, key: CardKey, today: Date) {
   }
 }
 
+fn key_of(listed: ListedCard, state: UsState) -> CardKey {
+  (groups.shelf(state, listed.last_activity), listed.id)
+}
+
+// The count and the sum of the cards on some shelves that aren't empty.
+data Stock {
+  rows: ProofOnly<SpecMap<CardKey, CardRow>>,  // all that's on those shelves
+  cards: Int,
+  cents: Int,
+  list: List<ListedCard>,
+}
+
+// It only fills in `list` if it's asked to, since that's much slower than adding up. The list is
+// oldest first, and then by id.
+inline fn State.take_stock(self, shelves: Shelves, with_list: Bool) -> Stock {
+  claim every key: CardKey {
+    result.rows.get(key)
+      == if shelves.first <= key.0 < shelves.end { @cards.row(key) } else { none }
+  }
+
+  claim result.cards == not_empty(result.rows) and result.cents == balance_of(result.rows)
+  claim if with_list {
+    result.list.size == result.cards and result.list.sum(listed => listed.cents) == result.cents
+  }
+
+  claim if with_list and are_in_state(result.rows, shelves.state) {
+    lists_all_but(result.list, result.rows, SpecMap<CardKey, CardRow>(), shelves.state)
+  }
+
+  walk = @cards.all().from(shelves.first).before(shelves.end)
+  spec rows = walk.rows_left()
+  spec var left = rows
+  var cards = 0, cents = 0, list = List<ListedCard>()
+  for row in take walk {
+    invariant every key: CardKey { left.get(key) == _rest.rows_left().get(key) }
+    invariant cents + balance_of(left) == balance_of(rows)
+    invariant cards + not_empty(left) == not_empty(rows)
+    invariant if with_list {
+      list.size == cards and list.sum(listed => listed.cents) == cents
+    }
+
+    invariant if with_list and are_in_state(rows, shelves.state) {
+      lists_all_but(list, rows, left, shelves.state)
+    }
+
+    card = row.read(stored => stored.card)
+    if card.balance > 0 {
+      cards += 1
+      cents += card.balance
+      if with_list {
+        list.push(ListedCard {
+          id: row.key().1,
+          last_activity: card.last_activity,
+          cents: card.balance,
+        })
+      }
+    }
+
+    spec left = left.without(row.key())
+  }
+
+  Stock { rows: proof_only(rows), cards, cents, list }
+}
+
 // ## What the claims mean
+
+spec fn are_in_state(rows: SpecMap<CardKey, CardRow>, state: UsState) -> Bool {
+  every key: CardKey {
+    if rows.get(key) is some(row) { key.0 == groups.shelf(state, row.card.last_activity) }
+  }
+}
+
+// The list has each of the `rows` that isn't empty and isn't `left`, once, and no other.
+spec fn lists_all_but(
+  list: [ListedCard],
+  rows: SpecMap<CardKey, CardRow>,
+  left: SpecMap<CardKey, CardRow>,
+  state: UsState,
+) -> Bool {
+  has_no_repeats(list, state)
+    and every listed in list {
+      rows.get(key_of(listed, state)) is some(row)
+        and row.card.last_activity == listed.last_activity
+        and row.card.balance == listed.cents
+        and listed.cents > 0
+        and left.get(key_of(listed, state)) is none
+    }
+    and every key: CardKey {
+      if rows.get(key) is some(row) and row.card.balance > 0 and left.get(key) is none {
+        any listed in list { key_of(listed, state) == key }
+      }
+    }
+}
+
+spec fn has_no_repeats(list: [ListedCard], state: UsState) -> Bool {
+  every i in 0..list.size, j in 0..i { key_of(list[i], state) != key_of(list[j], state) }
+}
 
 spec fn balance_of(rows: SpecMap<CardKey, CardRow>) -> Int {
   rows.entry_list().sum(entry => entry.value.card.balance)

@@ -5,29 +5,12 @@ part of state
 pub fn State.total(self, group: Group, today: Date) -> Int {
   claim if @is_in_order() { result == @liability(group, today) }
 
-  shelves = group.shelves(today)
-  walk = @cards.all().from(shelves.first).before(shelves.end)
-  spec on_shelves = walk.rows_left()
-  spec var left = on_shelves
-  var cents = 0
-  for row in take walk {
-    invariant every key: CardKey { left.get(key) == _rest.rows_left().get(key) }
-    invariant cents + balance_of(left) == balance_of(on_shelves)
-
-    cents += row.read(stored => stored.card.balance)
-    spec left = left.without(row.key())
+  stock = @take_stock(group.shelves(today), with_list: false)
+  prove if @is_in_order() { balance_of(stock.rows) == @liability(group, today) } by {
+    sums_agree(stock.rows, @cards.contents(), group, today)
   }
 
-  prove cents == balance_of(on_shelves)
-  prove every key: CardKey {
-    on_shelves.get(key) == if shelves.first <= key.0 < shelves.end { @cards.row(key) } else { none }
-  }
-
-  prove if @is_in_order() { balance_of(on_shelves) == @liability(group, today) } by {
-    sums_agree(on_shelves, @cards.contents(), group, today)
-  }
-
-  cents
+  stock.cents
 }
 
 // A number that goes up whenever the group's total for that date may have changed.
