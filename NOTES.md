@@ -22,11 +22,11 @@
     even in a crash. No cent is filed twice, or both filed and redeemed. Its `cents` is the sum that
     staff approved, the sum of its list, and just what left its cards. Neither the filing nor its
     list changes afterward.
-11. A filing may have 200,000 cards, among three million. However many are sent together, they take
-    turns, and neither other filings nor staff who keep reloading views get one refused, unless it
-    can't be saved within its minute. It then gets 503 and takes nothing. Tills, views and lists may
-    wait while a filing is saved, and are then answered as usual, within 15 s. Views and lists don't
-    wait otherwise.
+11. A filing may have 200,000 cards, among three million, even while staff keep reloading views.
+    Filings take turns, and none is refused just because another is under way, but one that can't be
+    saved within its minute gets 503 and takes nothing. No till is refused because of filings,
+    however many are sent together. Tills, views and lists may wait while one is saved, and are then
+    answered as usual, within 15 s. Views and lists don't wait otherwise.
 12. A write that was acknowledged is never lost. Within the limits that README.md gives, a retry
     under the same key changes nothing, even after a restart, and gets the first reply, whether that
     was a success, a 404 or a 409. Each till may use ten million keys a day.
@@ -41,7 +41,8 @@
 - A redemption of more than the balance gets 409 `insufficient_balance`, and a reload past the limit
   gets 409 `balance_too_large`. Neither resets the card's age.
 - A redemption or a reload takes the server's date, even if that's before the card's last activity.
-  If the clock is set back so that a last activity seems to be in the future, the card is 0 days old.
+  If the clock is set back so that a last activity seems to be in the future, the card is 0 days
+  old.
 - A redemption can be voided after its card has been filed, and the cents that come back can be due
   in a later filing.
 
