@@ -5,28 +5,34 @@
 part of state
 
 // The stored data on each side of one change.
-type Diff { before: read State, after: read State }
+type Diff { before: read State, after: read State, skips_proof: Bool }
 
 pub State is saved_state.Stored {
   fn rules(before: State, after: State, edit tx: Tx) {
     // A new table won't compile until it's listed here.
     State { cards: _, history: _, revisions: _, periods: _, filings: _, lists: _ } = after
 
-    diff = Diff { before, after }
-    diff.rule(edit tx, "a card is never removed", diff.keeps_every_card())
-    diff.rule(edit tx, "each change to a card is in its history", diff.records_changes())
-    diff.rule(edit tx, "history is never rewritten", diff.keeps_history())
-    diff.rule(edit tx, "a balance moves by just the amount in its history", diff.adds_up())
-    diff.rule(edit tx, "each entry is applied to its card", diff.applies_entries())
-    diff.rule(edit tx, "an entry says when it was made, and by whom", diff.is_signed(tx))
-    diff.rule(edit tx, "an entry's place and amount fit its kind", diff.fits_kinds())
-    diff.rule(edit tx, "a card's age is reset by a redemption or a reload alone", diff.ages_fit())
-    diff.rule(edit tx, "no card is added with a last activity before 1990", diff.opens_since_1990())
-    diff.rule(edit tx, "a void undoes just the latest redemption, once", diff.voids_latest())
-    diff.rule(edit tx, "a card's state is changed by a move alone", diff.states_fit())
-    diff.rule(edit tx, "a filing and its list never change", diff.keeps_filings())
-    diff.rule(edit tx, "a filing's cents are the sum of its list", diff.sums_lists())
-    diff.rule(edit tx, "a filing's list is just what left its cards", diff.lists_what_left())
+    diff = Diff { before, after, skips_proof: tx.skips_proof }
+    tx.guard_rule("a card is never removed", diff.kept(diff.keeps_every_card()))
+    tx.guard_rule("each change to a card is in its history", diff.kept(diff.records_changes()))
+    tx.guard_rule("history is never rewritten", diff.kept(diff.keeps_history()))
+    tx.guard_rule("a balance moves by just the amount in its history", diff.kept(diff.adds_up()))
+    tx.guard_rule("each entry is applied to its card", diff.kept(diff.applies_entries()))
+    tx.guard_rule("an entry says when it was made, and by whom", diff.kept(diff.is_signed(tx)))
+    tx.guard_rule("an entry's place and amount fit its kind", diff.kept(diff.fits_kinds()))
+    tx.guard_rule(
+      "a card's age is reset by a redemption or a reload alone",
+      diff.kept(diff.ages_fit()),
+    )
+    tx.guard_rule(
+      "no card is added with a last activity before 1990",
+      diff.kept(diff.opens_since_1990()),
+    )
+    tx.guard_rule("a void undoes just the latest redemption, once", diff.kept(diff.voids_latest()))
+    tx.guard_rule("a card's state is changed by a move alone", diff.kept(diff.states_fit()))
+    tx.guard_rule("a filing and its list never change", diff.kept(diff.keeps_filings()))
+    tx.guard_rule("a filing's cents are the sum of its list", diff.kept(diff.sums_lists()))
+    tx.guard_rule("a filing's list is just what left its cards", diff.kept(diff.lists_what_left()))
 
     // These are about every stored card, so they're proved and never run.
     if not tx.skips_proof {
@@ -38,12 +44,14 @@ pub State is saved_state.Stored {
   }
 }
 
-// Refuses a change that breaks the rule, and has it proved that no route makes such a change.
-inline fn Diff.rule(self, edit tx: Tx, name: Literal, holds: Bool) {
-  tx.guard_rule(name, holds)
-  if not tx.skips_proof {
+// Returns `holds`, and has it proved that no route makes it false. It leaves `guard_rule` to the
+// list above, since that's where `stet review` looks for each rule's name.
+inline fn Diff.kept(self, holds: Bool) -> Bool {
+  if not @skips_proof {
     proved require if @before.matches_history() { holds }
   }
+
+  holds
 }
 
 // Whether `test(id, number, entry)` is true of each entry that the change has written.
