@@ -13,26 +13,32 @@ pub State is saved_state.Stored {
     State { cards: _, history: _, revisions: _, periods: _, filings: _, lists: _ } = after
 
     diff = Diff { before, after, skips_proof: tx.skips_proof }
-    tx.guard_rule("a card is never removed", diff.kept(diff.keeps_every_card()))
-    tx.guard_rule("each change to a card is in its history", diff.kept(diff.records_changes()))
-    tx.guard_rule("history is never rewritten", diff.kept(diff.keeps_history()))
-    tx.guard_rule("a balance moves by just the amount in its history", diff.kept(diff.adds_up()))
-    tx.guard_rule("each entry is applied to its card", diff.kept(diff.applies_entries()))
-    tx.guard_rule("an entry says when it was made, and by whom", diff.kept(diff.is_signed(tx)))
-    tx.guard_rule("an entry's place and amount fit its kind", diff.kept(diff.fits_kinds()))
+    tx.guard_rule("a card is never removed", diff.proved(diff.keeps_every_card()))
+    tx.guard_rule("each change to a card is in its history", diff.proved(diff.records_changes()))
+    tx.guard_rule("history is never rewritten", diff.proved(diff.keeps_history()))
+    tx.guard_rule("a balance moves by just the amount in its history", diff.proved(diff.adds_up()))
+    tx.guard_rule("each entry is applied to its card", diff.proved(diff.applies_entries()))
+    tx.guard_rule("an entry says when it was made, and by whom", diff.proved(diff.is_signed(tx)))
+    tx.guard_rule("an entry's place and amount fit its kind", diff.proved(diff.fits_kinds()))
     tx.guard_rule(
       "a card's age is reset by a redemption or a reload alone",
-      diff.kept(diff.ages_fit()),
+      diff.proved(diff.ages_fit()),
     )
     tx.guard_rule(
       "no card is added with a last activity before 1990",
-      diff.kept(diff.opens_since_1990()),
+      diff.proved(diff.opens_since_1990()),
     )
-    tx.guard_rule("a void undoes just the latest redemption, once", diff.kept(diff.voids_latest()))
-    tx.guard_rule("a card's state is changed by a move alone", diff.kept(diff.states_fit()))
-    tx.guard_rule("a filing and its list never change", diff.kept(diff.keeps_filings()))
-    tx.guard_rule("a filing's cents are the sum of its list", diff.kept(diff.sums_lists()))
-    tx.guard_rule("a filing's list is just what left its cards", diff.kept(diff.lists_what_left()))
+    tx.guard_rule(
+      "a void undoes just the latest redemption, once",
+      diff.proved(diff.voids_latest()),
+    )
+    tx.guard_rule("a card's state is changed by a move alone", diff.proved(diff.states_fit()))
+    tx.guard_rule("a filing and its list never change", diff.proved(diff.keeps_filings()))
+    tx.guard_rule("a filing's cents are the sum of its list", diff.proved(diff.sums_lists()))
+    tx.guard_rule(
+      "a filing's list is just what left its cards",
+      diff.proved(diff.lists_what_left()),
+    )
 
     // These are about every stored card, so they're proved and never run.
     if not tx.skips_proof {
@@ -46,7 +52,7 @@ pub State is saved_state.Stored {
 
 // Returns `holds`, and has it proved that no route makes it false. It leaves `guard_rule` to the
 // list above, since that's where `stet review` looks for each rule's name.
-inline fn Diff.kept(self, holds: Bool) -> Bool {
+inline fn Diff.proved(self, holds: Bool) -> Bool {
   if not @skips_proof {
     proved require if @before.matches_history() { holds }
   }
