@@ -38,7 +38,7 @@ fn key_of(listed: ListedCard, state: UsState) -> CardKey {
   (groups.shelf(state, listed.last_activity), listed.id)
 }
 
-// The count and the sum of the cards on some shelves that aren't empty.
+// The cards on a run of shelves that hold any money: how many there are, and their sum.
 data Stock {
   rows: ProofOnly<SpecMap<CardKey, CardRow>>,  // all that's on those shelves
   cards: Int,
@@ -80,16 +80,14 @@ inline fn State.take_stock(self, shelves: Shelves, with_list: Bool) -> Stock {
     }
 
     card = row.read(stored => stored.card)
-    if card.balance > 0 {
-      cards += 1
-      cents += card.balance
-      if with_list {
-        list.push(ListedCard {
-          id: row.key().1,
-          last_activity: card.last_activity,
-          cents: card.balance,
-        })
-      }
+    cents += card.balance
+    cards += Int(card.balance > 0)  // A branch is a little slower if many cards are empty.
+    if with_list and card.balance > 0 {
+      list.push(ListedCard {
+        id: row.key().1,
+        last_activity: card.last_activity,
+        cents: card.balance,
+      })
     }
 
     spec left = left.without(row.key())
