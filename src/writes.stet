@@ -1,5 +1,5 @@
-// What every route that saves needs. It sets `cpu` in its options, and makes its change by `save`,
-// which package.stet leaves as the only way to.
+// What every route that saves needs. It sets `cpu` in its options, and makes its change by `save`.
+// A rule in package.stet keeps every other module from writing to the store.
 import server/http { Request, Response, SignedIn }
 import server/saved_state { Edit }
 import ./state { State, database }
